@@ -1,0 +1,16 @@
+# Notes
+
+## Open questions
+SPEC.md is a brief, so these were decided without the owner.
+- **What blocks someone?** A borrower is blocked by a reel at final notice or lost, or by a recalled reel that's late. A production is blocked by a lost reel, or by too many late sets at once. The librarians supply the numbers.
+- **May a blocked borrower confirm a handover?** No, or the corridor would be a way around the block. The giver goes on answering for the reel, wherever it is.
+- **Does a loss block forever?** No. The librarians can settle it, which lifts the block. The reel keeps its holder and its set stays outstanding, so the rest of that set can't be lent.
+- **Does a changed period apply to past loans?** Yes. The catalog has no dates, so each replay judges the whole log by the current catalog, and an entry that was once accepted may then be refused.
+
+## Rules that must always hold
+1. Every reel has exactly one holder: the archive, or one borrower. Nobody is made to answer for a reel that they didn't check out or confirm.
+2. A recall never makes a due date later, and a recalled set is never renewed.
+3. A set stays outstanding until all of its parts are back, and isn't lent again before then.
+4. Nobody who is blocked, and no blocked production, gets another reel or more time.
+5. Nobody is blocked unless they answer for a late reel.
+6. An entry that's refused changes nothing.
