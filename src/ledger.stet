@@ -1,0 +1,117 @@
+// The state of the archive's loans on one day. `apply` is the only way to change a loan.
+import time { Date }
+import ./catalog { Catalog, Holder, PartNames, ReelSet }
+import ./loan { Loan }
+import ./refusal { Refusal, Unknown }
+
+// Which reels of a set an action is about. `all` means every part that the catalog lists, and not
+// just those that are out, so that a careless entry is refused and not guessed at.
+pub type Parts = all | only(PartNames)
+
+pub type Action = check_out(Holder) | bring_back(Parts)
+
+pub data OutOfOrder { date: Date, today: Date }
+
+OutOfOrder is Shown {
+  fn text(self) -> Text { "{@date} is before {@today}, which has already been logged" }
+}
+
+pub type Ledger {
+  pub readonly catalog: Catalog,
+  pub readonly today: Date,
+  pub readonly loans: Map<Text, Loan> = Map(),  // by set, for the sets that are outstanding
+}
+  // A set whose parts are all back isn't outstanding.
+  claim every _, loan in @loans { not loan.out.is_empty() }
+
+pub fn Ledger.new(take catalog: Catalog, today: Date) -> Ledger { Ledger { catalog, today } }
+
+pub fn Ledger.advance_to(edit self, date: Date) {
+  claim identical(@loans, old @loans)
+
+  if date < @today { fail OutOfOrder { date, today: @today } }
+  @today = date
+}
+
+// Returns none if the archive itself has the reel.
+pub fn Ledger.holder_of(self, set: Str, part: Str) -> Holder? {
+  (try @loans.get(set)).holder_of(part)
+}
+
+// Records something that happened to a set today.
+pub fn Ledger.apply(edit self, set: Str, action: Action) {
+  // An entry that's refused changes nothing, and no entry touches another set.
+  claim if fails { identical(self, old self) }
+  claim every other: Text {
+    other == set or identical(@loans.get(other), (old @loans).get(other))
+  }
+
+  // A reel stays out, and so its set stays outstanding, until that very reel is brought back.
+  claim every part: Text {
+    if (old self).holder_of(set, part) is not none and @holder_of(set, part) is none {
+      action is :bring_back(parts) and parts.covers(part)
+    }
+  }
+
+  claim if action is :check_out(_) and (old @loans).has(set) { fails }
+
+  loan = @loan_after(set, action)
+  if loan.out.is_empty() { @loans.swap_remove(set) } else { @loans[set] = loan }
+}
+
+// Returns what an action would make of a set's loan.
+fn Ledger.loan_after(self, set: Str, action: Action) -> Loan {
+  @check_names(set, action)
+  reels = @catalog.sets[set]
+  var loan = @loans.get(set) else {
+    :check_out(holder) = action else fail Refusal.not_on_loan
+    return Loan(reels, holder, @today)
+  }
+
+  match action {
+    :check_out(_) => fail Refusal.still_outstanding
+    :bring_back(parts) => loan.take_back(parts.names(reels))
+  }
+
+  loan
+}
+
+fn Ledger.check_names(self, set: Str, action: Action) {
+  if not @catalog.sets.has(set) { fail Unknown.set(set) }
+  match action {
+    :check_out(holder) => @check_holder(holder)
+    :bring_back(parts) => @check_parts(set, parts)
+  }
+}
+
+fn Ledger.check_parts(self, set: Str, parts: Parts) {
+  :only(names) = parts else return
+  for part in names {
+    if not @catalog.sets[set].parts.has(part) { fail Unknown.part(set, part) }
+  }
+}
+
+fn Ledger.check_borrower(self, borrower: Str) {
+  if not @catalog.productions_of.has(borrower) { fail Unknown.borrower(borrower) }
+}
+
+fn Ledger.check_holder(self, holder: Holder) {
+  @check_borrower(holder.borrower)
+  if not @catalog.productions_of[holder.borrower].has(holder.production) {
+    fail Unknown.production(holder.borrower, holder.production)
+  }
+}
+
+fn Parts.names(self, reels: ReelSet) -> [Text] {
+  match self {
+    :all => reels.parts
+    :only(names) => names
+  }
+}
+
+spec fn Parts.covers(self, part: Str) -> Bool {
+  match self {
+    :all => true
+    :only(names) => names.has(part)
+  }
+}

@@ -1,0 +1,33 @@
+// The reasons that an entry in the log can't take effect.
+
+// The entry names something that isn't in the catalog, so it was written down wrongly.
+pub type Unknown =
+  | set(Text)
+  | part(set: Text, part: Text)
+  | borrower(Text)
+  | production(borrower: Text, production: Text)
+
+Unknown is Shown {
+  fn text(self) -> Text {
+    match self {
+      :set(set) => "the catalog has no set called {set}"
+      :part(set, part) => "{set} has no part called {part}"
+      :borrower(borrower) => "the catalog has no borrower called {borrower}"
+      :production(borrower, production) => "the catalog doesn't list {borrower} on {production}"
+    }
+  }
+}
+
+// The entry makes sense, but the archive's rules don't allow it.
+pub type Refusal = still_outstanding | not_on_loan | already_back(part: Text) | past_calendar
+
+Refusal is Shown {
+  fn text(self) -> Text {
+    match self {
+      :still_outstanding => "the set is still outstanding"
+      :not_on_loan => "the set isn't on loan"
+      :already_back(part) => "part {part} is already back"
+      :past_calendar => "it would be due after the year 9999"
+    }
+  }
+}
