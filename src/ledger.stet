@@ -8,7 +8,12 @@ import ./refusal { Refusal, Unknown }
 // just those that are out, so that a careless entry is refused and not guessed at.
 pub type Parts = all | only(PartNames)
 
-pub type Action = check_out(Holder) | bring_back(Parts)
+pub type Action =
+  | check_out(Holder)
+  | hand_over(Parts, giver: Text, recipient: Text)
+  | confirm(Parts, Holder)
+  | cancel_handover(Parts)
+  | bring_back(Parts)
 
 pub data OutOfOrder { date: Date, today: Date }
 
@@ -38,6 +43,12 @@ pub fn Ledger.holder_of(self, set: Str, part: Str) -> Holder? {
   (try @loans.get(set)).holder_of(part)
 }
 
+// Returns the borrower who has yet to confirm a handover of the reel.
+pub fn Ledger.recipient_of(self, set: Str, part: Str) -> Text? {
+  loan = try @loans.get(set)
+  (try loan.out.get(part)).offered_to
+}
+
 // Records something that happened to a set today.
 pub fn Ledger.apply(edit self, set: Str, action: Action) {
   // An entry that's refused changes nothing, and no entry touches another set.
@@ -55,6 +66,44 @@ pub fn Ledger.apply(edit self, set: Str, action: Action) {
 
   claim if action is :check_out(_) and (old @loans).has(set) { fails }
 
+  // Nobody comes to answer for a reel except by checking it out, or by confirming a handover to
+  // them.
+  claim every part: Text {
+    if @holder_of(set, part) is some(holder) and (old self).holder_of(set, part) != holder {
+      match action {
+        :check_out(taker) => taker == holder and (old self).holder_of(set, part) is none
+        :confirm(parts, taker) => taker == holder
+          and parts.covers(part)
+          and (old self).recipient_of(set, part) == holder.borrower
+        else => false
+      }
+    }
+  }
+
+  // A handover that's waiting was begun by the reel's present holder.
+  claim every part: Text {
+    if @recipient_of(set, part) is some(recipient) {
+      @holder_of(set, part) == (old self).holder_of(set, part)
+        and ((old self).recipient_of(set, part) == recipient
+          or action is :hand_over(parts, giver, to)
+            and to == recipient
+            and parts.covers(part)
+            and @holder_of(set, part)?.borrower == giver)
+    }
+  }
+
+  // A checkout, a confirmation or a return that's accepted moves every reel that it's about.
+  claim if succeeds and @catalog.sets.get(set) is some(reels) {
+    every part in reels.parts {
+      match action {
+        :check_out(taker) => @holder_of(set, part) == taker
+        :confirm(parts, taker) => if parts.covers(part) { @holder_of(set, part) == taker }
+        :bring_back(parts) => if parts.covers(part) { @holder_of(set, part) is none }
+        else => true
+      }
+    }
+  }
+
   loan = @loan_after(set, action)
   if loan.out.is_empty() { @loans.swap_remove(set) } else { @loans[set] = loan }
 }
@@ -70,6 +119,9 @@ fn Ledger.loan_after(self, set: Str, action: Action) -> Loan {
 
   match action {
     :check_out(_) => fail Refusal.still_outstanding
+    :hand_over(parts, giver, recipient) => loan.hand_over(parts.names(reels), giver, recipient)
+    :confirm(parts, recipient) => loan.confirm(parts.names(reels), recipient)
+    :cancel_handover(parts) => loan.cancel_handover(parts.names(reels))
     :bring_back(parts) => loan.take_back(parts.names(reels))
   }
 
@@ -80,7 +132,16 @@ fn Ledger.check_names(self, set: Str, action: Action) {
   if not @catalog.sets.has(set) { fail Unknown.set(set) }
   match action {
     :check_out(holder) => @check_holder(holder)
-    :bring_back(parts) => @check_parts(set, parts)
+    :hand_over(parts, giver, recipient) => {
+      @check_parts(set, parts)
+      @check_borrower(giver)
+      @check_borrower(recipient)
+    }
+    :confirm(parts, recipient) => {
+      @check_parts(set, parts)
+      @check_holder(recipient)
+    }
+    :cancel_handover(parts) | :bring_back(parts) => @check_parts(set, parts)
   }
 }
 

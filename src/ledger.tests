@@ -1,4 +1,4 @@
-import ./sample { ann, bob, day, moon_with_ann, new_ledger }
+import ./sample { ann, bob, cat, day, moon_with_ann, new_ledger }
 
 test "a checkout lends every part, for the set's period" {
   ledger = moon_with_ann()
@@ -44,4 +44,43 @@ test "time doesn't run backward, or past the end of the calendar" {
   expect ledger.advance_to(day(-1)) fails OutOfOrder { .. }
   ledger.advance_to(Date { year: 9999, month: 12, day: 22 })
   expect ledger.apply("moon", :check_out(ann)) fails Refusal.past_calendar
+}
+
+test "the holder changes only when the recipient confirms" {
+  var ledger = moon_with_ann()
+  ledger.advance_to(day(4))
+  ledger.apply("moon", :hand_over(:only(["1", "2"]), "ann", "bob"))
+  expect ledger.holder_of("moon", "2") == ann
+  expect ledger.apply("moon", :confirm(:only(["2"]), cat)) fails Refusal.offered_to("2", "bob")
+  expect ledger.apply("moon", :confirm(:all, bob)) fails Refusal.not_offered("3")
+
+  ledger.apply("moon", :confirm(:only(["2"]), bob))
+  expect ledger.holder_of("moon", "2") == bob
+  expect ledger.holder_of("moon", each("1", "3")) == ann
+  expect ledger.loans["moon"].due == day(10)
+}
+
+test "only the holder can hand a reel over, and to one other person at a time" {
+  var ledger = moon_with_ann()
+  expect ledger.apply("moon", :hand_over(:all, "ann", "ann")) fails Refusal.handover_to_self
+  expect ledger.apply("moon", :hand_over(:all, "ann", "zed")) fails Unknown.borrower("zed")
+  ledger.apply("moon", :hand_over(:all, "ann", "bob"))
+  expect ledger.apply("moon", :hand_over(:all, "bob", "cat")) fails Refusal.held_by("1", "ann")
+  expect ledger.apply("moon", :hand_over(:all, "ann", "cat")) fails Refusal.offered_to("1", "bob")
+}
+
+test "a canceled handover can't be confirmed" {
+  var ledger = moon_with_ann()
+  expect ledger.apply("moon", :cancel_handover(:all)) fails Refusal.not_offered("1")
+  ledger.apply("moon", :hand_over(:all, "ann", "bob"))
+  ledger.apply("moon", :cancel_handover(:all))
+  expect ledger.apply("moon", :confirm(:all, bob)) fails Refusal.not_offered("1")
+}
+
+test "a handover doesn't outlast its loan" {
+  var ledger = moon_with_ann()
+  ledger.apply("moon", :hand_over(:all, "ann", "bob"))
+  ledger.apply("moon", :bring_back(:all))
+  ledger.apply("moon", :check_out(cat))
+  expect ledger.apply("moon", :confirm(:all, bob)) fails Refusal.not_offered("1")
 }

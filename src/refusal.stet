@@ -19,7 +19,15 @@ Unknown is Shown {
 }
 
 // The entry makes sense, but the archive's rules don't allow it.
-pub type Refusal = still_outstanding | not_on_loan | already_back(part: Text) | past_calendar
+pub type Refusal =
+  | still_outstanding
+  | not_on_loan
+  | already_back(part: Text)
+  | held_by(part: Text, borrower: Text)
+  | handover_to_self
+  | offered_to(part: Text, borrower: Text)
+  | not_offered(part: Text)
+  | past_calendar
 
 Refusal is Shown {
   fn text(self) -> Text {
@@ -27,6 +35,10 @@ Refusal is Shown {
       :still_outstanding => "the set is still outstanding"
       :not_on_loan => "the set isn't on loan"
       :already_back(part) => "part {part} is already back"
+      :held_by(part, borrower) => "{borrower} answers for part {part}"
+      :handover_to_self => "nobody can hand a reel to themselves"
+      :offered_to(part, borrower) => "part {part} is waiting for {borrower} to confirm"
+      :not_offered(part) => "no handover of part {part} is waiting"
       :past_calendar => "it would be due after the year 9999"
     }
   }
