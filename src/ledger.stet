@@ -1,7 +1,7 @@
 // The state of the archive's loans on one day. `apply` is the only way to change a loan.
 import time { Date }
 import ./catalog { Catalog, Holder, PartNames, ReelSet }
-import ./loan { Loan }
+import ./loan { Loan, Renewal }
 import ./refusal { Refusal, Unknown }
 
 // Which reels of a set an action is about. `all` means every part that the catalog lists, and not
@@ -13,6 +13,8 @@ pub type Action =
   | hand_over(Parts, giver: Text, recipient: Text)
   | confirm(Parts, Holder)
   | cancel_handover(Parts)
+  | renew
+  | recall
   | bring_back(Parts)
 
 pub data OutOfOrder { date: Date, today: Date }
@@ -48,6 +50,9 @@ pub fn Ledger.recipient_of(self, set: Str, part: Str) -> Text? {
   loan = try @loans.get(set)
   (try loan.out.get(part)).offered_to
 }
+
+// Says whether a set could be renewed today. Returns none if it isn't on loan.
+pub fn Ledger.renewal(self, set: Str) -> Renewal? { (try @loans.get(set)).renewal(@today) }
 
 // Records something that happened to a set today.
 pub fn Ledger.apply(edit self, set: Str, action: Action) {
@@ -104,6 +109,20 @@ pub fn Ledger.apply(edit self, set: Str, action: Action) {
     }
   }
 
+  // Only a renewal makes a due date later. A recall lasts as long as the loan, and prevents that.
+  claim if (old @loans).get(set) is some(was) and @loans.get(set) is some(now) {
+    (now.due <= was.due or action is :renew)
+      and (if was.recalled_on is not none { now.recalled_on is not none })
+  }
+
+  claim if action is :recall and (old @loans).has(set) and @catalog.sets.has(set) {
+    succeeds and @loans.get(set) is some(now) and now.recalled_on is not none
+  }
+
+  claim if action is :renew and (old @loans).get(set) is some(was) and was.recalled_on is not none {
+    fails
+  }
+
   loan = @loan_after(set, action)
   if loan.out.is_empty() { @loans.swap_remove(set) } else { @loans[set] = loan }
 }
@@ -122,6 +141,8 @@ fn Ledger.loan_after(self, set: Str, action: Action) -> Loan {
     :hand_over(parts, giver, recipient) => loan.hand_over(parts.names(reels), giver, recipient)
     :confirm(parts, recipient) => loan.confirm(parts.names(reels), recipient)
     :cancel_handover(parts) => loan.cancel_handover(parts.names(reels))
+    :renew => loan.renew(@today)
+    :recall => loan.recall(@today, @catalog.policy.recall_notice)
     :bring_back(parts) => loan.take_back(parts.names(reels))
   }
 
@@ -141,6 +162,7 @@ fn Ledger.check_names(self, set: Str, action: Action) {
       @check_parts(set, parts)
       @check_holder(recipient)
     }
+    :renew | :recall => {}
     :cancel_handover(parts) | :bring_back(parts) => @check_parts(set, parts)
   }
 }

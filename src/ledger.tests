@@ -84,3 +84,52 @@ test "a handover doesn't outlast its loan" {
   ledger.apply("moon", :check_out(cat))
   expect ledger.apply("moon", :confirm(:all, bob)) fails Refusal.not_offered("1")
 }
+
+test "a recall leaves two days, unless the set is due sooner" {
+  (recalled, due) = each((0, 2), (7, 9), (8, 10), (9, 10), (10, 10), (50, 10))
+  var ledger = moon_with_ann()
+  ledger.advance_to(day(recalled))
+  ledger.apply("moon", :recall)
+  expect ledger.loans["moon"].due == day(due)
+
+  ledger.advance_to(each(day(recalled + 1), Date { year: 9999, month: 12, day: 31 }))
+  ledger.apply("moon", :recall)
+  expect ledger.loans["moon"].due == day(due)
+  expect ledger.loans["moon"].recalled_on == day(recalled)
+}
+
+test "a recall prevents renewal, whoever has the set, until its next loan" {
+  var ledger = moon_with_ann()
+  ledger.apply("moon", :recall)
+  ledger.apply("moon", :hand_over(:all, "ann", "bob"))
+  ledger.apply("moon", :confirm(:all, bob))
+  expect ledger.apply("moon", :renew) fails Refusal.not_renewable([:recalled(_)])
+
+  ledger.apply("moon", :bring_back(:all))
+  expect ledger.renewal("moon") is none
+  ledger.apply("moon", :check_out(cat))
+  expect ledger.renewal("moon") == :granted(day(20))
+}
+
+test "a renewal adds a period to the due date, and can be had on that date" {
+  var ledger = moon_with_ann()
+  ledger.advance_to(day(each(0, 10)))
+  ledger.apply("moon", :renew)
+  expect ledger.loans["moon"].due == day(20)
+}
+
+test "a refused renewal gives every reason" {
+  var ledger = moon_with_ann()
+  ledger.apply("moon", :renew)
+  ledger.apply("moon", :renew)
+  ledger.advance_to(day(31))
+  ledger.apply("moon", :recall)
+  expect ledger.renewal("moon") == :refused([:recalled(day(31)), :overdue(1), :no_renewals_left(2)])
+}
+
+test "a renewal can't run past the end of the calendar" {
+  var ledger = new_ledger()
+  ledger.advance_to(Date { year: 9999, month: 12, day: 21 })
+  ledger.apply("moon", :check_out(ann))
+  expect ledger.renewal("moon") == :refused([:past_calendar])
+}

@@ -1,7 +1,7 @@
 // One loan of one set. Its reels share a due date, and each has its own holder.
 import time { Date }
-import ./catalog { Holder, ReelSet, Terms }
-import ./refusal { Refusal }
+import ./catalog { Count, Holder, ReelSet, Terms }
+import ./refusal { Obstacle, Refusal }
 
 // The state of a reel that's out.
 pub data Custody {
@@ -12,8 +12,12 @@ pub data Custody {
 pub type Loan {
   pub readonly terms: Terms,
   pub readonly due: Date,
+  pub readonly renewals: Count = 0,
+  pub readonly recalled_on: Date? = none,
   pub readonly out: Map<Text, Custody>,  // by part, for the parts that aren't back yet
 }
+
+pub type Renewal = granted(until: Date) | refused(List<Obstacle>)
 
 pub fn Loan.new(set: ReelSet, holder: Holder, today: Date) -> Loan {
   claim if succeeds { time.days_between(today, result.due) == set.terms.days }
@@ -31,6 +35,9 @@ pub fn Loan.new(set: ReelSet, holder: Holder, today: Date) -> Loan {
 
 // Returns none if the part isn't out.
 pub fn Loan.holder_of(self, part: Str) -> Holder? { @out.get(part)?.holder }
+
+// This is 0 on the due date, and negative before it.
+pub fn Loan.days_late(self, today: Date) -> Int { time.days_between(@due, today) }
 
 pub fn Loan.hand_over(edit self, parts: [Text], giver: Str, recipient: Str) {
   claim if succeeds {
@@ -77,6 +84,46 @@ pub fn Loan.cancel_handover(edit self, parts: [Text]) {
   }
 
   @update(parts, custody => Custody { ..custody, offered_to: none })
+}
+
+pub fn Loan.recall(edit self, today: Date, notice: Count) {
+  claim time.days_between(today, @due) == min(time.days_between(today, old @due), notice)
+  claim @due <= old @due and @recalled_on is not none
+  claim identical(@out, old @out)
+
+  if @recalled_on is none { @recalled_on = today }
+  if days_after(today, notice) is some(deadline) {
+    proof time.epoch_day_is_monotonic(deadline, @due)
+    if deadline < @due { @due = deadline }
+  }
+}
+
+// Says what asking for a renewal today would lead to. A refusal gives every reason.
+pub fn Loan.renewal(self, today: Date) -> Renewal {
+  claim (result is :granted(_))
+    == (@recalled_on is none
+      and time.days_between(today, @due) >= 0
+      and @renewals < @terms.renewals
+      and @due.plus_days(@terms.days) is not none)
+  claim if result is :granted(until) { time.days_between(@due, until) == @terms.days }
+  claim if result is :refused(reasons) { not reasons.is_empty() }
+
+  var obstacles = List<Obstacle>()
+  if @recalled_on is some(date) { obstacles.push(:recalled(date)) }
+  if @days_late(today) > 0 { obstacles.push(:overdue(@days_late(today))) }
+  if @renewals >= @terms.renewals { obstacles.push(:no_renewals_left(@terms.renewals)) }
+  until = days_after(@due, @terms.days) else return :refused(obstacles + [:past_calendar])
+  if obstacles.is_empty() { :granted(until) } else { :refused(obstacles) }
+}
+
+pub fn Loan.renew(edit self, today: Date) {
+  match @renewal(today) {
+    :refused(obstacles) => fail Refusal.not_renewable(obstacles)
+    :granted(until) => {
+      @due = until
+      @renewals += 1
+    }
+  }
 }
 
 pub fn Loan.take_back(edit self, parts: [Text]) {

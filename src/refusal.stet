@@ -1,4 +1,5 @@
 // The reasons that an entry in the log can't take effect.
+import time { Date }
 
 // The entry names something that isn't in the catalog, so it was written down wrongly.
 pub type Unknown =
@@ -28,6 +29,7 @@ pub type Refusal =
   | offered_to(part: Text, borrower: Text)
   | not_offered(part: Text)
   | past_calendar
+  | not_renewable(List<Obstacle>)
 
 Refusal is Shown {
   fn text(self) -> Text {
@@ -40,6 +42,26 @@ Refusal is Shown {
       :offered_to(part, borrower) => "part {part} is waiting for {borrower} to confirm"
       :not_offered(part) => "no handover of part {part} is waiting"
       :past_calendar => "it would be due after the year 9999"
+      :not_renewable(obstacles) => obstacles.map(obstacle => "{obstacle}").join("; ")
+    }
+  }
+}
+
+// Something that prevents a renewal.
+pub type Obstacle =
+  | recalled(on: Date)
+  | overdue(days: Int)
+  | no_renewals_left(allowed: Int)
+  | past_calendar
+
+Obstacle is Shown {
+  fn text(self) -> Text {
+    match self {
+      :recalled(on) => "it was recalled on {on}"
+      :overdue(days) => "it's {days.with_noun("day")} late"
+      :no_renewals_left(0) => "its format and rarity allow no renewals"
+      :no_renewals_left(allowed) => "it has had its {allowed.with_noun("renewal")}"
+      :past_calendar => "{Refusal.past_calendar}"
     }
   }
 }
