@@ -16,6 +16,7 @@ pub type Action =
   | renew
   | recall
   | bring_back(Parts)
+  | settle(Parts)
 
 pub data OutOfOrder { date: Date, today: Date }
 
@@ -136,14 +137,18 @@ fn Ledger.loan_after(self, set: Str, action: Action) -> Loan {
     return Loan(reels, holder, @today)
   }
 
+  is_lost = loan.stage(@today, @catalog.policy) is :lost
   match action {
     :check_out(_) => fail Refusal.still_outstanding
+    :hand_over(_, _, _) | :confirm(_, _) if is_lost => fail Refusal.declared_lost
+    :settle(_) if not is_lost => fail Refusal.not_lost
     :hand_over(parts, giver, recipient) => loan.hand_over(parts.names(reels), giver, recipient)
     :confirm(parts, recipient) => loan.confirm(parts.names(reels), recipient)
     :cancel_handover(parts) => loan.cancel_handover(parts.names(reels))
     :renew => loan.renew(@today)
     :recall => loan.recall(@today, @catalog.policy.recall_notice)
     :bring_back(parts) => loan.take_back(parts.names(reels))
+    :settle(parts) => loan.settle(parts.names(reels))
   }
 
   loan
@@ -163,7 +168,7 @@ fn Ledger.check_names(self, set: Str, action: Action) {
       @check_holder(recipient)
     }
     :renew | :recall => {}
-    :cancel_handover(parts) | :bring_back(parts) => @check_parts(set, parts)
+    :cancel_handover(parts) | :bring_back(parts) | :settle(parts) => @check_parts(set, parts)
   }
 }
 

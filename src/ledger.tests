@@ -133,3 +133,24 @@ test "a renewal can't run past the end of the calendar" {
   ledger.apply("moon", :check_out(ann))
   expect ledger.renewal("moon") == :refused([:past_calendar])
 }
+
+test "a lost reel can be brought back, but not passed on" {
+  var ledger = moon_with_ann()
+  ledger.advance_to(day(39))
+  ledger.apply("moon", :hand_over(:only(["1"]), "ann", "bob"))
+  ledger.advance_to(day(40))
+  expect ledger.apply("moon", :confirm(:only(["1"]), bob)) fails Refusal.declared_lost
+  expect ledger.apply("moon", :hand_over(:only(["2"]), "ann", "bob")) fails Refusal.declared_lost
+  ledger.apply("moon", :bring_back(:all))
+  expect ledger.loans.is_empty()
+}
+
+test "only a loss can be settled, and its set stays outstanding" {
+  var ledger = moon_with_ann()
+  ledger.advance_to(day(39))
+  expect ledger.apply("moon", :settle(:all)) fails Refusal.not_lost
+  ledger.advance_to(day(40))
+  ledger.apply("moon", :settle(:all))
+  expect ledger.holder_of("moon", "1") == ann
+  expect ledger.apply("moon", :check_out(bob)) fails Refusal.still_outstanding
+}

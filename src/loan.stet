@@ -1,12 +1,14 @@
 // One loan of one set. Its reels share a due date, and each has its own holder.
 import time { Date }
-import ./catalog { Count, Holder, ReelSet, Terms }
+import ./catalog { Count, Holder, Policy, ReelSet, Terms }
 import ./refusal { Obstacle, Refusal }
+import ./stage { Stage }
 
 // The state of a reel that's out.
 pub data Custody {
   holder: Holder,
   offered_to: Text? = none,  // the borrower who has yet to confirm a handover
+  is_settled: Bool = false,  // it's lost, and the librarians no longer hold that against anyone
 }
 
 pub type Loan {
@@ -38,6 +40,10 @@ pub fn Loan.holder_of(self, part: Str) -> Holder? { @out.get(part)?.holder }
 
 // This is 0 on the due date, and negative before it.
 pub fn Loan.days_late(self, today: Date) -> Int { time.days_between(@due, today) }
+
+pub fn Loan.stage(self, today: Date, policy: Policy) -> Stage {
+  Stage.after(@days_late(today), policy)
+}
 
 pub fn Loan.hand_over(edit self, parts: [Text], giver: Str, recipient: Str) {
   claim if succeeds {
@@ -124,6 +130,15 @@ pub fn Loan.renew(edit self, today: Date) {
       @renewals += 1
     }
   }
+}
+
+pub fn Loan.settle(edit self, parts: [Text]) {
+  claim if succeeds {
+    @is_update_of(old self, parts, was => Custody { ..was, is_settled: true })
+  }
+
+  for part in parts { _ = @custody_of(part) }
+  @update(parts, custody => Custody { ..custody, is_settled: true })
 }
 
 pub fn Loan.take_back(edit self, parts: [Text]) {

@@ -28,6 +28,8 @@ pub type Refusal =
   | handover_to_self
   | offered_to(part: Text, borrower: Text)
   | not_offered(part: Text)
+  | declared_lost
+  | not_lost
   | past_calendar
   | not_renewable(List<Obstacle>)
 
@@ -41,6 +43,8 @@ Refusal is Shown {
       :handover_to_self => "nobody can hand a reel to themselves"
       :offered_to(part, borrower) => "part {part} is waiting for {borrower} to confirm"
       :not_offered(part) => "no handover of part {part} is waiting"
+      :declared_lost => "a reel that's been declared lost can only go back to the archive"
+      :not_lost => "the set hasn't been declared lost"
       :past_calendar => "it would be due after the year 9999"
       :not_renewable(obstacles) => obstacles.map(obstacle => "{obstacle}").join("; ")
     }
