@@ -1,8 +1,10 @@
 // The state of the archive's loans on one day. `apply` is the only way to change a loan.
 import time { Date }
+import ./blocks
 import ./catalog { Catalog, Holder, PartNames, ReelSet }
 import ./loan { Loan, Renewal }
-import ./refusal { Refusal, Unknown }
+import ./party { Party }
+import ./refusal { Block, Refusal, Unknown }
 
 // Which reels of a set an action is about. `all` means every part that the catalog lists, and not
 // just those that are out, so that a careless entry is refused and not guessed at.
@@ -53,7 +55,17 @@ pub fn Ledger.recipient_of(self, set: Str, part: Str) -> Text? {
 }
 
 // Says whether a set could be renewed today. Returns none if it isn't on loan.
-pub fn Ledger.renewal(self, set: Str) -> Renewal? { (try @loans.get(set)).renewal(@today) }
+pub fn Ledger.renewal(self, set: Str) -> Renewal? {
+  loan = try @loans.get(set)
+  loan.renewal(@today, @blocks_on_any(loan.parties().keys()))
+}
+
+// Returns every reason that a borrower or a production may not borrow more today.
+pub fn Ledger.blocks_on(self, party: Party) -> List<Block> {
+  claim result.is_empty() == not @is_blocked(party)
+
+  blocks.find(party, @loans, @today, @catalog.policy)
+}
 
 // Records something that happened to a set today.
 pub fn Ledger.apply(edit self, set: Str, action: Action) {
@@ -124,6 +136,17 @@ pub fn Ledger.apply(edit self, set: Str, action: Action) {
     fails
   }
 
+  // Nobody who's blocked gets another reel or more time.
+  claim if succeeds and action is :check_out(taker) | :confirm(_, taker) {
+    (old self).may_borrow(taker)
+  }
+
+  claim if succeeds and action is :renew {
+    every part: Text {
+      if (old self).holder_of(set, part) is some(holder) { (old self).may_borrow(holder) }
+    }
+  }
+
   loan = @loan_after(set, action)
   if loan.out.is_empty() { @loans.swap_remove(set) } else { @loans[set] = loan }
 }
@@ -134,6 +157,7 @@ fn Ledger.loan_after(self, set: Str, action: Action) -> Loan {
   reels = @catalog.sets[set]
   var loan = @loans.get(set) else {
     :check_out(holder) = action else fail Refusal.not_on_loan
+    @check_not_blocked(holder)
     return Loan(reels, holder, @today)
   }
 
@@ -143,15 +167,39 @@ fn Ledger.loan_after(self, set: Str, action: Action) -> Loan {
     :hand_over(_, _, _) | :confirm(_, _) if is_lost => fail Refusal.declared_lost
     :settle(_) if not is_lost => fail Refusal.not_lost
     :hand_over(parts, giver, recipient) => loan.hand_over(parts.names(reels), giver, recipient)
-    :confirm(parts, recipient) => loan.confirm(parts.names(reels), recipient)
+    :confirm(parts, recipient) => {
+      loan.confirm(parts.names(reels), recipient)
+      @check_not_blocked(recipient)
+    }
     :cancel_handover(parts) => loan.cancel_handover(parts.names(reels))
-    :renew => loan.renew(@today)
+    :renew => loan.renew(@today, @blocks_on_any(loan.parties().keys()))
     :recall => loan.recall(@today, @catalog.policy.recall_notice)
     :bring_back(parts) => loan.take_back(parts.names(reels))
     :settle(parts) => loan.settle(parts.names(reels))
   }
 
   loan
+}
+
+fn Ledger.check_not_blocked(self, holder: Holder) {
+  claim succeeds == @may_borrow(holder)
+
+  found = @blocks_on_any(Party.both_of(holder))
+  if not found.is_empty() { fail Refusal.blocked(found) }
+}
+
+fn Ledger.blocks_on_any(self, parties: [Party]) -> List<Block> {
+  claim result.is_empty() == every party in parties { not @is_blocked(party) }
+
+  parties.flat_map(party => @blocks_on(party))
+}
+
+spec fn Ledger.is_blocked(self, party: Party) -> Bool {
+  blocks.is_blocked(party, @loans, @today, @catalog.policy)
+}
+
+spec fn Ledger.may_borrow(self, holder: Holder) -> Bool {
+  not @is_blocked(:borrower(holder.borrower)) and not @is_blocked(:production(holder.production))
 }
 
 fn Ledger.check_names(self, set: Str, action: Action) {

@@ -124,7 +124,9 @@ test "a refused renewal gives every reason" {
   ledger.apply("moon", :renew)
   ledger.advance_to(day(31))
   ledger.apply("moon", :recall)
-  expect ledger.renewal("moon") == :refused([:recalled(day(31)), :overdue(1), :no_renewals_left(2)])
+  block = Block { party: :borrower("ann"), cause: :ignored_recall("moon") }
+  expect ledger.renewal("moon")
+    == :refused([:recalled(day(31)), :overdue(1), :no_renewals_left(2), :blocked(block)])
 }
 
 test "a renewal can't run past the end of the calendar" {

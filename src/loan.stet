@@ -1,7 +1,8 @@
 // One loan of one set. Its reels share a due date, and each has its own holder.
 import time { Date }
 import ./catalog { Count, Holder, Policy, ReelSet, Terms }
-import ./refusal { Obstacle, Refusal }
+import ./party { Party }
+import ./refusal { Block, Obstacle, Refusal }
 import ./stage { Stage }
 
 // The state of a reel that's out.
@@ -37,6 +38,27 @@ pub fn Loan.new(set: ReelSet, holder: Holder, today: Date) -> Loan {
 
 // Returns none if the part isn't out.
 pub fn Loan.holder_of(self, part: Str) -> Holder? { @out.get(part)?.holder }
+
+pub fn Loan.counts_against(self, party: Party) -> Bool {
+  claim result == any _, custody in @out {
+    not custody.is_settled
+      and (party == :borrower(custody.holder.borrower)
+        or party == :production(custody.holder.production))
+  }
+
+  @out.any((_, custody) => not custody.is_settled and party.is_one_of(custody.holder))
+}
+
+// Returns the borrowers and productions that have a part.
+pub fn Loan.parties(self) -> Set<Party> {
+  claim every party: Party {
+    result.has(party) == any _, custody in @out { party.is_one_of(custody.holder) }
+  }
+
+  var parties = Set<Party>()
+  for _, custody in @out { parties.extend(Party.both_of(custody.holder)) }
+  parties
+}
 
 // This is 0 on the due date, and negative before it.
 pub fn Loan.days_late(self, today: Date) -> Int { time.days_between(@due, today) }
@@ -104,10 +126,12 @@ pub fn Loan.recall(edit self, today: Date, notice: Count) {
   }
 }
 
-// Says what asking for a renewal today would lead to. A refusal gives every reason.
-pub fn Loan.renewal(self, today: Date) -> Renewal {
+// Says what asking for a renewal today would lead to. A refusal gives every reason, including
+// the `blocks` that are on its parties.
+pub fn Loan.renewal(self, today: Date, blocks: [Block]) -> Renewal {
   claim (result is :granted(_))
-    == (@recalled_on is none
+    == (blocks.is_empty()
+      and @recalled_on is none
       and time.days_between(today, @due) >= 0
       and @renewals < @terms.renewals
       and @due.plus_days(@terms.days) is not none)
@@ -118,12 +142,13 @@ pub fn Loan.renewal(self, today: Date) -> Renewal {
   if @recalled_on is some(date) { obstacles.push(:recalled(date)) }
   if @days_late(today) > 0 { obstacles.push(:overdue(@days_late(today))) }
   if @renewals >= @terms.renewals { obstacles.push(:no_renewals_left(@terms.renewals)) }
+  obstacles.append(blocks.map(block => Obstacle.blocked(block)))
   until = days_after(@due, @terms.days) else return :refused(obstacles + [:past_calendar])
   if obstacles.is_empty() { :granted(until) } else { :refused(obstacles) }
 }
 
-pub fn Loan.renew(edit self, today: Date) {
-  match @renewal(today) {
+pub fn Loan.renew(edit self, today: Date, blocks: [Block]) {
+  match @renewal(today, blocks) {
     :refused(obstacles) => fail Refusal.not_renewable(obstacles)
     :granted(until) => {
       @due = until

@@ -1,5 +1,6 @@
 // The reasons that an entry in the log can't take effect.
 import time { Date }
+import ./party { Party }
 
 // The entry names something that isn't in the catalog, so it was written down wrongly.
 pub type Unknown =
@@ -30,6 +31,7 @@ pub type Refusal =
   | not_offered(part: Text)
   | declared_lost
   | not_lost
+  | blocked(List<Block>)
   | past_calendar
   | not_renewable(List<Obstacle>)
 
@@ -46,6 +48,7 @@ Refusal is Shown {
       :declared_lost => "a reel that's been declared lost can only go back to the archive"
       :not_lost => "the set hasn't been declared lost"
       :past_calendar => "it would be due after the year 9999"
+      :blocked(blocks) => blocks.map(block => "{block}").join("; ")
       :not_renewable(obstacles) => obstacles.map(obstacle => "{obstacle}").join("; ")
     }
   }
@@ -56,6 +59,7 @@ pub type Obstacle =
   | recalled(on: Date)
   | overdue(days: Int)
   | no_renewals_left(allowed: Int)
+  | blocked(Block)
   | past_calendar
 
 Obstacle is Shown {
@@ -65,7 +69,31 @@ Obstacle is Shown {
       :overdue(days) => "it's {days.with_noun("day")} late"
       :no_renewals_left(0) => "its format and rarity allow no renewals"
       :no_renewals_left(allowed) => "it has had its {allowed.with_noun("renewal")}"
+      :blocked(block) => "{block}"
       :past_calendar => "{Refusal.past_calendar}"
+    }
+  }
+}
+
+pub data Block { party: Party, cause: Cause }
+
+Block is Shown {
+  fn text(self) -> Text { "{@party} is blocked ({@cause})" }
+}
+
+pub type Cause =
+  | lost(set: Text)
+  | final_notice(set: Text)
+  | ignored_recall(set: Text)
+  | late_sets(count: Int)
+
+Cause is Shown {
+  fn text(self) -> Text {
+    match self {
+      :lost(set) => "{set} is declared lost"
+      :final_notice(set) => "{set} is at final notice"
+      :ignored_recall(set) => "{set} is recalled and late"
+      :late_sets(count) => count.with_noun("set is late", "sets are late")
     }
   }
 }
