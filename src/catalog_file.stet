@@ -1,0 +1,98 @@
+// Reads a catalog from text.
+import ./catalog { Catalog, CatalogError, Count, Kind, PartNames, Policy, Positive, Terms }
+import ./lines { BadLine, Malformed }
+
+const forms: [Str] = [
+  "period FORMAT RARITY N days N renewals",
+  "set NAME FORMAT RARITY [parts PART...]",
+  "borrower NAME on PRODUCTION...",
+  "policy recall-notice|final-notice|lost|late-sets N",
+]
+
+// The policy's numbers may come in any order, so they're only compared once all have been read.
+type PolicyLines {
+  recall_notice: Count? = none,
+  final_notice: Positive? = none,
+  lost: Positive? = none,
+  late_sets: Positive? = none,
+}
+
+pub fn parse(text: Str) -> Catalog {
+  var catalog = Catalog(), policy = PolicyLines {}, last_stage_line = 0
+  lines.for_each(text, (number, words) => {
+    if words is ["policy", "final-notice" | "lost", _] { last_stage_line = number }
+    add_line(edit catalog, edit policy, words) catch CatalogError(e) {
+      fail Malformed { problem: "{e}" }
+    }
+  })
+
+  catalog.policy = policy.finish() catch e {
+    fail BadLine { number: last_stage_line, problem: e.problem }
+  }
+
+  catalog
+}
+
+fn add_line(edit catalog: Catalog, edit policy: PolicyLines, words: [Str]) {
+  match words {
+    ["period", format, rarity, days, "days" | "day", renewals, "renewals" | "renewal"] => {
+      terms = Terms { days: parse_positive(days), renewals: parse_count(renewals) }
+      catalog.add_period(Kind { format, rarity }, terms)
+    }
+    ["set", name, format, rarity] =>
+      catalog.add_set(parse_name(name), Kind { format, rarity }, ["1"])
+    ["set", name, format, rarity, "parts", _, ..] => {
+      parts: PartNames = words[5..].map(part => parse_name(part))
+      catalog.add_set(parse_name(name), Kind { format, rarity }, parts)
+    }
+    ["borrower", name, "on", _, ..] => catalog.add_borrower(name, words[3..].map(word => copy word))
+    ["policy", "recall-notice", days] => set_once(edit policy.recall_notice, parse_count(days))
+    ["policy", "final-notice", days] => set_once(edit policy.final_notice, parse_positive(days))
+    ["policy", "lost", days] => set_once(edit policy.lost, parse_positive(days))
+    ["policy", "late-sets", count] => set_once(edit policy.late_sets, parse_positive(count))
+    else => fail lines.unexpected(words.first(), forms)
+  }
+}
+
+fn set_once<T>(edit setting: T?, take value: T) {
+  if setting is not none {
+    fail Malformed { problem: "that policy has already been given" }
+  }
+
+  setting = value
+}
+
+fn PolicyLines.finish(self) -> Policy {
+  usual = Policy {}
+  final_notice = @final_notice else usual.final_notice
+  lost = @lost else usual.lost
+  if final_notice >= lost {
+    fail Malformed { problem: "final-notice ({final_notice}) has to be less than lost ({lost})" }
+  }
+
+  Policy {
+    recall_notice: @recall_notice else usual.recall_notice,
+    final_notice,
+    lost,
+    late_sets: @late_sets else usual.late_sets,
+  }
+}
+
+// The log writes reels as SET/PART,PART, so it couldn't name a set or a part that had those marks.
+fn parse_name(word: Str) -> Text {
+  if word.has('/') or word.has(',') {
+    fail Malformed { problem: "{word} has a slash or a comma in it" }
+  }
+
+  word
+}
+
+fn parse_count(word: Str) -> Count {
+  if word.to_int() is some(number) and number >= 0 { return number }
+  fail Malformed { problem: "expected a number, 0 or more, but found {word}" }
+}
+
+fn parse_positive(word: Str) -> Positive {
+  if word.to_int() is some(number) and number >= 1 { return number }
+  fail Malformed { problem: "expected a number, 1 or more, but found {word}" }
+}

@@ -1,0 +1,48 @@
+fn problem_in(text: Str) -> Text {
+  _ = parse(text) catch e { return "{e}" }
+  "none"
+}
+
+test "every kind of line is read" {
+  catalog = parse("""
+    # A comment
+    period film rare 7 days 1 renewal
+
+    set moon film rare parts picture sound
+    set   jazz   film rare
+    borrower ann on news arts
+    policy lost 5
+    policy final-notice 4
+    policy recall-notice 0
+    policy late-sets 9
+    """)
+
+  expect catalog.sets["moon"].terms == Terms { days: 7, renewals: 1 }
+  expect catalog.sets["moon"].parts == ["picture", "sound"]
+  expect catalog.sets["jazz"].parts == ["1"]
+  expect catalog.productions_of["ann"] == ["news", "arts"]
+  expect catalog.policy == Policy { recall_notice: 0, final_notice: 4, lost: 5, late_sets: 9 }
+}
+
+test "a policy that isn't given has its usual value" {
+  expect parse("").policy == Policy { recall_notice: 2, final_notice: 14, lost: 30, late_sets: 3 }
+}
+
+test "a byte-order mark and CR LF are accepted" {
+  expect parse("\u{feff}policy lost 60\r\n").policy.lost == 60
+}
+
+test "a mistake is reported with its line" {
+  expect problem_in("\nborrower ann on") == "line 2: expected `borrower NAME on PRODUCTION...`"
+  expect problem_in("set moon film rare") == "line 1: no period has been given for rare film"
+  expect problem_in("set a/b film rare") == "line 1: a/b has a slash or a comma in it"
+  expect problem_in("set a film rare parts 1,2") == "line 1: 1,2 has a slash or a comma in it"
+  expect problem_in("period a b 0 days 0 renewals")
+    == "line 1: expected a number, 1 or more, but found 0"
+  expect problem_in("policy recall-notice -1")
+    == "line 1: expected a number, 0 or more, but found -1"
+  expect problem_in("policy lost 40\npolicy lost 50")
+    == "line 2: that policy has already been given"
+  expect problem_in("policy lost 14") == "line 1: final-notice (14) has to be less than lost (14)"
+  expect problem_in("borrower a\u{1b}n on news") == "line 1: it has a control character"
+}
