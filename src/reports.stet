@@ -1,0 +1,118 @@
+// The tables that the command prints.
+import unicode
+import ./holdings { Holding }
+import ./ledger { Ledger }
+import ./log_file
+import ./party { Party }
+import ./replay { Outcome, Step }
+
+pub fn chase(ledger: Ledger) -> Text {
+  rows = holdings.to_chase(ledger).map(holding => holding_row(ledger, holding))
+  table("Chase list on {ledger.today}", holding_columns, rows)
+}
+
+pub fn loans(ledger: Ledger) -> Text {
+  rows = holdings.all(ledger).map(holding => holding_row(ledger, holding))
+  table("Reels out on {ledger.today}", holding_columns, rows)
+}
+
+pub fn renewals(ledger: Ledger) -> Text {
+  rows = ledger.loans.keys().sorted().map(set => renewal_row(ledger, set))
+  table("Renewals if asked for on {ledger.today}", ["SET", "DUE", "RENEWABLE"], rows)
+}
+
+pub fn borrowers(ledger: Ledger) -> Text {
+  productions_of = ledger.catalog.productions_of
+  people = productions_of.keys().sorted().map(name => borrower_row(ledger, name))
+  names = Set.of(productions_of.values().flat_map(list => list)).keys().sorted()
+  productions = names.map(name => production_row(ledger, name))
+  table("Borrowers on {ledger.today}", ["BORROWER", "MAY BORROW"], people)
+    + "\n"
+    + table("Productions on {ledger.today}", ["PRODUCTION", "MAY BORROW"], productions)
+}
+
+pub fn history(ledger: Ledger, steps: [Step]) -> Text {
+  table("History up to {ledger.today}", ["LINE", "ENTRY", "OUTCOME"], steps.map(history_row))
+}
+
+const holding_columns: List<Text> = ["REELS", "HOLDER", "PRODUCTION", "DUE", "STATUS"]
+
+fn holding_row(ledger: Ledger, holding: Holding) -> List<Text> {
+  is_whole = holding.parts.size == ledger.catalog.sets[holding.set].parts.size
+  reels = log_file.reels_text(holding.set, if is_whole { :all } else { :only(holding.parts) })
+  holder = holding.custody.holder
+  [
+    reels,
+    holder.borrower,
+    holder.production,
+    "{holding.due}",
+    status(holding, ledger.catalog.policy.lost),
+  ]
+}
+
+fn status(holding: Holding, lost_after: Int) -> Text {
+  var text = copy holding.stage.label
+  if holding.days_late > 0 { text += ", {holding.days_late.with_noun("day")} late" }
+  if holding.stage is :overdue | :final_notice {
+    text += ", lost in {(lost_after - holding.days_late).with_noun("day")}"
+  }
+
+  if holding.is_recalled { text = "RECALLED; {text}" }
+  if holding.custody.is_settled { text += "; settled" }
+  if holding.custody.offered_to is some(recipient) { text += "; {recipient} hasn't confirmed" }
+  text
+}
+
+fn renewal_row(ledger: Ledger, set: Str) -> List<Text> {
+  answer = match ledger.renewal(set) else panic("the set is on loan") {
+    :granted(until) => "yes, until {until}"
+    :refused(obstacles) => "no: " + obstacles.map(obstacle => "{obstacle}").join("; ")
+  }
+
+  [set, "{ledger.loans[set].due}", answer]
+}
+
+// Someone who isn't blocked can still only borrow for a production that isn't.
+fn borrower_row(ledger: Ledger, name: Str) -> List<Text> {
+  if why_blocked(ledger, :borrower(name)) is some(answer) { return [name, answer] }
+
+  open = ledger.catalog.productions_of[name].filter(
+    each => ledger.blocks_on(:production(each)).is_empty()
+  )
+  [
+    name,
+    if open.is_empty() {
+      "no: all of their productions are blocked"
+    } else {
+      "yes, for {open.join(", ")}"
+    },
+  ]
+}
+
+fn production_row(ledger: Ledger, name: Str) -> List<Text> {
+  [name, why_blocked(ledger, :production(name)) else "yes"]
+}
+
+fn why_blocked(ledger: Ledger, party: Party) -> Text? {
+  causes = ledger.blocks_on(party).map(block => "{block.cause}")
+  if causes.is_empty() { none } else { "no: " + causes.join("; ") }
+}
+
+fn history_row(step: Step) -> List<Text> {
+  ["{step.entry.line}", "{step.entry}", describe(step.outcome)]
+}
+
+fn describe(outcome: Outcome) -> Text {
+  match outcome {
+    :outstanding(due, parts_out) => "ok: {parts_out.with_noun("reel")} out, due {due}"
+    :all_back => "ok: all back"
+    :refused(refusal) => "refused: {refusal}"
+  }
+}
+
+fn table(title: Str, columns: List<Text>, take rows: List<List<Text>>) -> Text {
+  if rows.is_empty() { return "{title}: none\n" }
+
+  rows.insert(0, columns)
+  "{title}\n" + unicode.format_table(rows, [])
+}
