@@ -1,0 +1,165 @@
+// Compares the ledger with a slow, flat model that's written from the rules' words. The model has
+// one row for each reel, counts days as plain numbers, and calls nothing of the library's.
+import random
+import ./catalog { Holder }
+import ./holdings
+import ./ledger { Action, Ledger, Parts }
+import ./sample { ann, ann_for_arts, bob, cat, day, new_ledger }
+
+data Reel {
+  set: Text,
+  part: Text,
+  holder: Holder? = none,
+  offered_to: Text? = none,
+  due: Int = 0,
+  renewals: Int = 0,
+  is_recalled: Bool = false,
+  is_settled: Bool = false,
+}
+
+type Model { today: Int = 0, reels: List<Reel> }
+
+fn Model.new() -> Model {
+  moon = ["1", "2", "3"].map(part => Reel { set: "moon", part })
+  Model { reels: moon + ["derby", "jazz", "flood"].map(set => Reel { set, part: "1" }) }
+}
+
+fn Model.late_reels(self) -> List<Reel> {
+  @reels.filter(reel => reel.holder is not none and not reel.is_settled and @today > reel.due)
+}
+
+fn Model.blocks_borrower(self, name: Str) -> Bool {
+  @late_reels()
+    .any(reel => reel.holder?.borrower == name and (reel.is_recalled or @today >= reel.due + 14))
+}
+
+fn Model.blocks_production(self, name: Str) -> Bool {
+  late = @late_reels().filter(reel => reel.holder?.production == name)
+  late.any(reel => @is_lost(reel)) or Set.of(late.map(reel => reel.set)).size >= 3
+}
+
+fn Model.is_lost(self, reel: Reel) -> Bool { @today >= reel.due + 30 }
+
+fn Model.may_borrow(self, holder: Holder) -> Bool {
+  not @blocks_borrower(holder.borrower) and not @blocks_production(holder.production)
+}
+
+fn is_about(reel: Reel, set: Str, action: Action) -> Bool {
+  reel.set == set and match action {
+    :check_out(_) => true
+    :renew | :recall => reel.holder is not none
+    :hand_over(parts, _, _)
+      | :confirm(parts, _)
+      | :cancel_handover(parts)
+      | :bring_back(parts)
+      | :settle(parts) => if parts is :only(names) { names.has(reel.part) } else { true }
+  }
+}
+
+fn Model.allows(self, set: Str, action: Action) -> Bool {
+  reels = @reels.filter(reel => is_about(reel, set, action))
+  not reels.is_empty() and reels.all(reel => @allows_for(reel, action))
+}
+
+fn Model.allows_for(self, reel: Reel, action: Action) -> Bool {
+  holder = reel.holder else return action is :check_out(taker) and @may_borrow(taker)
+  match action {
+    :check_out(_) => false
+    :hand_over(_, giver, recipient) => giver == holder.borrower
+      and giver != recipient
+      and reel.offered_to is none
+      and not @is_lost(reel)
+    :confirm(_, taker) =>
+      reel.offered_to == taker.borrower and @may_borrow(taker) and not @is_lost(reel)
+    :cancel_handover(_) => reel.offered_to is not none
+    :renew =>
+      not reel.is_recalled and @today <= reel.due and reel.renewals < 2 and @may_borrow(holder)
+    :recall | :bring_back(_) => true
+    :settle(_) => @is_lost(reel)
+  }
+}
+
+fn Model.apply(edit self, set: Str, action: Action) {
+  for edit reel in @reels {
+    if not is_about(reel, set, action) { continue }
+    match action {
+      :check_out(taker) => reel = Reel { ..reel, holder: taker, due: @today + 10 }
+      :hand_over(_, _, recipient) => reel.offered_to = recipient
+      :confirm(_, taker) => reel = Reel { ..reel, holder: taker, offered_to: none }
+      :cancel_handover(_) => reel.offered_to = none
+      :renew => reel = Reel { ..reel, due: reel.due + 10, renewals: reel.renewals + 1 }
+      :recall => reel = Reel { ..reel, due: min(reel.due, @today + 2), is_recalled: true }
+      :bring_back(_) => reel = Reel { set: reel.set, part: reel.part }
+      :settle(_) => reel.is_settled = true
+    }
+  }
+}
+
+fn expect_agreement(ledger: Ledger, model: Model) {
+  chased = holdings.to_chase(ledger)
+  for reel in model.reels {
+    expect ledger.holder_of(reel.set, reel.part) == reel.holder
+    expect ledger.recipient_of(reel.set, reel.part) == reel.offered_to
+    expect (ledger.renewal(reel.set) is some(:granted(_))) == model.allows(reel.set, :renew)
+    if reel.holder is not none { expect ledger.loans[reel.set].due == day(reel.due) }
+
+    rows = chased.filter(row => row.set == reel.set and row.parts.has(reel.part))
+    is_wanted = reel.is_recalled or model.today > reel.due or reel.offered_to is not none
+    if reel.holder is some(holder) and is_wanted and not reel.is_settled {
+      expect rows.map(row => (row.custody.holder, row.days_late))
+        == [(holder, model.today - reel.due)]
+    } else {
+      expect rows.is_empty()
+    }
+  }
+
+  for holder in [ann, bob, cat] {
+    expect ledger.blocks_on(:borrower(holder.borrower)).is_empty()
+      != model.blocks_borrower(holder.borrower)
+    expect ledger.blocks_on(:production(holder.production)).is_empty()
+      != model.blocks_production(holder.production)
+  }
+}
+
+fn pick<T: Copy>(edit rng: random.Rng, choices: [T]) -> T { choices[rng.below(choices.size)] }
+
+fn random_action(edit rng: random.Rng, set: Str) -> Action {
+  giver = pick(edit rng, [ann, bob, cat])
+  taker = pick(edit rng, [ann, ann_for_arts, bob, cat])
+  choices: List<Parts> = [:all, :only(["1"]), :only(["2"]), :only(["3"]), :only(["3", "1"])]
+  parts = pick(edit rng, if set == "moon" { choices[..] } else { choices[..2] })
+  actions: List<Action> = [
+    :check_out(taker),
+    :hand_over(parts, giver.borrower, taker.borrower),
+    :confirm(parts, taker),
+    :cancel_handover(parts),
+    :renew,
+    :recall,
+    :bring_back(parts),
+    :settle(parts),
+  ]
+
+  pick(edit rng, actions)
+}
+
+// At a slow pace loans are renewed and passed around, and at a fast one they're lost.
+type Pace = Int where 1 <= it <= 12
+
+test "the ledger agrees with the model over a long log" (seed: u32, pace: Pace) {
+  var rng = random.new(seed), ledger = new_ledger(), model = Model()
+  for _ in 0..300 {
+    if rng.below(8) == 0 { model.today += 1 + rng.below(pace) }
+    ledger.advance_to(day(model.today))
+
+    set = pick(edit rng, ["moon", "moon", "derby", "jazz", "flood"])
+    action = random_action(edit rng, set)
+    if model.allows(set, action) {
+      model.apply(set, action)
+      ledger.apply(set, action)
+    } else {
+      expect ledger.apply(set, action) fails _
+    }
+
+    expect_agreement(ledger, model)
+  }
+}
