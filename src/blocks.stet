@@ -6,14 +6,22 @@ import ./loan { Loan }
 import ./party { Party }
 import ./refusal { Block, Cause }
 
-// Returns every block on a party. If there are none, it may borrow.
-pub fn find(party: Party, loans: Map<Text, Loan>, today: Date, policy: Policy) -> List<Block> {
+// Returns every block on a party. If there are none, it may borrow. Only `candidates` are looked
+// at, so they have to include every set that counts against it.
+pub fn find(
+  party: Party,
+  candidates: Set<Text>,
+  loans: Map<Text, Loan>,
+  today: Date,
+  policy: Policy,
+) -> List<Block> {
+  proved require misses_none(party, candidates, loans)
   claim result.is_empty() == not is_blocked(party, loans, today, policy)
 
   // Nobody is blocked unless they answer for a late reel.
   claim result.is_empty() or any _, loan in loans { is_late_with(party, loan, today) }
 
-  late = late_sets(party, loans, today)
+  late = late_sets(party, candidates, loans, today)
   var causes = late.filter_map(set => cause_from(party, set, loans[set], today, policy))
   prove causes.is_empty()
     == every set in late { not is_enough_to_block(party, loans[set], today, policy) }
@@ -25,16 +33,40 @@ pub fn find(party: Party, loans: Map<Text, Loan>, today: Date, policy: Policy) -
 }
 
 // Returns the late sets that count against a party, in order of name.
-fn late_sets(party: Party, loans: Map<Text, Loan>, today: Date) -> List<Text> {
+fn late_sets(
+  party: Party,
+  candidates: Set<Text>,
+  loans: Map<Text, Loan>,
+  today: Date,
+) -> List<Text> {
+  proved require misses_none(party, candidates, loans)
   claim every set: Text {
     result.has(set) == (loans.has(set) and is_late_with(party, loans[set], today))
   }
 
   claim result.size == loans.keys().count(set => is_late_with(party, loans[set], today))
 
-  loans.keys()
-    .filter(set => loans[set].days_late(today) > 0 and loans[set].counts_against(party))
-    .sorted()
+  late = candidates.keys().filter(
+    set => loans.get(set) is some(loan) and loan.days_late(today) > 0 and loan.counts_against(party)
+  )
+
+  prove every set in loans.keys() {
+    if is_late_with(party, loans[set], today) { candidates.keys().has(set) }
+  }
+
+  prove every set in candidates.keys() {
+    if loans.has(set) and is_late_with(party, loans[set], today) { late.has(set) }
+  }
+
+  prove every set in loans.keys() {
+    if is_late_with(party, loans[set], today) { late.has(set) }
+  }
+
+  proof same_names_same_size(
+    late,
+    loans.keys().filter(set => is_late_with(party, loans[set], today)),
+  )
+  late.sorted()
 }
 
 // Says how one loan that a party answers for is enough to block it.
@@ -66,4 +98,20 @@ spec fn is_enough_to_block(party: Party, loan: Loan, today: Date, policy: Policy
     :borrower(_) => if loan.recalled_on is none { policy.final_notice } else { 1 }
     :production(_) => policy.lost
   }
+}
+
+spec fn misses_none(party: Party, candidates: Set<Text>, loans: Map<Text, Loan>) -> Bool {
+  every set, loan in loans {
+    if loan.counts_against(party) { candidates.has(set) }
+  }
+}
+
+proof fn same_names_same_size(a: [Text], b: [Text]) {
+  require a.all_distinct(name => name), b.all_distinct(name => name)
+  require every name in a { b.has(name) }
+  require every name in b { a.has(name) }
+  claim a.size == b.size
+
+  pigeonhole(a, name => name, b)
+  pigeonhole(b, name => name, a)
 }

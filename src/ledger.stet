@@ -4,6 +4,7 @@ import ./blocks
 import ./catalog { Catalog, Holder, PartNames, ReelSet }
 import ./loan { Loan, Renewal }
 import ./party { Party }
+import ./party_index { PartyIndex }
 import ./refusal { Block, Refusal, Unknown }
 
 // Which reels of a set an action is about. `all` means every part that the catalog lists, and not
@@ -30,9 +31,16 @@ pub type Ledger {
   pub readonly catalog: Catalog,
   pub readonly today: Date,
   pub readonly loans: Map<Text, Loan> = Map(),  // by set, for the sets that are outstanding
+  index: PartyIndex = PartyIndex(),
 }
   // A set whose parts are all back isn't outstanding.
   claim every _, loan in @loans { not loan.out.is_empty() }
+  // No loan can escape a block by being left out of the index.
+  claim every set, loan in @loans {
+    every party: Party {
+      if loan.counts_against(party) { @index.lists(party, set) }
+    }
+  }
 
 pub fn Ledger.new(take catalog: Catalog, today: Date) -> Ledger { Ledger { catalog, today } }
 
@@ -64,7 +72,7 @@ pub fn Ledger.renewal(self, set: Str) -> Renewal? {
 pub fn Ledger.blocks_on(self, party: Party) -> List<Block> {
   claim result.is_empty() == not @is_blocked(party)
 
-  blocks.find(party, @loans, @today, @catalog.policy)
+  blocks.find(party, @index.sets_of(party), @loans, @today, @catalog.policy)
 }
 
 // Records something that happened to a set today.
@@ -148,6 +156,8 @@ pub fn Ledger.apply(edit self, set: Str, action: Action) {
   }
 
   loan = @loan_after(set, action)
+  if @loans.get(set) is some(before) { @index.remove(set, before.parties().keys()) }
+  @index.add(set, loan.parties().keys())
   if loan.out.is_empty() { @loans.swap_remove(set) } else { @loans[set] = loan }
 }
 
