@@ -64,8 +64,10 @@ pub fn Ledger.recipient_of(self, set: Str, part: Str) -> Text? {
 
 // Says whether a set could be renewed today. Returns none if it isn't on loan.
 pub fn Ledger.renewal(self, set: Str) -> Renewal? {
+  claim (result is some(:granted(_))) == @may_renew(set)
+
   loan = try @loans.get(set)
-  loan.renewal(@today, @blocks_on_any(loan.parties().keys()))
+  loan.renewal(@today, @blocks_on_holders(loan))
 }
 
 // Returns every reason that a borrower or a production may not borrow more today.
@@ -155,6 +157,16 @@ pub fn Ledger.apply(edit self, set: Str, action: Action) {
     }
   }
 
+  // A renewal is granted exactly when `renewal` said that it would be.
+  claim if action is :renew and @catalog.sets.has(set) { succeeds == (old self).may_renew(set) }
+
+  // Reels that are out can always be brought back, whoever is blocked and however late they are.
+  claim if action is :bring_back(parts) and @catalog.sets.get(set) is some(reels) {
+    succeeds == every part in parts.names(reels) {
+      reels.parts.has(part) and (old self).holder_of(set, part) is not none
+    }
+  }
+
   loan = @loan_after(set, action)
   if @loans.get(set) is some(before) { @index.remove(set, before.parties().keys()) }
   @index.add(set, loan.parties().keys())
@@ -182,7 +194,7 @@ fn Ledger.loan_after(self, set: Str, action: Action) -> Loan {
       @check_not_blocked(recipient)
     }
     :cancel_handover(parts) => loan.cancel_handover(parts.names(reels))
-    :renew => loan.renew(@today, @blocks_on_any(loan.parties().keys()))
+    :renew => loan.renew(@today, @blocks_on_holders(loan))
     :recall => loan.recall(@today, @catalog.policy.recall_notice)
     :bring_back(parts) => loan.take_back(parts.names(reels))
     :settle(parts) => loan.settle(parts.names(reels))
@@ -196,6 +208,12 @@ fn Ledger.check_not_blocked(self, holder: Holder) {
 
   found = @blocks_on_any(Party.both_of(holder))
   if not found.is_empty() { fail Refusal.blocked(found) }
+}
+
+fn Ledger.blocks_on_holders(self, loan: Loan) -> List<Block> {
+  claim result.is_empty() == every _, custody in loan.out { @may_borrow(custody.holder) }
+
+  @blocks_on_any(loan.parties().keys())
 }
 
 fn Ledger.blocks_on_any(self, parties: [Party]) -> List<Block> {
@@ -212,7 +230,17 @@ spec fn Ledger.may_borrow(self, holder: Holder) -> Bool {
   not @is_blocked(:borrower(holder.borrower)) and not @is_blocked(:production(holder.production))
 }
 
+spec fn Ledger.may_renew(self, set: Str) -> Bool {
+  @loans.get(set) is some(loan)
+    and loan.is_renewable(@today)
+    and every _, custody in loan.out { @may_borrow(custody.holder) }
+}
+
 fn Ledger.check_names(self, set: Str, action: Action) {
+  claim if action is :bring_back(:only(names)) and @catalog.sets.get(set) is some(reels) {
+    succeeds == every part in names { reels.parts.has(part) }
+  }
+
   if not @catalog.sets.has(set) { fail Unknown.set(set) }
   match action {
     :check_out(holder) => @check_holder(holder)

@@ -129,12 +129,7 @@ pub fn Loan.recall(edit self, today: Date, notice: Count) {
 // Says what asking for a renewal today would lead to. A refusal gives every reason, including
 // the `blocks` that are on its parties.
 pub fn Loan.renewal(self, today: Date, blocks: [Block]) -> Renewal {
-  claim (result is :granted(_))
-    == (blocks.is_empty()
-      and @recalled_on is none
-      and time.days_between(today, @due) >= 0
-      and @renewals < @terms.renewals
-      and @due.plus_days(@terms.days) is not none)
+  claim (result is :granted(_)) == (blocks.is_empty() and @is_renewable(today))
   claim if result is :granted(until) { time.days_between(@due, until) == @terms.days }
   claim if result is :refused(reasons) { not reasons.is_empty() }
 
@@ -145,6 +140,14 @@ pub fn Loan.renewal(self, today: Date, blocks: [Block]) -> Renewal {
   obstacles.append(blocks.map(block => Obstacle.blocked(block)))
   until = days_after(@due, @terms.days) else return :refused(obstacles + [:past_calendar])
   if obstacles.is_empty() { :granted(until) } else { :refused(obstacles) }
+}
+
+// Nothing about the loan itself prevents a renewal.
+pub spec fn Loan.is_renewable(self, today: Date) -> Bool {
+  @recalled_on is none
+    and time.days_between(today, @due) >= 0
+    and @renewals < @terms.renewals
+    and @due.plus_days(@terms.days) is not none
 }
 
 pub fn Loan.renew(edit self, today: Date, blocks: [Block]) {
