@@ -14,3 +14,16 @@ SPEC.md is a brief, so these were decided without the owner.
 4. Nobody who is blocked, and no blocked production, gets another reel or more time.
 5. Nobody is blocked unless they answer for a late reel.
 6. An entry that's refused changes nothing.
+
+## Other rules
+- Days are calendar days. A reel is on time through its due date, and late from the next day.
+- A set is checked out, renewed and recalled whole, so its reels share one due date. A handover doesn't change it.
+- A renewal adds one period to the due date. It's refused if the set is recalled or late, if its renewals are used up, or if the holder or the production of any part is blocked.
+- A set may be recalled again. The first recall's date is the one that's reported.
+- A reel has one waiting handover at most. It waits until it's confirmed or canceled, or the reel is returned.
+- A late or recalled reel can be handed over, and whoever confirms takes on any block that it causes. A lost reel can't be, but it can be returned, even once it's settled.
+- An entry about several parts is refused whole if it's wrong for any of them. So once a part is back, later entries have to name their parts.
+- A block lifts as soon as its cause has gone. A borrower whose production is blocked may still borrow for another.
+- A borrower may only borrow for a production that the catalog lists them on. Every name in the log has to stay in the catalog.
+- Entries after the report's date are checked for their form and order, but not for their names.
+- A checkout or a renewal that would be due after the year 9999 is refused.
