@@ -120,10 +120,7 @@ pub fn Loan.recall(edit self, today: Date, notice: Count) {
   claim identical(@out, old @out)
 
   if @recalled_on is none { @recalled_on = today }
-  if days_after(today, notice) is some(deadline) {
-    proof time.epoch_day_is_monotonic(deadline, @due)
-    if deadline < @due { @due = deadline }
-  }
+  if days_after(today, notice) is some(deadline) and deadline < @due { @due = deadline }
 }
 
 // Says what asking for a renewal today would lead to. A refusal gives every reason, including
@@ -210,6 +207,5 @@ fn Loan.custody_of(self, part: Str) -> read Custody {
 fn days_after(date: Date, days: Int) -> Date? {
   claim if result is some(later) { time.days_between(date, later) == days }
 
-  proof time.date_round_trip_from_day(date.day_number() + days)
   date.plus_days(days)
 }
