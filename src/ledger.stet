@@ -35,6 +35,8 @@ pub type Ledger {
 }
   // A set whose parts are all back isn't outstanding.
   claim every _, loan in @loans { not loan.out.is_empty() }
+  // The rules that a loan is judged by stay the same while it runs.
+  claim every method { identical(@catalog, old @catalog) }
   // No loan can escape a block by being left out of the index.
   claim every set, loan in @loans {
     every party: Party {
@@ -79,8 +81,9 @@ pub fn Ledger.blocks_on(self, party: Party) -> List<Block> {
 
 // Records something that happened to a set today.
 pub fn Ledger.apply(edit self, set: Str, action: Action) {
-  // An entry that's refused changes nothing, and no entry touches another set.
+  // An entry that's refused changes nothing, and no entry touches the date or another set.
   claim if fails { identical(self, old self) }
+  claim @today == old @today
   claim every other: Text {
     other == set or identical(@loans.get(other), (old @loans).get(other))
   }
