@@ -2,9 +2,67 @@
 // one row for each reel, counts days as plain numbers, and calls nothing of the library's.
 import random
 import ./catalog { Holder }
+import ./catalog_file
 import ./holdings
 import ./ledger { Action, Ledger, Parts }
 import ./sample { ann, ann_for_arts, bob, cat, day, new_ledger }
+
+data Period { days: Int, renewals: Int }
+
+// The numbers that the librarians supply.
+data Rules {
+  recall_notice: Int,
+  final_notice: Int,
+  lost: Int,
+  late_sets: Int,
+  periods: Map<Text, Period>,  // by set
+}
+
+const set_names: List<Text> = ["moon", "derby", "jazz", "flood"]
+
+// Those of the sample archive.
+const usual_rules = Rules {
+  recall_notice: 2,
+  final_notice: 14,
+  lost: 30,
+  late_sets: 3,
+  periods: Map.of(set_names, set => (set, Period { days: 10, renewals: 2 })),
+}
+
+// Each number can be the least that the catalog allows, or more than its default.
+fn random_rules(edit rng: random.Rng) -> Rules {
+  final_notice = 1 + rng.below(pick(edit rng, [3, 20]))
+  Rules {
+    recall_notice: rng.below(7),
+    final_notice,
+    lost: final_notice + 1 + rng.below(pick(edit rng, [3, 40])),
+    late_sets: 1 + rng.below(4),
+    periods: Map.of(
+      set_names,
+      set => (set, Period { days: 1 + rng.below(20), renewals: rng.below(4) }),
+    ),
+  }
+}
+
+// Any two sets share a format, a rarity or neither, so a period can only be found by both.
+fn Rules.catalog_text(self) -> Text {
+  var text = ""
+  for index, kind in ["film rare", "film common", "tape rare", "tape common"] {
+    set = set_names[index]
+    text += "period {kind} {@periods[set].days} days {@periods[set].renewals} renewals\n"
+    text += if set == "moon" { "set moon {kind} parts 1 2 3\n" } else { "set {set} {kind}\n" }
+  }
+
+  text + """
+    borrower ann on news arts
+    borrower bob on arts
+    borrower cat on news
+    policy recall-notice {@recall_notice}
+    policy final-notice {@final_notice}
+    policy lost {@lost}
+    policy late-sets {@late_sets}
+    """
+}
 
 data Reel {
   set: Text,
@@ -17,11 +75,11 @@ data Reel {
   is_settled: Bool = false,
 }
 
-type Model { today: Int = 0, reels: List<Reel> }
+type Model { rules: Rules, today: Int = 0, reels: List<Reel> }
 
-fn Model.new() -> Model {
+fn Model.new(rules: Rules) -> Model {
   moon = ["1", "2", "3"].map(part => Reel { set: "moon", part })
-  Model { reels: moon + ["derby", "jazz", "flood"].map(set => Reel { set, part: "1" }) }
+  Model { rules, reels: moon + ["derby", "jazz", "flood"].map(set => Reel { set, part: "1" }) }
 }
 
 fn Model.late_reels(self) -> List<Reel> {
@@ -29,16 +87,18 @@ fn Model.late_reels(self) -> List<Reel> {
 }
 
 fn Model.blocks_borrower(self, name: Str) -> Bool {
-  @late_reels()
-    .any(reel => reel.holder?.borrower == name and (reel.is_recalled or @today >= reel.due + 14))
+  @late_reels().any(
+    reel => reel.holder?.borrower == name
+      and (reel.is_recalled or @today >= reel.due + @rules.final_notice)
+  )
 }
 
 fn Model.blocks_production(self, name: Str) -> Bool {
   late = @late_reels().filter(reel => reel.holder?.production == name)
-  late.any(reel => @is_lost(reel)) or Set.of(late.map(reel => reel.set)).size >= 3
+  late.any(reel => @is_lost(reel)) or Set.of(late.map(reel => reel.set)).size >= @rules.late_sets
 }
 
-fn Model.is_lost(self, reel: Reel) -> Bool { @today >= reel.due + 30 }
+fn Model.is_lost(self, reel: Reel) -> Bool { @today >= reel.due + @rules.lost }
 
 fn Model.may_borrow(self, holder: Holder) -> Bool {
   not @blocks_borrower(holder.borrower) and not @blocks_production(holder.production)
@@ -72,23 +132,27 @@ fn Model.allows_for(self, reel: Reel, action: Action) -> Bool {
     :confirm(_, taker) =>
       reel.offered_to == taker.borrower and @may_borrow(taker) and not @is_lost(reel)
     :cancel_handover(_) => reel.offered_to is not none
-    :renew =>
-      not reel.is_recalled and @today <= reel.due and reel.renewals < 2 and @may_borrow(holder)
+    :renew => not reel.is_recalled
+      and @today <= reel.due
+      and reel.renewals < @rules.periods[reel.set].renewals
+      and @may_borrow(holder)
     :recall | :bring_back(_) => true
     :settle(_) => @is_lost(reel)
   }
 }
 
 fn Model.apply(edit self, set: Str, action: Action) {
+  period = @rules.periods[set].days
+  deadline = @today + @rules.recall_notice
   for edit reel in @reels {
     if not is_about(reel, set, action) { continue }
     match action {
-      :check_out(taker) => reel = Reel { ..reel, holder: taker, due: @today + 10 }
+      :check_out(taker) => reel = Reel { ..reel, holder: taker, due: @today + period }
       :hand_over(_, _, recipient) => reel.offered_to = recipient
       :confirm(_, taker) => reel = Reel { ..reel, holder: taker, offered_to: none }
       :cancel_handover(_) => reel.offered_to = none
-      :renew => reel = Reel { ..reel, due: reel.due + 10, renewals: reel.renewals + 1 }
-      :recall => reel = Reel { ..reel, due: min(reel.due, @today + 2), is_recalled: true }
+      :renew => reel = Reel { ..reel, due: reel.due + period, renewals: reel.renewals + 1 }
+      :recall => reel = Reel { ..reel, due: min(reel.due, deadline), is_recalled: true }
       :bring_back(_) => reel = Reel { set: reel.set, part: reel.part }
       :settle(_) => reel.is_settled = true
     }
@@ -145,8 +209,8 @@ fn random_action(edit rng: random.Rng, set: Str) -> Action {
 // At a slow pace loans are renewed and passed around, and at a fast one they're lost.
 type Pace = Int where 1 <= it <= 12
 
-test "the ledger agrees with the model over a long log" (seed: u32, pace: Pace) {
-  var rng = random.new(seed), ledger = new_ledger(), model = Model()
+fn compare_over_long_log(take ledger: Ledger, rules: Rules, edit rng: random.Rng, pace: Pace) {
+  var model = Model(rules)
   for _ in 0..300 {
     if rng.below(8) == 0 { model.today += 1 + rng.below(pace) }
     ledger.advance_to(day(model.today))
@@ -162,4 +226,16 @@ test "the ledger agrees with the model over a long log" (seed: u32, pace: Pace) 
 
     expect_agreement(ledger, model)
   }
+}
+
+test "the ledger agrees with the model over a long log" (seed: u32, pace: Pace) {
+  var rng = random.new(seed)
+  compare_over_long_log(new_ledger(), usual_rules, edit rng, pace)
+}
+
+test "it agrees under any policy, and with a period for each set" (seed: u32, pace: Pace) {
+  var rng = random.new(seed)
+  rules = random_rules(edit rng)
+  ledger = Ledger(catalog_file.parse(rules.catalog_text()), day(0))
+  compare_over_long_log(ledger, rules, edit rng, pace)
 }
