@@ -5,12 +5,13 @@ import ./catalog { Holder }
 import ./catalog_file
 import ./holdings
 import ./ledger { Action, Ledger, Parts }
+import ./log_file { Entry }
 import ./sample { ann, ann_for_arts, bob, cat, day, new_ledger }
 
-data Period { days: Int, renewals: Int }
+pub data Period { days: Int, renewals: Int }
 
 // The numbers that the librarians supply.
-data Rules {
+pub data Rules {
   recall_notice: Int,
   final_notice: Int,
   lost: Int,
@@ -30,7 +31,7 @@ const usual_rules = Rules {
 }
 
 // Each number can be the least that the catalog allows, or more than its default.
-fn random_rules(edit rng: random.Rng) -> Rules {
+pub fn random_rules(edit rng: random.Rng) -> Rules {
   final_notice = 1 + rng.below(pick(edit rng, [3, 20]))
   Rules {
     recall_notice: rng.below(7),
@@ -45,7 +46,7 @@ fn random_rules(edit rng: random.Rng) -> Rules {
 }
 
 // Any two sets share a format, a rarity or neither, so a period can only be found by both.
-fn Rules.catalog_text(self) -> Text {
+pub fn Rules.catalog_text(self) -> Text {
   var text = ""
   for index, kind in ["film rare", "film common", "tape rare", "tape common"] {
     set = set_names[index]
@@ -64,32 +65,32 @@ fn Rules.catalog_text(self) -> Text {
     """
 }
 
-data Reel {
+pub data Reel {
   set: Text,
   part: Text,
   holder: Holder? = none,
   offered_to: Text? = none,
   due: Int = 0,
   renewals: Int = 0,
-  is_recalled: Bool = false,
+  recalled_on: Int? = none,
   is_settled: Bool = false,
 }
 
-type Model { rules: Rules, today: Int = 0, reels: List<Reel> }
+pub data Model { rules: Rules, today: Int = 0, reels: List<Reel> }
 
-fn Model.new(rules: Rules) -> Model {
+pub fn Model.new(rules: Rules) -> Model {
   moon = ["1", "2", "3"].map(part => Reel { set: "moon", part })
   Model { rules, reels: moon + ["derby", "jazz", "flood"].map(set => Reel { set, part: "1" }) }
 }
 
-fn Model.late_reels(self) -> List<Reel> {
+pub fn Model.late_reels(self) -> List<Reel> {
   @reels.filter(reel => reel.holder is not none and not reel.is_settled and @today > reel.due)
 }
 
 fn Model.blocks_borrower(self, name: Str) -> Bool {
   @late_reels().any(
     reel => reel.holder?.borrower == name
-      and (reel.is_recalled or @today >= reel.due + @rules.final_notice)
+      and (reel.recalled_on is not none or @today >= reel.due + @rules.final_notice)
   )
 }
 
@@ -98,7 +99,7 @@ fn Model.blocks_production(self, name: Str) -> Bool {
   late.any(reel => @is_lost(reel)) or Set.of(late.map(reel => reel.set)).size >= @rules.late_sets
 }
 
-fn Model.is_lost(self, reel: Reel) -> Bool { @today >= reel.due + @rules.lost }
+pub fn Model.is_lost(self, reel: Reel) -> Bool { @today >= reel.due + @rules.lost }
 
 fn Model.may_borrow(self, holder: Holder) -> Bool {
   not @blocks_borrower(holder.borrower) and not @blocks_production(holder.production)
@@ -116,7 +117,7 @@ fn is_about(reel: Reel, set: Str, action: Action) -> Bool {
   }
 }
 
-fn Model.allows(self, set: Str, action: Action) -> Bool {
+pub fn Model.allows(self, set: Str, action: Action) -> Bool {
   reels = @reels.filter(reel => is_about(reel, set, action))
   not reels.is_empty() and reels.all(reel => @allows_for(reel, action))
 }
@@ -132,7 +133,7 @@ fn Model.allows_for(self, reel: Reel, action: Action) -> Bool {
     :confirm(_, taker) =>
       reel.offered_to == taker.borrower and @may_borrow(taker) and not @is_lost(reel)
     :cancel_handover(_) => reel.offered_to is not none
-    :renew => not reel.is_recalled
+    :renew => reel.recalled_on is none
       and @today <= reel.due
       and reel.renewals < @rules.periods[reel.set].renewals
       and @may_borrow(holder)
@@ -141,7 +142,7 @@ fn Model.allows_for(self, reel: Reel, action: Action) -> Bool {
   }
 }
 
-fn Model.apply(edit self, set: Str, action: Action) {
+pub fn Model.apply(edit self, set: Str, action: Action) {
   period = @rules.periods[set].days
   deadline = @today + @rules.recall_notice
   for edit reel in @reels {
@@ -152,7 +153,11 @@ fn Model.apply(edit self, set: Str, action: Action) {
       :confirm(_, taker) => reel = Reel { ..reel, holder: taker, offered_to: none }
       :cancel_handover(_) => reel.offered_to = none
       :renew => reel = Reel { ..reel, due: reel.due + period, renewals: reel.renewals + 1 }
-      :recall => reel = Reel { ..reel, due: min(reel.due, deadline), is_recalled: true }
+      :recall => reel = Reel {
+        ..reel,
+        due: min(reel.due, deadline),
+        recalled_on: reel.recalled_on else @today,
+      }
       :bring_back(_) => reel = Reel { set: reel.set, part: reel.part }
       :settle(_) => reel.is_settled = true
     }
@@ -168,7 +173,8 @@ fn expect_agreement(ledger: Ledger, model: Model) {
     if reel.holder is not none { expect ledger.loans[reel.set].due == day(reel.due) }
 
     rows = chased.filter(row => row.set == reel.set and row.parts.has(reel.part))
-    is_wanted = reel.is_recalled or model.today > reel.due or reel.offered_to is not none
+    is_wanted =
+      reel.recalled_on is not none or model.today > reel.due or reel.offered_to is not none
     if reel.holder is some(holder) and is_wanted and not reel.is_settled {
       expect rows.map(row => (row.custody.holder, row.days_late))
         == [(holder, model.today - reel.due)]
@@ -207,21 +213,30 @@ fn random_action(edit rng: random.Rng, set: Str) -> Action {
 }
 
 // At a slow pace loans are renewed and passed around, and at a fast one they're lost.
-type Pace = Int where 1 <= it <= 12
+pub type Pace = Int where 1 <= it <= 12
+
+// Returns entries in order of date, each with the number of its day. Many will be refused.
+pub fn random_log(edit rng: random.Rng, pace: Pace) -> List<(Int, Entry)> {
+  var today = 0, log = List<(Int, Entry)>()
+  for line in 1..=300 {
+    if rng.below(8) == 0 { today += 1 + rng.below(pace) }
+    set = pick(edit rng, ["moon", "moon", "derby", "jazz", "flood"])
+    log.push((today, Entry { line, date: day(today), set, action: random_action(edit rng, set) }))
+  }
+
+  log
+}
 
 fn compare_over_long_log(take ledger: Ledger, rules: Rules, edit rng: random.Rng, pace: Pace) {
   var model = Model(rules)
-  for _ in 0..300 {
-    if rng.below(8) == 0 { model.today += 1 + rng.below(pace) }
-    ledger.advance_to(day(model.today))
-
-    set = pick(edit rng, ["moon", "moon", "derby", "jazz", "flood"])
-    action = random_action(edit rng, set)
-    if model.allows(set, action) {
-      model.apply(set, action)
-      ledger.apply(set, action)
+  for (today, entry) in random_log(edit rng, pace) {
+    model.today = today
+    ledger.advance_to(entry.date)
+    if model.allows(entry.set, entry.action) {
+      model.apply(entry.set, entry.action)
+      ledger.apply(entry.set, entry.action)
     } else {
-      expect ledger.apply(set, action) fails _
+      expect ledger.apply(entry.set, entry.action) fails _
     }
 
     expect_agreement(ledger, model)
