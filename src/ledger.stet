@@ -37,6 +37,18 @@ pub type Ledger {
   claim every _, loan in @loans { not loan.out.is_empty() }
   // The rules that a loan is judged by stay the same while it runs.
   claim every method { identical(@catalog, old @catalog) }
+  // Every loan is on the catalog's terms, and has had no more renewals than they allow.
+  claim every set, loan in @loans {
+    @catalog.sets.get(set) is some(reels)
+      and loan.terms == reels.terms
+      and loan.renewals <= reels.terms.renewals
+  }
+  // Whatever happens after a recall, the set is due within the notice.
+  claim every _, loan in @loans {
+    if loan.recalled_on is some(date) {
+      time.days_between(date, loan.due) <= @catalog.policy.recall_notice
+    }
+  }
   // No loan can escape a block by being left out of the index.
   claim every set, loan in @loans {
     every party: Party {
@@ -48,6 +60,8 @@ pub fn Ledger.new(take catalog: Catalog, today: Date) -> Ledger { Ledger { catal
 
 pub fn Ledger.advance_to(edit self, date: Date) {
   claim identical(@loans, old @loans)
+  claim succeeds == (date >= old @today)
+  claim @today == if succeeds { date } else { old @today }
 
   if date < @today { fail OutOfOrder { date, today: @today } }
   @today = date
@@ -67,6 +81,9 @@ pub fn Ledger.recipient_of(self, set: Str, part: Str) -> Text? {
 // Says whether a set could be renewed today. Returns none if it isn't on loan.
 pub fn Ledger.renewal(self, set: Str) -> Renewal? {
   claim (result is some(:granted(_))) == @may_renew(set)
+  claim if result is some(:granted(until)) {
+    time.days_between(@loans[set].due, until) == @catalog.sets[set].terms.days
+  }
 
   loan = try @loans.get(set)
   loan.renewal(@today, @blocks_on_holders(loan))
@@ -133,6 +150,35 @@ pub fn Ledger.apply(edit self, set: Str, action: Action) {
         else => true
       }
     }
+  }
+
+  // A checkout is for one of the catalog's periods, and nothing carries over from an earlier loan.
+  claim if succeeds and action is :check_out(_) {
+    @loans.get(set) is some(now)
+      and time.days_between(@today, now.due) == @catalog.sets[set].terms.days
+      and now.renewals == 0
+      and now.recalled_on is none
+  }
+
+  // A renewal adds a period and is counted, and a recall leaves the catalog's notice at most.
+  // Nothing else moves a due date, uses a renewal or recalls a set.
+  claim if succeeds and (old @loans).get(set) is some(was) and @loans.get(set) is some(now) {
+    match action {
+      :renew => time.days_between(was.due, now.due) == @catalog.sets[set].terms.days
+        and now.renewals == was.renewals + 1
+        and now.recalled_on is none
+      :recall => time.days_between(@today, now.due)
+          == min(time.days_between(@today, was.due), @catalog.policy.recall_notice)
+        and now.renewals == was.renewals
+        and now.recalled_on == (was.recalled_on else @today)
+      else =>
+        now.due == was.due and now.renewals == was.renewals and now.recalled_on == was.recalled_on
+    }
+  }
+
+  // Only the passing of days can make a reel late, or later than it was.
+  claim if @loans.get(set) is some(now) and now.due < @today {
+    (old @loans).get(set) is some(was) and now.due == was.due
   }
 
   // Only a renewal makes a due date later. A recall lasts as long as the loan, and prevents that.
@@ -240,8 +286,8 @@ spec fn Ledger.may_renew(self, set: Str) -> Bool {
 }
 
 fn Ledger.check_names(self, set: Str, action: Action) {
-  claim if action is :bring_back(:only(names)) and @catalog.sets.get(set) is some(reels) {
-    succeeds == every part in names { reels.parts.has(part) }
+  claim if action is :bring_back(parts) and @catalog.sets.get(set) is some(reels) {
+    succeeds == every part in parts.names(reels) { reels.parts.has(part) }
   }
 
   if not @catalog.sets.has(set) { fail Unknown.set(set) }

@@ -25,6 +25,10 @@ pub type Renewal = granted(until: Date) | refused(List<Obstacle>)
 pub fn Loan.new(set: ReelSet, holder: Holder, today: Date) -> Loan {
   claim if succeeds { time.days_between(today, result.due) == set.terms.days }
   claim if succeeds {
+    result.terms == set.terms and result.renewals == 0 and result.recalled_on is none
+  }
+
+  claim if succeeds {
     every part: Text {
       result.out.get(part) == if set.parts.has(part) { some(Custody { holder }) } else { none }
     }
@@ -116,8 +120,8 @@ pub fn Loan.cancel_handover(edit self, parts: [Text]) {
 
 pub fn Loan.recall(edit self, today: Date, notice: Count) {
   claim time.days_between(today, @due) == min(time.days_between(today, old @due), notice)
-  claim @due <= old @due and @recalled_on is not none
-  claim identical(@out, old @out)
+  claim @due <= old @due and @recalled_on == ((old @recalled_on) else today)
+  claim identical(self, Loan { ..old self, due: @due, recalled_on: @recalled_on })
 
   if @recalled_on is none { @recalled_on = today }
   if days_after(today, notice) is some(deadline) and deadline < @due { @due = deadline }
@@ -148,6 +152,13 @@ pub spec fn Loan.is_renewable(self, today: Date) -> Bool {
 }
 
 pub fn Loan.renew(edit self, today: Date, blocks: [Block]) {
+  claim succeeds == (blocks.is_empty() and (old self).is_renewable(today))
+  claim if succeeds {
+    time.days_between(old @due, @due) == @terms.days and @renewals == old @renewals + 1
+  }
+
+  claim identical(self, Loan { ..old self, due: @due, renewals: @renewals })
+
   match @renewal(today, blocks) {
     :refused(obstacles) => fail Refusal.not_renewable(obstacles)
     :granted(until) => {
@@ -168,6 +179,7 @@ pub fn Loan.settle(edit self, parts: [Text]) {
 
 pub fn Loan.take_back(edit self, parts: [Text]) {
   claim succeeds == parts.all(part => (old @out).has(part))
+  claim identical(self, Loan { ..old self, out: @out })
   claim if succeeds {
     every part: Text {
       @out.get(part) == if parts.has(part) { none } else { (old @out).get(part) }
