@@ -37,16 +37,23 @@ pub type Ledger {
   claim every _, loan in @loans { not loan.out.is_empty() }
   // The rules that a loan is judged by stay the same while it runs.
   claim every method { identical(@catalog, old @catalog) }
-  // Every loan is on the catalog's terms, and has had no more renewals than they allow.
+  // Every loan is of the catalog's reels and on its terms, with no more renewals than they allow.
   claim every set, loan in @loans {
     @catalog.sets.get(set) is some(reels)
       and loan.terms == reels.terms
       and loan.renewals <= reels.terms.renewals
+      and every part, _ in loan.out { reels.parts.has(part) }
   }
   // Whatever happens after a recall, the set is due within the notice.
   claim every _, loan in @loans {
     if loan.recalled_on is some(date) {
       time.days_between(date, loan.due) <= @catalog.policy.recall_notice
+    }
+  }
+  // Nobody is let off a reel that isn't lost.
+  claim every _, loan in @loans {
+    every _, custody in loan.out {
+      if custody.is_settled { time.days_between(loan.due, @today) >= @catalog.policy.lost }
     }
   }
   // No loan can escape a block by being left out of the index.
@@ -195,6 +202,15 @@ pub fn Ledger.apply(edit self, set: Str, action: Action) {
     fails
   }
 
+  // A reel is settled by a settlement that names it and by nothing else, and stays so while it's
+  // out.
+  claim every part: Text {
+    @is_settled(set, part)
+      == (@holder_of(set, part) is not none
+        and ((old self).is_settled(set, part)
+          or succeeds and action is :settle(parts) and parts.covers(part)))
+  }
+
   // Nobody who's blocked gets another reel or more time.
   claim if succeeds and action is :check_out(taker) | :confirm(_, taker) {
     (old self).may_borrow(taker)
@@ -269,6 +285,10 @@ fn Ledger.blocks_on_any(self, parties: [Party]) -> List<Block> {
   claim result.is_empty() == every party in parties { not @is_blocked(party) }
 
   parties.flat_map(party => @blocks_on(party))
+}
+
+spec fn Ledger.is_settled(self, set: Str, part: Str) -> Bool {
+  @loans.get(set) is some(loan) and loan.out.get(part) is some(custody) and custody.is_settled
 }
 
 spec fn Ledger.is_blocked(self, party: Party) -> Bool {
