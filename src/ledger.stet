@@ -147,6 +147,19 @@ pub fn Ledger.apply(edit self, set: Str, action: Action) {
     }
   }
 
+  // A handover waits until it's confirmed or canceled, or the reel is returned.
+  claim if succeeds {
+    every part: Text {
+      @recipient_of(set, part) == match action {
+        :hand_over(parts, _, recipient)
+          if parts.covers(part) and @holder_of(set, part) is not none => some(recipient)
+        :confirm(parts, _) | :cancel_handover(parts) | :bring_back(parts) if parts.covers(part) =>
+          none
+        else => (old self).recipient_of(set, part)
+      }
+    }
+  }
+
   // A checkout, a confirmation or a return that's accepted moves every reel that it's about.
   claim if succeeds and @catalog.sets.get(set) is some(reels) {
     every part in reels.parts {
@@ -232,6 +245,9 @@ pub fn Ledger.apply(edit self, set: Str, action: Action) {
     }
   }
 
+  // An action is refused only if the rules forbid it.
+  claim succeeds == (old self).allows(set, action)
+
   loan = @loan_after(set, action)
   if @loans.get(set) is some(before) { @index.remove(set, before.parties().keys()) }
   @index.add(set, loan.parties().keys())
@@ -240,6 +256,8 @@ pub fn Ledger.apply(edit self, set: Str, action: Action) {
 
 // Returns what an action would make of a set's loan.
 fn Ledger.loan_after(self, set: Str, action: Action) -> Loan {
+  claim succeeds == @allows(set, action)
+
   @check_names(set, action)
   reels = @catalog.sets[set]
   var loan = @loans.get(set) else {
@@ -287,6 +305,51 @@ fn Ledger.blocks_on_any(self, parties: [Party]) -> List<Block> {
   parties.flat_map(party => @blocks_on(party))
 }
 
+spec fn Ledger.allows(self, set: Str, action: Action) -> Bool {
+  @knows_names(set, action) and @catalog.sets.get(set) is some(reels) and match action {
+    :check_out(taker) =>
+      not @loans.has(set) and @may_borrow(taker) and @today.plus_days(reels.terms.days) is not none
+    :hand_over(parts, giver, recipient) => giver != recipient
+      and not @is_lost(set)
+      and every part in parts.names(reels) {
+        @holder_of(set, part)?.borrower == giver and @recipient_of(set, part) is none
+      }
+    :confirm(parts, taker) => @may_borrow(taker)
+      and not @is_lost(set)
+      and every part in parts.names(reels) { @recipient_of(set, part) == taker.borrower }
+    :cancel_handover(parts) => every part in parts.names(reels) {
+      @recipient_of(set, part) is not none
+    }
+    :renew => @may_renew(set)
+    :recall => @loans.has(set)
+    :bring_back(parts) => every part in parts.names(reels) { @holder_of(set, part) is not none }
+    :settle(parts) => @is_lost(set)
+      and every part in parts.names(reels) { @holder_of(set, part) is not none }
+  }
+}
+
+// The catalog has all that an action names, and lists each borrower on their production.
+spec fn Ledger.knows_names(self, set: Str, action: Action) -> Bool {
+  @catalog.sets.get(set) is some(reels) and match action {
+    :check_out(taker) => @knows_holder(taker)
+    :hand_over(parts, giver, recipient) => parts.are_in(reels)
+      and @catalog.productions_of.has(giver)
+      and @catalog.productions_of.has(recipient)
+    :confirm(parts, taker) => parts.are_in(reels) and @knows_holder(taker)
+    :renew | :recall => true
+    :cancel_handover(parts) | :bring_back(parts) | :settle(parts) => parts.are_in(reels)
+  }
+}
+
+spec fn Ledger.knows_holder(self, holder: Holder) -> Bool {
+  @catalog.productions_of.get(holder.borrower) is some(productions)
+    and productions.has(holder.production)
+}
+
+spec fn Ledger.is_lost(self, set: Str) -> Bool {
+  @loans.get(set) is some(loan) and time.days_between(loan.due, @today) >= @catalog.policy.lost
+}
+
 spec fn Ledger.is_settled(self, set: Str, part: Str) -> Bool {
   @loans.get(set) is some(loan) and loan.out.get(part) is some(custody) and custody.is_settled
 }
@@ -306,9 +369,7 @@ spec fn Ledger.may_renew(self, set: Str) -> Bool {
 }
 
 fn Ledger.check_names(self, set: Str, action: Action) {
-  claim if action is :bring_back(parts) and @catalog.sets.get(set) is some(reels) {
-    succeeds == every part in parts.names(reels) { reels.parts.has(part) }
-  }
+  claim succeeds == @knows_names(set, action)
 
   if not @catalog.sets.has(set) { fail Unknown.set(set) }
   match action {
@@ -350,6 +411,10 @@ fn Parts.names(self, reels: ReelSet) -> [Text] {
     :all => reels.parts
     :only(names) => names
   }
+}
+
+spec fn Parts.are_in(self, reels: ReelSet) -> Bool {
+  every part in @names(reels) { reels.parts.has(part) }
 }
 
 spec fn Parts.covers(self, part: Str) -> Bool {

@@ -23,6 +23,7 @@ pub type Loan {
 pub type Renewal = granted(until: Date) | refused(List<Obstacle>)
 
 pub fn Loan.new(set: ReelSet, holder: Holder, today: Date) -> Loan {
+  claim succeeds == (today.plus_days(set.terms.days) is not none)
   claim if succeeds { time.days_between(today, result.due) == set.terms.days }
   claim if succeeds {
     result.terms == set.terms and result.renewals == 0 and result.recalled_on is none
@@ -76,9 +77,10 @@ pub fn Loan.hand_over(edit self, parts: [Text], giver: Str, recipient: Str) {
     @is_update_of(old self, parts, was => Custody { ..was, offered_to: recipient })
   }
 
-  claim if succeeds {
-    every part in parts { (old self).holder_of(part)?.borrower == giver }
-  }
+  claim succeeds
+    == (giver != recipient and every part in parts {
+      (old @out).get(part) is some(was) and was.holder.borrower == giver and was.offered_to is none
+    })
 
   if giver == recipient { fail Refusal.handover_to_self }
   for part in parts {
@@ -110,6 +112,9 @@ pub fn Loan.cancel_handover(edit self, parts: [Text]) {
   claim if succeeds {
     @is_update_of(old self, parts, was => Custody { ..was, offered_to: none })
   }
+
+  claim succeeds
+    == parts.all(part => (old @out).get(part) is some(was) and was.offered_to is not none)
 
   for part in parts {
     if @custody_of(part).offered_to is none { fail Refusal.not_offered(part) }
@@ -172,6 +177,8 @@ pub fn Loan.settle(edit self, parts: [Text]) {
   claim if succeeds {
     @is_update_of(old self, parts, was => Custody { ..was, is_settled: true })
   }
+
+  claim succeeds == parts.all(part => (old @out).has(part))
 
   for part in parts { _ = @custody_of(part) }
   @update(parts, custody => Custody { ..custody, is_settled: true })
