@@ -10,6 +10,7 @@ pub table Stage | label: Str {
 
 pub fn Stage.after(days_late: Int, policy: Policy) -> Stage {
   claim (result is :on_time) == (days_late <= 0)
+  claim (result is :final_notice) == (policy.final_notice <= days_late < policy.lost)
   claim (result is :lost) == (days_late >= policy.lost)
 
   if days_late >= policy.lost { return :lost }
