@@ -21,6 +21,18 @@ pub data Replay {
 // the history. One that's out of order or misnames something fails the replay, since any report
 // that went on without it could chase the wrong person.
 pub fn run(take catalog: Catalog, take entries: List<Entry>, until: Date) -> Replay fails BadLine {
+  // No entry is skipped, repeated or moved, and the ledger is for the date that was asked for.
+  claim if succeeds {
+    result.history.map(step => step.entry) == (old entries).filter(entry => entry.date <= until)
+      and result.history.size + result.later_entries == (old entries).size
+  }
+
+  claim if succeeds {
+    result.ledger.today == until and identical(result.ledger.catalog, old catalog)
+  }
+
+  claim if succeeds { is_in_order(old entries) }
+
   check_order(entries)
   later_entries = entries.count(entry => entry.date > until)
   entries.retain(entry => entry.date <= until)
@@ -38,6 +50,8 @@ pub fn run(take catalog: Catalog, take entries: List<Entry>, until: Date) -> Rep
 
 // This covers the entries that aren't replayed too, or a mistyped year would hide one.
 fn check_order(entries: [Entry]) {
+  claim succeeds == is_in_order(entries)
+
   for index, entry in entries {
     if index > 0 and entry.date < entries[index - 1].date {
       problem = OutOfOrder { date: entry.date, today: entries[index - 1].date }
@@ -46,7 +60,16 @@ fn check_order(entries: [Entry]) {
   }
 }
 
+spec fn is_in_order(entries: [Entry]) -> Bool {
+  every index in 1..entries.size { entries[index - 1].date <= entries[index].date }
+}
+
 fn apply(edit ledger: Ledger, entry: Entry) -> Outcome {
+  proved require ledger.today == entry.date
+
+  // An entry that the history shows as refused has had no effect.
+  claim if succeeds and result is :refused(_) { identical(ledger, old ledger) }
+
   ledger.apply(entry.set, entry.action) catch e {
     match e {
       Refusal(refusal) => return :refused(refusal)
