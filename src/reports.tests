@@ -81,3 +81,59 @@ test "the history says what became of each entry" {
     "10 2027-01-05 renew moon-landing refused: it was recalled on 2027-01-04; it has had its 1 renewal",
   ]
 }
+
+// None of its policy is the default.
+const strict_catalog = """
+  period film rare 7 days 0 renewals
+  period tape common 3000000 days 1 renewal
+  set moon film rare parts 1 2
+  set jazz film rare
+  set epic tape common
+  borrower ann on news
+  borrower bob on arts
+  borrower cat on news
+  policy recall-notice 5
+  policy final-notice 3
+  policy lost 8
+  policy late-sets 1
+  """
+
+test "the history gives each refusal's reason, by the catalog's own policy" {
+  steps = [
+    ("2027-01-01 recall moon", "refused: the set isn't on loan"),
+    ("2027-01-01 checkout epic to bob for arts", "refused: it would be due after the year 9999"),
+    ("2027-01-01 checkout moon to ann for news", "ok: 2 reels out, due 2027-01-08"),
+    ("2027-01-01 checkout moon to bob for arts", "refused: the set is still outstanding"),
+    ("2027-01-01 renew moon", "refused: its format and rarity allow no renewals"),
+    ("2027-01-02 recall moon", "ok: 2 reels out, due 2027-01-07"),
+    ("2027-01-02 return moon/1", "ok: 1 reel out, due 2027-01-07"),
+    ("2027-01-02 return moon", "refused: part 1 is already back"),
+    ("2027-01-03 handover moon/2 from ann to ann", "refused: nobody can hand a reel to themselves"),
+    ("2027-01-03 handover moon/2 from cat to bob", "refused: ann answers for part 2"),
+    ("2027-01-03 cancel moon/2", "refused: no handover of part 2 is waiting"),
+    ("2027-01-03 handover moon/2 from ann to bob", "ok: 1 reel out, due 2027-01-07"),
+    ("2027-01-03 confirm moon/2 by cat for news", "refused: part 2 is waiting for bob to confirm"),
+    (
+      "2027-01-08 checkout jazz to cat for news",
+      "refused: production news is blocked (1 set is late)",
+    ),
+    (
+      "2027-01-10 checkout jazz to ann for news",
+      "refused: ann is blocked (moon is at final notice); production news is blocked (1 set is late)",
+    ),
+    ("2027-01-14 settle moon/2", "refused: the set hasn't been declared lost"),
+    (
+      "2027-01-15 confirm moon/2 by bob for arts",
+      "refused: a reel that's been declared lost can only go back to the archive",
+    ),
+    ("2027-01-15 settle moon/2", "ok: 1 reel out, due 2027-01-07"),
+    ("2027-01-15 checkout jazz to ann for news", "ok: 1 reel out, due 2027-01-22"),
+  ]
+
+  catalog = catalog_file.parse(strict_catalog)
+  entries = log_file.parse(steps.map(step => step.0).join("\n"))
+  expect replay.run(catalog, entries, day(15)).history.map(step => describe(step.outcome))
+    == steps.map(step => copy step.1)
+  expect chase(replay.run(catalog, entries, day(14)).ledger)
+    .contains("RECALLED; final notice, 7 days late, lost in 1 day; bob hasn't confirmed\n")
+}
