@@ -72,19 +72,43 @@ Everything in src/ but main.stet is the library, and it reads no files and no cl
 
 ## What's proved
 
-For every ledger, and every action that's applied to it:
+For every catalog, every ledger, and every action that's applied to it:
 - A reel gets a new holder only by a checkout from the archive, or when the recipient confirms a
-  handover that its holder began.
-- Only a renewal makes a due date later. A recall lasts until the whole set is back, and no renewal
-  is granted meanwhile.
+  handover that its holder began. That waits until it's confirmed or canceled, or the reel is back.
+- A checkout is due in one of the set's periods. A renewal adds one period and uses up one of the
+  set's renewals. A recall makes the set due in `recall-notice` days, unless it was due sooner. No
+  other action moves a due date, uses a renewal or marks a set as recalled.
+- Only a renewal makes a due date later, and no action makes a reel late. A recall lasts until the
+  whole set is back, and no renewal is granted meanwhile.
 - A reel stays out until that reel is returned, and a set isn't lent while any part is out. A reel
   that's out can always be returned.
+- A reel is marked as settled only by a `settle` that's about it, and only once it's lost. The mark
+  stays until the reel is returned.
 - No checkout, confirmation or renewal is accepted for a blocked borrower or production. They're
   blocked exactly as the policy table says, and never without a late reel of their own.
-- A renewal is granted exactly when `Ledger.renewal` says that it would be.
+- An action is accepted exactly when the rules allow it, as `Ledger.allows` in src/ledger.stet
+  spells out. A renewal is granted exactly when `Ledger.renewal` says, and until the date it gives.
 - A refused action changes nothing, and no action changes another set's loan.
 
-Reading the files, replaying them in order, choosing what to chase, and the reports and their
-explanations are only tested. So is that a fair checkout, handover, cancellation or settlement is
-accepted, and that only a loss can be settled. Random logs are compared with a separate model in
-src/model.tests. test/large.sh replays 670,000 entries, which takes about 2 seconds and 460 MB.
+For the lists and the replay:
+- `holdings.to_chase` has every reel that's late, recalled or waiting for a confirmation, unless
+  it's settled, and no other. Each is there once, under its holder, with its true due date, days
+  late and stage. Recalls come first, and the recalls and the rest are each in order of due date.
+- `holdings.all` has every reel that's out once, in the same way, in order of due date.
+- If `replay.run` succeeds, the log was in order of date, and the history has each entry up to the
+  report's date once, in the log's order. The ledger is for that date and the catalog it was given.
+
+## What's only tested
+
+The proofs start from a `Catalog` and a list of entries, and stop at data. So these are only tested:
+- Reading the two files, and giving each set the period for its format and rarity.
+- That the replay gives the ledger each entry's own set and action, records the right outcome, and
+  stops only for a mistake in the log.
+- Which reasons are given for a refusal, a block or a renewal that can't be granted.
+- Turning the lists into printed reports, including "lost in N days" and the order of ties.
+- The command's options and exit codes, and that nothing panics.
+
+src/model.tests compares the ledger with a separate model, over random logs under random policies
+and periods. src/model_reports.tests replays such logs from text, and compares all five reports
+with the model, apart from the reasons in the history, which have examples. test/large.sh replays
+670,000 entries, which takes about 2 seconds and 460 MB.
