@@ -74,7 +74,8 @@ Everything in src/ but main.stet is the library, and it reads no files and no cl
 
 For every catalog, every ledger, and every action that's applied to it:
 - A reel gets a new holder only by a checkout from the archive, or when the recipient confirms a
-  handover that its holder began. That waits until it's confirmed or canceled, or the reel is back.
+  handover that its holder began. A handover waits until it's confirmed or canceled, or the reel is
+  returned.
 - A checkout is due in one of the set's periods. A renewal adds one period and uses up one of the
   set's renewals. A recall makes the set due in `recall-notice` days, unless it was due sooner. No
   other action moves a due date, uses a renewal or marks a set as recalled.
