@@ -64,10 +64,12 @@ The log is in order of date. `moon` means every part of the set, and `moon/2,3` 
 
 ## The library
 
-Everything in src/ but main.stet is the library, and it reads no files and no clock. Build a
-`Catalog`, or parse one with `catalog_file.parse`. Then either give `replay.run` the entries from
-`log_file.parse`, or drive a `Ledger` yourself with `advance_to` and `apply`, and ask it for
-`holder_of`, `renewal` and `blocks_on`. `holdings.to_chase` gives the chase list as data.
+Add this folder to your project with `stet add DIR local/reels`, and write `import local/reels`.
+[reels.stet](reels.stet) lists all that it offers. It reads no files and no clock.
+
+Build a `Catalog`, or read one with `parse_catalog`. Then either give `replay_log` the entries from
+`parse_log`, or drive a `Ledger` yourself with `advance_to` and `apply`, and ask it for `holder_of`,
+`renewal` and `blocks_on`. `to_chase` gives the chase list as data.
 [example/demo.stet](example/demo.stet) is a short program to start from.
 
 ## What's proved

@@ -1,8 +1,6 @@
 // Uses the library directly, with no files.
+import reels { Catalog, Holder, Kind, Ledger, Terms }
 import time { Date }
-import /src/catalog { Catalog, Holder, Kind, Terms }
-import /src/ledger { Ledger }
-import /src/reports
 
 fn main() {
   rare_film = Kind { format: "film", rarity: "rare" }
@@ -19,5 +17,5 @@ fn main() {
 
   ledger.advance_to(Date { year: 2027, month: 1, day: 5 })
   ledger.apply("moon", :renew) catch refusal { Console.print("Not renewed: {refusal}") }
-  Console.print(reports.chase(ledger).trim_end())
+  Console.print(reels.chase_report(ledger).trim_end())
 }

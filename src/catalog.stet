@@ -51,19 +51,19 @@ pub type Catalog {
 
 pub fn Catalog.new(policy: Policy = Policy {}) -> Catalog { Catalog { policy } }
 
-pub fn Catalog.add_period(edit self, kind: Kind, terms: Terms) {
+pub fn Catalog.add_period(edit self, kind: Kind, terms: Terms) fails CatalogError {
   if @periods.has(kind) { fail CatalogError.repeated_period(kind) }
   @periods[kind] = terms
 }
 
-pub fn Catalog.add_set(edit self, name: Str, kind: Kind, take parts: PartNames) {
+pub fn Catalog.add_set(edit self, name: Str, kind: Kind, take parts: PartNames) fails CatalogError {
   terms = @periods.get(kind) else fail CatalogError.no_period(kind)
   if @sets.has(name) { fail CatalogError.repeated_set(name) }
   if Set.of(parts).size < parts.size { fail CatalogError.repeated_part(name) }
   @sets[name] = ReelSet { terms, parts }
 }
 
-pub fn Catalog.add_borrower(edit self, name: Str, take productions: List<Text>) {
+pub fn Catalog.add_borrower(edit self, name: Str, take productions: List<Text>) fails CatalogError {
   if @productions_of.has(name) { fail CatalogError.repeated_borrower(name) }
   @productions_of[name] = productions
 }

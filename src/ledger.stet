@@ -65,7 +65,7 @@ pub type Ledger {
 
 pub fn Ledger.new(take catalog: Catalog, today: Date) -> Ledger { Ledger { catalog, today } }
 
-pub fn Ledger.advance_to(edit self, date: Date) {
+pub fn Ledger.advance_to(edit self, date: Date) fails OutOfOrder {
   claim identical(@loans, old @loans)
   claim succeeds == (date >= old @today)
   claim @today == if succeeds { date } else { old @today }
@@ -104,7 +104,7 @@ pub fn Ledger.blocks_on(self, party: Party) -> List<Block> {
 }
 
 // Records something that happened to a set today.
-pub fn Ledger.apply(edit self, set: Str, action: Action) {
+pub fn Ledger.apply(edit self, set: Str, action: Action) fails Refusal | Unknown {
   // An entry that's refused changes nothing, and no entry touches the date or another set.
   claim if fails { identical(self, old self) }
   claim @today == old @today

@@ -22,7 +22,7 @@ pub type Loan {
 
 pub type Renewal = granted(until: Date) | refused(List<Obstacle>)
 
-pub fn Loan.new(set: ReelSet, holder: Holder, today: Date) -> Loan {
+internal fn Loan.new(set: ReelSet, holder: Holder, today: Date) -> Loan {
   claim succeeds == (today.plus_days(set.terms.days) is not none)
   claim if succeeds { time.days_between(today, result.due) == set.terms.days }
   claim if succeeds {
@@ -72,7 +72,7 @@ pub fn Loan.stage(self, today: Date, policy: Policy) -> Stage {
   Stage.after(@days_late(today), policy)
 }
 
-pub fn Loan.hand_over(edit self, parts: [Text], giver: Str, recipient: Str) {
+internal fn Loan.hand_over(edit self, parts: [Text], giver: Str, recipient: Str) {
   claim if succeeds {
     @is_update_of(old self, parts, was => Custody { ..was, offered_to: recipient })
   }
@@ -92,7 +92,7 @@ pub fn Loan.hand_over(edit self, parts: [Text], giver: Str, recipient: Str) {
   @update(parts, custody => Custody { ..custody, offered_to: recipient })
 }
 
-pub fn Loan.confirm(edit self, parts: [Text], recipient: Holder) {
+internal fn Loan.confirm(edit self, parts: [Text], recipient: Holder) {
   claim if succeeds {
     @is_update_of(old self, parts, _ => Custody { holder: recipient })
   }
@@ -108,7 +108,7 @@ pub fn Loan.confirm(edit self, parts: [Text], recipient: Holder) {
   @update(parts, _ => Custody { holder: recipient })
 }
 
-pub fn Loan.cancel_handover(edit self, parts: [Text]) {
+internal fn Loan.cancel_handover(edit self, parts: [Text]) {
   claim if succeeds {
     @is_update_of(old self, parts, was => Custody { ..was, offered_to: none })
   }
@@ -123,7 +123,7 @@ pub fn Loan.cancel_handover(edit self, parts: [Text]) {
   @update(parts, custody => Custody { ..custody, offered_to: none })
 }
 
-pub fn Loan.recall(edit self, today: Date, notice: Count) {
+internal fn Loan.recall(edit self, today: Date, notice: Count) {
   claim time.days_between(today, @due) == min(time.days_between(today, old @due), notice)
   claim @due <= old @due and @recalled_on == ((old @recalled_on) else today)
   claim identical(self, Loan { ..old self, due: @due, recalled_on: @recalled_on })
@@ -134,7 +134,7 @@ pub fn Loan.recall(edit self, today: Date, notice: Count) {
 
 // Says what asking for a renewal today would lead to. A refusal gives every reason, including
 // the `blocks` that are on its parties.
-pub fn Loan.renewal(self, today: Date, blocks: [Block]) -> Renewal {
+internal fn Loan.renewal(self, today: Date, blocks: [Block]) -> Renewal {
   claim (result is :granted(_)) == (blocks.is_empty() and @is_renewable(today))
   claim if result is :granted(until) { time.days_between(@due, until) == @terms.days }
   claim if result is :refused(reasons) { not reasons.is_empty() }
@@ -156,7 +156,7 @@ pub spec fn Loan.is_renewable(self, today: Date) -> Bool {
     and @due.plus_days(@terms.days) is not none
 }
 
-pub fn Loan.renew(edit self, today: Date, blocks: [Block]) {
+internal fn Loan.renew(edit self, today: Date, blocks: [Block]) {
   claim succeeds == (blocks.is_empty() and (old self).is_renewable(today))
   claim if succeeds {
     time.days_between(old @due, @due) == @terms.days and @renewals == old @renewals + 1
@@ -173,7 +173,7 @@ pub fn Loan.renew(edit self, today: Date, blocks: [Block]) {
   }
 }
 
-pub fn Loan.settle(edit self, parts: [Text]) {
+internal fn Loan.settle(edit self, parts: [Text]) {
   claim if succeeds {
     @is_update_of(old self, parts, was => Custody { ..was, is_settled: true })
   }
@@ -184,7 +184,7 @@ pub fn Loan.settle(edit self, parts: [Text]) {
   @update(parts, custody => Custody { ..custody, is_settled: true })
 }
 
-pub fn Loan.take_back(edit self, parts: [Text]) {
+internal fn Loan.take_back(edit self, parts: [Text]) {
   claim succeeds == parts.all(part => (old @out).has(part))
   claim identical(self, Loan { ..old self, out: @out })
   claim if succeeds {
