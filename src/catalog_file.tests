@@ -46,3 +46,14 @@ test "a mistake is reported with its line" {
   expect problem_in("policy lost 14") == "line 1: final-notice (14) has to be less than lost (14)"
   expect problem_in("borrower a\u{1b}n on news") == "line 1: it has a control character"
 }
+
+test "a remark after a list isn't read as more parts or productions" {
+  expect problem_in("period a b 7 days 1 renewal\nset moon a b parts 1 2 # fragile")
+    == "line 2: a part or a production can't start with #, and a comment needs its own line"
+  expect problem_in("borrower ann on news # not sport")
+    == "line 1: a part or a production can't start with #, and a comment needs its own line"
+}
+
+test "a comma between productions isn't read as part of a name" {
+  expect problem_in("borrower ann on news, arts") == "line 1: news, has a comma in it"
+}
