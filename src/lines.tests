@@ -1,0 +1,39 @@
+// However a file is typed or pasted, it's read as its writer meant, or else it's refused.
+import ./catalog_file
+
+const plain_catalog = """
+  # The catalog
+  period film rare 14 days 1 renewal
+  set moon film rare parts 1 2 3
+  set jazz film rare
+  borrower ann on news arts
+  policy lost 40
+  """
+
+fn expect_same_catalog_or_refusal(text: Str) {
+  catalog = catalog_file.parse(text) catch _ { return }
+  expect catalog == catalog_file.parse(plain_catalog)
+}
+
+// Returns a version of the text for each place that `from` is in, with `to` there instead.
+fn with_one_replaced(text: Str, from: Str, to: Str) -> List<Text> {
+  pieces = text.split_text(from).list()
+  List.filled_by(
+    pieces.size - 1,
+    at => pieces[..at + 1].join(from) + to + pieces[at + 1..].join(from),
+  )
+}
+
+test "a remark at the end of a line never adds to the catalog" (remark: Text) {
+  ending = " #{remark.replace("\n", " ")}\n"
+  for text in with_one_replaced(plain_catalog, "\n", ending) {
+    expect_same_catalog_or_refusal(text)
+  }
+}
+
+test "commas in a list never change its names" {
+  list = each("1 2 3", "news arts")
+  for written in with_one_replaced(list, " ", each(",", ", ", " , ")) {
+    expect_same_catalog_or_refusal(plain_catalog.replace(list, written))
+  }
+}
