@@ -31,7 +31,8 @@ or dates out of order, 2 for a wrong option or an unreadable file, and 3 if outp
 
 ## The two files
 
-Names are single words, and case matters. A line that starts with `#` is a comment.
+Names are single words, and case matters. A line that starts with `#` is a comment. A comment can't
+follow other words, and the name of a part or a production can't start with `#` or have a comma.
 
 The catalog has the periods, the sets, the borrowers and the policy. A period comes before the sets
 that use it, and a set with no `parts` is a single reel.

@@ -42,10 +42,11 @@ fn add_line(edit catalog: Catalog, edit policy: PolicyLines, words: [Str]) {
     ["set", name, format, rarity] =>
       catalog.add_set(parse_name(name), Kind { format, rarity }, ["1"])
     ["set", name, format, rarity, "parts", _, ..] => {
-      parts: PartNames = words[5..].map(part => parse_name(part))
+      parts: PartNames = words[5..].map(word => parse_list_item(parse_name(word)))
       catalog.add_set(parse_name(name), Kind { format, rarity }, parts)
     }
-    ["borrower", name, "on", _, ..] => catalog.add_borrower(name, words[3..].map(word => copy word))
+    ["borrower", name, "on", _, ..] =>
+      catalog.add_borrower(name, words[3..].map(word => parse_list_item(word)))
     ["policy", "recall-notice", days] => set_once(edit policy.recall_notice, parse_count(days))
     ["policy", "final-notice", days] => set_once(edit policy.final_notice, parse_positive(days))
     ["policy", "lost", days] => set_once(edit policy.lost, parse_positive(days))
@@ -84,6 +85,18 @@ fn parse_name(word: Str) -> Text {
     fail Malformed { problem: "{word} has a slash or a comma in it" }
   }
 
+  word
+}
+
+// A list runs to the end of its line, so a remark or a comma there would be taken for a name.
+fn parse_list_item(word: Str) -> Text {
+  if word.starts_with("#") {
+    fail Malformed {
+      problem: "a part or a production can't start with #, and a comment needs its own line",
+    }
+  }
+
+  if word.has(',') { fail Malformed { problem: "{word} has a comma in it" } }
   word
 }
 
