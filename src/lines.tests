@@ -1,5 +1,6 @@
 // However a file is typed or pasted, it's read as its writer meant, or else it's refused.
 import ./catalog_file
+import ./log_file
 
 const plain_catalog = """
   # The catalog
@@ -35,5 +36,24 @@ test "commas in a list never change its names" {
   list = each("1 2 3", "news arts")
   for written in with_one_replaced(list, " ", each(",", ", ", " , ")) {
     expect_same_catalog_or_refusal(plain_catalog.replace(list, written))
+  }
+}
+
+test "a no-break space isn't a part" {
+  catalog = catalog_file.parse(plain_catalog.replace("1 2 3", "1 2 3 \u{a0}"))
+  expect catalog.sets["moon"].parts == ["1", "2", "3"]
+}
+
+test "a word that can't be seen is refused" {
+  expect catalog_file.parse(plain_catalog.replace("1 2 3", "1 2 3 \u{200b}")) fails BadLine {
+    number: 3,
+    problem: "it has an invisible word",
+  }
+}
+
+test "a comment doesn't hide a log whose lines end in CR alone" {
+  expect log_file.parse("# January\r2027-01-04 recall moon\r") fails BadLine {
+    number: 1,
+    problem: "lines have to end with LF or CR LF",
   }
 }
