@@ -1,4 +1,5 @@
 // However a file is typed or pasted, it's read as its writer meant, or else it's refused.
+import unicode
 import ./catalog_file
 import ./log_file
 
@@ -9,6 +10,14 @@ const plain_catalog = """
   set jazz film rare
   borrower ann on news arts
   policy lost 40
+  """
+
+const plain_log = """
+  # The log
+  2027-01-04 checkout moon to ann for news
+  # It's needed tonight.
+  2027-01-05 recall moon
+  2027-01-06 return moon/1,2
   """
 
 fn expect_same_catalog_or_refusal(text: Str) {
@@ -56,4 +65,54 @@ test "a comment doesn't hide a log whose lines end in CR alone" {
     number: 1,
     problem: "lines have to end with LF or CR LF",
   }
+}
+
+// Every character that Unicode calls white space or invisible.
+const unseen_chars: List<Char> = find_unseen_chars()
+
+fn find_unseen_chars() -> List<Char> {
+  var found = List<Char>()
+  for code in 0..=0x10_ffff {
+    if Char.of(u32(code)) is some(c) and (c.is_space() or unicode.is_default_ignorable(c)) {
+      found.push(c)
+    }
+  }
+
+  found
+}
+
+test "no unseen character adds a name to a list" {
+  list = each("1 2 3", "news arts")
+  for c in unseen_chars {
+    expect_same_catalog_or_refusal(plain_catalog.replace(list, "{list} {c}"))
+  }
+}
+
+test "no way of ending a line loses the next one" {
+  ending = each("\r", "\u{b}", "\u{c}", "\u{85}", "\u{2028}", "\u{2029}")
+  for text in with_one_replaced(plain_catalog, "\n", ending) {
+    expect_same_catalog_or_refusal(text)
+  }
+
+  for text in with_one_replaced(plain_log, "\n", ending) {
+    entries = log_file.parse(text) catch _ { continue }
+    expect entries.map(entry => "{entry}") == log_file.parse(plain_log).map(entry => "{entry}")
+  }
+}
+
+test "spacing that has only one meaning is accepted" {
+  (from, to) = each(
+    (" ", "\t"),
+    (" ", "\u{a0}"),
+    (" ", "\u{3000}"),
+    ("\n", "\r\r\n"),
+    ("\n", "\n\u{c}"),
+    ("The catalog", "\u{200f} \u{200b}"),
+  )
+
+  expect catalog_file.parse(plain_catalog.replace(from, to)) == catalog_file.parse(plain_catalog)
+}
+
+test "a name may have a non-joiner in it, as Persian ones do" {
+  expect catalog_file.parse("borrower a\u{200c}b on news").productions_of.has("a\u{200c}b")
 }
