@@ -27,3 +27,4 @@ SPEC.md is a brief, so these were decided without the owner.
 - A borrower may only borrow for a production that the catalog lists them on. Every name in the log has to stay in the catalog.
 - Entries after the report's date are checked for their form and order, but not for their names.
 - A checkout or a renewal that would be due after the year 9999 is refused.
+- Any kind of space separates words, even a no-break space. A word of only invisible characters is a mistake, and so are two lines with any break between them but LF or CR LF, even after a comment.

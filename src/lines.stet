@@ -1,4 +1,5 @@
 // What the catalog's and the log's formats share: each line is a list of words.
+import unicode
 
 pub data BadLine { number: Int, problem: Text }
 
@@ -13,16 +14,39 @@ pub data Malformed { problem: Text }
 // whole line can be a comment, or else "return moon #2" would bring back all of moon.
 pub fn for_each(text: Str, handle: fn(Int, [Str]) fails Malformed) {
   for index, line in text.trim_prefix("\u{feff}").lines() {
-    words = line.words().list()
-    if words.is_empty() or words[0].starts_with("#") { continue }
-
     number = index + 1
-    if words.any(word => word.chars.any(c => c.is_unsafe_to_print())) {
-      fail BadLine { number, problem: "it has a control character" }
-    }
+    words = words_of(line) catch e { fail BadLine { number, problem: e.problem } }
+    if words.is_empty() { continue }
 
     handle(number, words) catch e { fail BadLine { number, problem: e.problem } }
   }
+}
+
+// Returns the words that a reader would see. A comment has no words.
+fn words_of(line: Str) -> List<Str> {
+  // An editor may show what follows one of these as a new line, which a comment mustn't swallow.
+  if unicode.trim(line).chars.any(is_line_break) {
+    fail Malformed { problem: "lines have to end with LF or CR LF" }
+  }
+
+  words = unicode.words(line)
+  if words.is_empty() or words[0].starts_with("#") { return [] }
+
+  for word in words {
+    if word.chars.any(c => c.is_unsafe_to_print()) {
+      fail Malformed { problem: "it has a control character" }
+    }
+
+    if word.chars.all(unicode.is_default_ignorable) {
+      fail Malformed { problem: "it has an invisible word" }
+    }
+  }
+
+  words
+}
+
+fn is_line_break(c: Char) -> Bool {
+  c is '\r' | '\u{b}' | '\u{c}' | '\u{85}' | '\u{2028}' | '\u{2029}'
 }
 
 // Explains a line that fits none of `forms`, by showing the one that it seems to be trying for.
