@@ -44,7 +44,7 @@ test "a remark at the end of a line never adds to the catalog" (remark: Text) {
 test "commas in a list never change its names" {
   list = each("1 2 3", "news arts")
   for written in with_one_replaced(list, " ", each(",", ", ", " , ")) {
-    expect_same_catalog_or_refusal(plain_catalog.replace(list, written))
+    expect catalog_file.parse(plain_catalog.replace(list, written)) fails BadLine { .. }
   }
 }
 
