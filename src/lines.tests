@@ -89,7 +89,7 @@ test "no unseen character adds a name to a list" {
 }
 
 test "no way of ending a line loses the next one" {
-  ending = each("\r", "\u{b}", "\u{c}", "\u{85}", "\u{2028}", "\u{2029}")
+  ending = each("\r\n", "\r", "\u{b}", "\u{c}", "\u{85}", "\u{2028}", "\u{2029}")
   for text in with_one_replaced(plain_catalog, "\n", ending) {
     expect_same_catalog_or_refusal(text)
   }
