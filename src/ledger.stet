@@ -62,6 +62,15 @@ pub type Ledger {
       if loan.counts_against(party) { @index.lists(party, set) }
     }
   }
+  // The index drops what's been returned or passed on, or a long log would get ever slower.
+  claim every party: Party {
+    every set: Text {
+      if @index.lists(party, set) {
+        @loans.get(set) is some(loan)
+          and any _, custody in loan.out { party.is_one_of(custody.holder) }
+      }
+    }
+  }
 
 pub fn Ledger.new(take catalog: Catalog, today: Date) -> Ledger { Ledger { catalog, today } }
 

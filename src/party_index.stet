@@ -39,11 +39,19 @@ pub fn PartyIndex.add(edit self, set: Text, parties: [Party]) {
 pub fn PartyIndex.remove(edit self, set: Text, parties: [Party]) {
   claim every party: Party {
     every each: Text {
-      each == set or @lists(party, each) == (old self).lists(party, each)
+      @lists(party, each)
+        == ((old self).lists(party, each) and not (each == set and parties.has(party)))
     }
   }
 
-  for party in parties {
+  for done, party in parties {
+    invariant every other: Party {
+      every each: Text {
+        @lists(other, each)
+          == ((old self).lists(other, each) and not (each == set and parties[..done].has(other)))
+      }
+    }
+
     if edit @sets.get(party) is some(sets) { sets.swap_remove(set) }
   }
 }
