@@ -93,6 +93,7 @@ For every catalog, every ledger, and every action that's applied to it:
 - An action is accepted exactly when the rules allow it, as `Ledger.allows` in src/ledger.stet
   spells out. A renewal is granted exactly when `Ledger.renewal` says, and until the date it gives.
 - A refused action changes nothing, and no action changes another set's loan.
+- A new ledger has nothing on loan, and none of its methods but `apply` changes a loan.
 
 For the lists and the replay:
 - `holdings.to_chase` has every reel that's late, recalled or waiting for a confirmation, unless

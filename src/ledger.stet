@@ -37,6 +37,8 @@ pub type Ledger {
   claim every _, loan in @loans { not loan.out.is_empty() }
   // The rules that a loan is judged by stay the same while it runs.
   claim every method { identical(@catalog, old @catalog) }
+  // The rules are claims of `apply`, so no other method may change a loan.
+  claim every method except [apply] { identical(@loans, old @loans) }
   // Every loan is of the catalog's reels and on its terms, with no more renewals than they allow.
   claim every set, loan in @loans {
     @catalog.sets.get(set) is some(reels)
@@ -72,7 +74,11 @@ pub type Ledger {
     }
   }
 
-pub fn Ledger.new(take catalog: Catalog, today: Date) -> Ledger { Ledger { catalog, today } }
+pub fn Ledger.new(take catalog: Catalog, today: Date) -> Ledger {
+  claim result.loans.is_empty()
+
+  Ledger { catalog, today }
+}
 
 pub fn Ledger.advance_to(edit self, date: Date) fails OutOfOrder {
   claim identical(@loans, old @loans)
