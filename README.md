@@ -95,7 +95,8 @@ For every catalog, every ledger, and every action that's applied to it:
 - A refused action changes nothing, and no action changes another set's loan.
 - A new ledger has nothing on loan, and none of its methods but `apply` changes a loan.
 
-For the lists and the replay:
+For the catalog, the lists and the replay:
+- A set that `add_set` accepts has the period that was added for its format and rarity.
 - `holdings.to_chase` has every reel that's late, recalled or waiting for a confirmation, unless
   it's settled, and no other. Each is there once, under its holder, with its true due date, days
   late and stage. Recalls come first, and the recalls and the rest are each in order of due date.
@@ -106,7 +107,7 @@ For the lists and the replay:
 ## What's only tested
 
 The proofs start from a `Catalog` and a list of entries, and stop at data. So these are only tested:
-- Reading the two files, and giving each set the period for its format and rarity.
+- Reading the two files, and which sets and borrowers a catalog accepts.
 - That the replay gives the ledger each entry's own set and action, records the right outcome, and
   stops only for a mistake in the log.
 - Which reasons are given for a refusal, a block or a renewal that can't be granted.

@@ -52,11 +52,25 @@ pub type Catalog {
 pub fn Catalog.new(policy: Policy = Policy {}) -> Catalog { Catalog { policy } }
 
 pub fn Catalog.add_period(edit self, kind: Kind, terms: Terms) fails CatalogError {
+  claim succeeds == not (old @periods).has(kind)
+  claim every each: Kind {
+    @periods.get(each)
+      == if succeeds and each == kind { some(terms) } else { (old @periods).get(each) }
+  }
+
   if @periods.has(kind) { fail CatalogError.repeated_period(kind) }
   @periods[kind] = terms
 }
 
 pub fn Catalog.add_set(edit self, name: Str, kind: Kind, take parts: PartNames) fails CatalogError {
+  // The set gets the period for its format and rarity, and no other set changes.
+  claim if succeeds {
+    @sets.get(name) is some(set) and @periods.get(kind) == set.terms and set.parts == old parts
+  }
+
+  claim identical(@periods, old @periods)
+  claim every other: Text { other == name or @sets.get(other) == (old @sets).get(other) }
+
   terms = @periods.get(kind) else fail CatalogError.no_period(kind)
   if @sets.has(name) { fail CatalogError.repeated_set(name) }
   if Set.of(parts).size < parts.size { fail CatalogError.repeated_part(name) }
