@@ -5,7 +5,13 @@ SPEC.md is a brief, so these were decided without the owner.
 - **What blocks someone?** A borrower is blocked by a reel at final notice or lost, or by a recalled reel that's late. A production is blocked by a lost reel, or by too many late sets at once. The librarians supply the numbers.
 - **May a blocked borrower confirm a handover?** No, or the corridor would be a way around the block. The giver goes on answering for the reel, wherever it is.
 - **Does a loss block forever?** No. The librarians can settle it, which lifts the block. The reel keeps its holder and its set stays outstanding, so the rest of that set can't be lent.
-- **Does a changed period apply to past loans?** Yes. The catalog has no dates, so each replay judges the whole log by the current catalog, and an entry that was once accepted may then be refused.
+- **Does a changed period apply to past loans?** Yes. The catalog has no dates, so each replay judges the whole log by the current catalog, and an entry that was once accepted may then be refused. Cutting a period from 28 days to 14 can undo a renewal, which blocks its borrower, which undoes their next checkout, so a reel that's really out drops off every list. A changed policy can do the same. The alternative is to give periods and policies a starting date.
+- **What if a refused checkout happened anyway?** The archive is still shown as the holder, and the reel is never chased. Only the history and the count of refusals show it. The alternative is to record the loan and flag it.
+- **Is a recalled set kept for whoever needed it?** No. Once it's back, the same borrower may check it out again that day, with a new period and new renewals. The alternative is a recall that names who it's for, and reserves the set.
+- **Does `return moon` mean the rest of moon, if a part is already back?** No. It's refused, so the other parts are still chased. The alternative is to take it as every part that's out.
+- **May a late set be confirmed a part at a time?** Not if the first part blocks its recipient, though one entry for all the parts is accepted. The alternative is to overlook a block that comes from the same set.
+- **Should productions be declared?** They aren't, so a misspelling on a borrower's line, such as `News` for `news`, makes a second production that the first one's block doesn't reach. The alternative is a `production` line in the catalog.
+- **Should a refusal list every reason, however many?** It does, so if one production has 2,000 lost sets, the renewals report is over 200 MB. The alternative is to name the first few and count the rest.
 
 ## Rules that must always hold
 1. Every reel has exactly one holder: the archive, or one borrower. Nobody is made to answer for a reel that they didn't check out or confirm.

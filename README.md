@@ -27,7 +27,8 @@ great-flood      cat     news        2027-01-04  overdue, 4 days late, lost in 2
 
 Without `--on`, the report is for today. An entry that the rules refuse has no effect, and standard
 error says how many there were. The exit code is 1 for a mistake in a file, such as an unknown name
-or dates out of order, 2 for a wrong option or an unreadable file, and 3 if output was lost.
+or dates out of order, 2 for a wrong option or an unreadable file, and 3 if output was lost. A
+closed pipe, as after `| head`, ends it quietly with 141.
 
 ## The two files
 
