@@ -100,3 +100,29 @@ test "damaged input gives reports or a bad line, and never a panic" (
     expect report.contains("{date}")
   }
 }
+
+const small_catalog = """
+  period film rare 28 days 1 renewal
+  set moon film rare parts 1 2 3
+  set flood film rare
+  borrower ann on news
+  borrower bob on arts
+  """
+
+// Runs a command on the small catalog, with `added` from line 6.
+fn expect_run(command: Str, added: [Str], log: [Str], expected: CommandResult) {
+  with_tool(() => {
+    write_file("catalog", "{small_catalog}\n{added.join("\n")}")
+    write_file("log", log.join("\n"))
+    expect run_command(command) == expected
+  })
+}
+
+fn expect_mistake(added: [Str], message: Str) {
+  expected = CommandResult { exit_code: 1, stderr: "reels: catalog: {message}\n" }
+  expect_run("chase catalog log --on 2027-01-04", added, [], expected)
+}
+
+test "a borrower can't be listed on a production twice" with scenarios {
+  expect_mistake(["borrower cat on arts news arts"], "line 6: cat is listed on a production twice")
+}
