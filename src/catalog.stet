@@ -48,6 +48,9 @@ pub type Catalog {
   pub readonly sets: Map<Text, ReelSet> = Map(),
   pub readonly productions_of: Map<Text, List<Text>> = Map(),  // by borrower
 }
+  // No list names anything twice.
+  claim every _, set in @sets { set.parts.all_distinct(part => part) }
+  claim every _, productions in @productions_of { productions.all_distinct(name => name) }
 
 pub fn Catalog.new(policy: Policy = Policy {}) -> Catalog { Catalog { policy } }
 
