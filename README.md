@@ -36,7 +36,8 @@ Names are single words, and case matters. A line that starts with `#` is a comme
 follow other words, and the name of a part or a production can't start with `#` or have a comma.
 
 The catalog has the periods, the sets, the borrowers and the policy. A period comes before the sets
-that use it, and a set with no `parts` is a single reel.
+that use it, and a set with no `parts` is a single reel. No list of parts or productions may name
+one twice.
 
     period film rare 14 days 1 renewal
     set moon film rare parts 1 2 3

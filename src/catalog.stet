@@ -29,6 +29,7 @@ pub type CatalogError =
   | repeated_set(Text)
   | repeated_part(set: Text)
   | repeated_borrower(Text)
+  | repeated_production(borrower: Text)
 
 CatalogError is Shown {
   fn text(self) -> Text {
@@ -38,6 +39,7 @@ CatalogError is Shown {
       :repeated_set(set) => "there's already a set called {set}"
       :repeated_part(set) => "two parts of {set} have the same name"
       :repeated_borrower(borrower) => "there's already a borrower called {borrower}"
+      :repeated_production(borrower) => "{borrower} is listed on a production twice"
     }
   }
 }
@@ -76,11 +78,14 @@ pub fn Catalog.add_set(edit self, name: Str, kind: Kind, take parts: PartNames) 
 
   terms = @periods.get(kind) else fail CatalogError.no_period(kind)
   if @sets.has(name) { fail CatalogError.repeated_set(name) }
-  if Set.of(parts).size < parts.size { fail CatalogError.repeated_part(name) }
+  if has_repeat(parts) { fail CatalogError.repeated_part(name) }
   @sets[name] = ReelSet { terms, parts }
 }
 
 pub fn Catalog.add_borrower(edit self, name: Str, take productions: List<Text>) fails CatalogError {
   if @productions_of.has(name) { fail CatalogError.repeated_borrower(name) }
+  if has_repeat(productions) { fail CatalogError.repeated_production(name) }
   @productions_of[name] = productions
 }
+
+fn has_repeat(names: [Text]) -> Bool { Set.of(names).size < names.size }

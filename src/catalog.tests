@@ -22,4 +22,5 @@ test "nothing can be declared twice" {
   expect catalog.add_set("moon", rare_film, ["2"]) fails :repeated_set("moon")
   expect catalog.add_set("mars", rare_film, ["1", "2", "1"]) fails :repeated_part("mars")
   expect catalog.add_borrower("ann", ["arts"]) fails :repeated_borrower("ann")
+  expect catalog.add_borrower("cat", ["arts", "news", "arts"]) fails :repeated_production("cat")
 }
