@@ -110,19 +110,47 @@ const small_catalog = """
   """
 
 // Runs a command on the small catalog, with `added` from line 6.
-fn expect_run(command: Str, added: [Str], log: [Str], expected: CommandResult) {
+fn expect_run(command: Str, added: [Str], log: Str, expected: CommandResult) {
   with_tool(() => {
     write_file("catalog", "{small_catalog}\n{added.join("\n")}")
-    write_file("log", log.join("\n"))
+    write_file("log", log)
     expect run_command(command) == expected
   })
 }
 
 fn expect_mistake(added: [Str], message: Str) {
   expected = CommandResult { exit_code: 1, stderr: "reels: catalog: {message}\n" }
-  expect_run("chase catalog log --on 2027-01-04", added, [], expected)
+  expect_run("chase catalog log --on 2027-01-04", added, "", expected)
 }
 
 test "a borrower can't be listed on a production twice" with scenarios {
   expect_mistake(["borrower cat on arts news arts"], "line 6: cat is listed on a production twice")
+}
+
+test "a set's bare name means the parts that are still out" with scenarios {
+  log = """
+    2027-01-04 checkout moon to ann for news
+    2027-01-05 return moon/1
+    2027-01-05 return moon/1,2
+    2027-01-06 handover moon from ann to bob
+    2027-01-06 confirm moon/2 by bob for arts
+    2027-01-06 cancel moon
+    2027-01-07 return moon
+    2027-01-08 return moon
+    """
+  stdout = """
+    History up to 2027-01-08
+    LINE  ENTRY                                      OUTCOME
+    1     2027-01-04 checkout moon to ann for news   ok: 3 reels out, due 2027-02-01
+    2     2027-01-05 return moon/1                   ok: 2 reels out, due 2027-02-01
+    3     2027-01-05 return moon/1,2                 refused: part 1 is already back
+    4     2027-01-06 handover moon from ann to bob   ok: 2 reels out, due 2027-02-01
+    5     2027-01-06 confirm moon/2 by bob for arts  ok: 2 reels out, due 2027-02-01
+    6     2027-01-06 cancel moon                     refused: no handover of part 2 is waiting
+    7     2027-01-07 return moon                     ok: all back
+    8     2027-01-08 return moon                     refused: the set isn't on loan
+
+    """
+  stderr = "reels: 3 entries were refused; the history says why\n"
+  expect_run("history catalog log --on 2027-01-08", [], log, CommandResult { stdout, stderr })
 }
