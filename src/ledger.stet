@@ -2,7 +2,7 @@
 import time { Date }
 import ./blocks
 import ./catalog { Catalog, Holder, PartNames, ReelSet }
-import ./loan { Loan, Renewal }
+import ./loan { Custody, Loan, Renewal }
 import ./party { Party }
 import ./party_index { PartyIndex }
 import ./refusal { Block, Refusal, Unknown }
@@ -254,11 +254,14 @@ pub fn Ledger.apply(edit self, set: Str, action: Action) fails Refusal | Unknown
   claim if action is :renew and @catalog.sets.has(set) { succeeds == (old self).may_renew(set) }
 
   // Reels that are out can always be brought back, whoever is blocked and however late they are.
-  claim if action is :bring_back(parts) and @catalog.sets.get(set) is some(reels) {
-    succeeds == every part in parts.names(reels) {
+  claim if action is :bring_back(:only(names)) and @catalog.sets.get(set) is some(reels) {
+    succeeds == every part in names {
       reels.parts.has(part) and (old self).holder_of(set, part) is not none
     }
   }
+
+  // Once a set has been logged as returned, none of it is left to be chased or declared lost.
+  claim if action is :bring_back(:all) { succeeds == (old @loans).has(set) and not @loans.has(set) }
 
   // An action is refused only if the rules forbid it.
   claim succeeds == (old self).allows(set, action)
@@ -326,20 +329,34 @@ spec fn Ledger.allows(self, set: Str, action: Action) -> Bool {
       not @loans.has(set) and @may_borrow(taker) and @today.plus_days(reels.terms.days) is not none
     :hand_over(parts, giver, recipient) => giver != recipient
       and not @is_lost(set)
-      and every part in parts.names(reels) {
-        @holder_of(set, part)?.borrower == giver and @recipient_of(set, part) is none
-      }
+      and @are_all_out(
+        set,
+        parts,
+        reel => reel.holder.borrower == giver and reel.offered_to is none,
+      )
     :confirm(parts, taker) => @may_borrow(taker)
       and not @is_lost(set)
-      and every part in parts.names(reels) { @recipient_of(set, part) == taker.borrower }
-    :cancel_handover(parts) => every part in parts.names(reels) {
-      @recipient_of(set, part) is not none
-    }
+      and @are_all_out(set, parts, reel => reel.offered_to == taker.borrower)
+    :cancel_handover(parts) => @are_all_out(set, parts, reel => reel.offered_to is not none)
     :renew => @may_renew(set)
     :recall => @loans.has(set)
-    :bring_back(parts) => every part in parts.names(reels) { @holder_of(set, part) is not none }
-    :settle(parts) => @is_lost(set)
-      and every part in parts.names(reels) { @holder_of(set, part) is not none }
+    :bring_back(parts) => @are_all_out(set, parts, _ => true)
+    :settle(parts) => @is_lost(set) and @are_all_out(set, parts, _ => true)
+  }
+}
+
+// The set is on loan, and each reel that `parts` means is out and meets the condition.
+spec fn Ledger.are_all_out(
+  self,
+  set: Str,
+  parts: Parts,
+  condition: pure fn(Custody) -> Bool,
+) -> Bool {
+  @loans.get(set) is some(loan) and match parts {
+    :all => every _, custody in loan.out { condition(custody) }
+    :only(names) => every part in names {
+      loan.out.get(part) is some(custody) and condition(custody)
+    }
   }
 }
 
@@ -429,7 +446,10 @@ fn Parts.names(self, reels: ReelSet) -> [Text] {
 }
 
 spec fn Parts.are_in(self, reels: ReelSet) -> Bool {
-  every part in @names(reels) { reels.parts.has(part) }
+  match self {
+    :all => true
+    :only(names) => every part in names { reels.parts.has(part) }
+  }
 }
 
 spec fn Parts.covers(self, part: Str) -> Bool {

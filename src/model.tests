@@ -113,7 +113,11 @@ fn is_about(reel: Reel, set: Str, action: Action) -> Bool {
       | :confirm(parts, _)
       | :cancel_handover(parts)
       | :bring_back(parts)
-      | :settle(parts) => if parts is :only(names) { names.has(reel.part) } else { true }
+      | :settle(parts) => if parts is :only(names) {
+        names.has(reel.part)
+      } else {
+        reel.holder is not none
+      }
   }
 }
 
