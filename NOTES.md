@@ -8,7 +8,6 @@ SPEC.md is a brief, so these were decided without the owner.
 - **Does a changed period apply to past loans?** Yes. The catalog has no dates, so each replay judges the whole log by the current catalog, and an entry that was once accepted may then be refused. Cutting a period from 28 days to 14 can undo a renewal, which blocks its borrower, which undoes their next checkout, so a reel that's really out drops off every list. A changed policy can do the same. The alternative is to give periods and policies a starting date.
 - **What if a refused checkout happened anyway?** The archive is still shown as the holder, and the reel is never chased. Only the history and the count of refusals show it. The alternative is to record the loan and flag it.
 - **Is a recalled set kept for whoever needed it?** No. Once it's back, the same borrower may check it out again that day, with a new period and new renewals. The alternative is a recall that names who it's for, and reserves the set.
-- **Does `return moon` mean the rest of moon, if a part is already back?** No. It's refused, so the other parts are still chased. The alternative is to take it as every part that's out.
 - **May a late set be confirmed a part at a time?** Not if the first part blocks its recipient, though one entry for all the parts is accepted. The alternative is to overlook a block that comes from the same set.
 - **Should productions be declared?** They aren't, so a misspelling on a borrower's line, such as `News` for `news`, makes a second production that the first one's block doesn't reach. The alternative is a `production` line in the catalog.
 - **Should a refusal list every reason, however many?** It does, so if one production has 2,000 lost sets, the renewals report is over 200 MB. The alternative is to name the first few and count the rest.
@@ -28,7 +27,7 @@ SPEC.md is a brief, so these were decided without the owner.
 - A set may be recalled again. The first recall's date is the one that's reported.
 - A reel has one waiting handover at most. It waits until it's confirmed or canceled, or the reel is returned.
 - A late or recalled reel can be handed over, and whoever confirms takes on any block that it causes. A lost reel can't be, but it can be returned, even once it's settled.
-- An entry about several parts is refused whole if it's wrong for any of them. So once a part is back, later entries have to name their parts.
+- An entry about several parts is refused whole if it's wrong for any of them. That goes for a set's bare name too, and for an entry that names a part that's back.
 - A block lifts as soon as its cause has gone. A borrower whose production is blocked may still borrow for another.
 - A borrower may only borrow for a production that the catalog lists them on. Every name in the log has to stay in the catalog.
 - Entries after the report's date are checked for their form and order, but not for their names.

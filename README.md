@@ -52,7 +52,9 @@ one twice.
 | `lost` | 30 | At this many days late, a reel is declared lost, and its production is blocked too |
 | `late-sets` | 3 | A production is blocked while it has this many late sets |
 
-The log is in order of date. `moon` means every part of the set, and `moon/2,3` just those parts.
+The log is in order of date. A set is checked out whole. After that, `moon` means every part that's
+still out, settled or not, and `moon/2,3` just those parts. In the lists of reels that are out,
+`moon` always means the whole set.
 
     2027-01-04 checkout moon to ann for news
     2027-01-05 handover moon/2,3 from ann to bob
@@ -87,7 +89,7 @@ For every catalog, every ledger, and every action that's applied to it:
 - Only a renewal makes a due date later, and no action makes a reel late. A recall lasts until the
   whole set is back, and no renewal is granted meanwhile.
 - A reel stays out until that reel is returned, and a set isn't lent while any part is out. A reel
-  that's out can always be returned.
+  that's out can always be returned, and returning a set by its bare name always ends its loan.
 - A reel is marked as settled only by a `settle` that's about it, and only once it's lost. The mark
   stays until the reel is returned.
 - No checkout, confirmation or renewal is accepted for a blocked borrower or production. They're

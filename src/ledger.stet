@@ -7,8 +7,7 @@ import ./party { Party }
 import ./party_index { PartyIndex }
 import ./refusal { Block, Refusal, Unknown }
 
-// Which reels of a set an action is about. `all` means every part that the catalog lists, and not
-// just those that are out, so that a careless entry is refused and not guessed at.
+// Which reels of a set an action is about. `all` means every part that's still out, settled or not.
 pub type Parts = all | only(PartNames)
 
 pub type Action =
@@ -277,11 +276,10 @@ fn Ledger.loan_after(self, set: Str, action: Action) -> Loan {
   claim succeeds == @allows(set, action)
 
   @check_names(set, action)
-  reels = @catalog.sets[set]
   var loan = @loans.get(set) else {
     :check_out(holder) = action else fail Refusal.not_on_loan
     @check_not_blocked(holder)
-    return Loan(reels, holder, @today)
+    return Loan(@catalog.sets[set], holder, @today)
   }
 
   is_lost = loan.stage(@today, @catalog.policy) is :lost
@@ -289,16 +287,16 @@ fn Ledger.loan_after(self, set: Str, action: Action) -> Loan {
     :check_out(_) => fail Refusal.still_outstanding
     :hand_over(_, _, _) | :confirm(_, _) if is_lost => fail Refusal.declared_lost
     :settle(_) if not is_lost => fail Refusal.not_lost
-    :hand_over(parts, giver, recipient) => loan.hand_over(parts.names(reels), giver, recipient)
+    :hand_over(parts, giver, recipient) => loan.hand_over(parts.names(loan), giver, recipient)
     :confirm(parts, recipient) => {
-      loan.confirm(parts.names(reels), recipient)
+      loan.confirm(parts.names(loan), recipient)
       @check_not_blocked(recipient)
     }
-    :cancel_handover(parts) => loan.cancel_handover(parts.names(reels))
+    :cancel_handover(parts) => loan.cancel_handover(parts.names(loan))
     :renew => loan.renew(@today, @blocks_on_holders(loan))
     :recall => loan.recall(@today, @catalog.policy.recall_notice)
-    :bring_back(parts) => loan.take_back(parts.names(reels))
-    :settle(parts) => loan.settle(parts.names(reels))
+    :bring_back(parts) => loan.take_back(parts.names(loan))
+    :settle(parts) => loan.settle(parts.names(loan))
   }
 
   loan
@@ -438,9 +436,9 @@ fn Ledger.check_holder(self, holder: Holder) {
   }
 }
 
-fn Parts.names(self, reels: ReelSet) -> [Text] {
+fn Parts.names(self, loan: Loan) -> List<Text> {
   match self {
-    :all => reels.parts
+    :all => loan.out.keys()
     :only(names) => names
   }
 }

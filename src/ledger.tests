@@ -21,7 +21,7 @@ test "a set stays outstanding until all of its parts are back" {
 test "a return that names a part that's back is refused whole" {
   var ledger = moon_with_ann()
   ledger.apply("moon", :bring_back(:only(["2"])))
-  expect ledger.apply("moon", :bring_back(:all)) fails Refusal.already_back("2")
+  expect ledger.apply("moon", :bring_back(:only(["1", "2"]))) fails Refusal.already_back("2")
   expect ledger.loans["moon"].out.keys() == ["1", "3"]
   expect ledger.apply("derby", :bring_back(:all)) fails Refusal.not_on_loan
 }
@@ -155,4 +155,15 @@ test "only a loss can be settled, and its set stays outstanding" {
   ledger.apply("moon", :settle(:all))
   expect ledger.holder_of("moon", "1") == ann
   expect ledger.apply("moon", :check_out(bob)) fails Refusal.still_outstanding
+}
+
+test "a bare name covers a part that's settled, but not one that's back" {
+  var ledger = moon_with_ann()
+  ledger.advance_to(day(40))
+  ledger.apply("moon", :bring_back(:only(["1"])))
+  ledger.apply("moon", :settle(:only(["2"])))
+  ledger.apply("moon", :settle(:all))
+  expect ledger.loans["moon"].out.map((_, custody) => custody.is_settled) == [true, true]
+  ledger.apply("moon", :bring_back(:all))
+  expect ledger.loans.is_empty()
 }

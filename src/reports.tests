@@ -107,7 +107,7 @@ test "the history gives each refusal's reason, by the catalog's own policy" {
     ("2027-01-01 renew moon", "refused: its format and rarity allow no renewals"),
     ("2027-01-02 recall moon", "ok: 2 reels out, due 2027-01-07"),
     ("2027-01-02 return moon/1", "ok: 1 reel out, due 2027-01-07"),
-    ("2027-01-02 return moon", "refused: part 1 is already back"),
+    ("2027-01-02 return moon/1,2", "refused: part 1 is already back"),
     ("2027-01-03 handover moon/2 from ann to ann", "refused: nobody can hand a reel to themselves"),
     ("2027-01-03 handover moon/2 from cat to bob", "refused: ann answers for part 2"),
     ("2027-01-03 cancel moon/2", "refused: no handover of part 2 is waiting"),
