@@ -154,3 +154,70 @@ test "a set's bare name means the parts that are still out" with scenarios {
   stderr = "reels: 3 entries were refused; the history says why\n"
   expect_run("history catalog log --on 2027-01-08", [], log, CommandResult { stdout, stderr })
 }
+
+test "shortening a period doesn't lose a reel that's out" with scenarios {
+  added: [Str] = ["period film rare 14 days 1 renewal from 2026-12-01"]
+  log = """
+    2026-10-01 checkout moon to ann for news
+    2026-10-25 renew moon
+    2026-11-10 checkout flood to ann for news
+    2026-11-20 return moon
+    2026-12-01 checkout moon to bob for arts
+    """
+  stdout = """
+    Chase list on 2027-01-04
+    REELS  HOLDER  PRODUCTION  DUE         STATUS
+    flood  ann     news        2026-12-08  final notice, 27 days late, lost in 3 days
+    moon   bob     arts        2026-12-15  final notice, 20 days late, lost in 10 days
+
+    """
+  expect_run("chase catalog log --on 2027-01-04", added, log, CommandResult { stdout })
+}
+
+test "a loan keeps its period and renewals through renewals and handovers" with scenarios {
+  added: [Str] = [
+    "period film rare 3 days 0 renewals from 2027-02-01",
+    "period film rare 7 days 2 renewals from 2027-01-01",
+  ]
+  log = """
+    2026-12-31 checkout moon to ann for news
+    2027-01-01 checkout flood to bob for arts
+    2027-01-08 renew flood
+    2027-01-15 renew flood
+    2027-01-16 handover moon from ann to bob
+    2027-01-16 confirm moon by bob for arts
+    2027-01-17 renew moon
+    2027-01-18 renew moon
+    2027-02-01 return moon
+    2027-02-01 checkout moon to ann for news
+    2027-02-02 renew moon
+    """
+  stdout = """
+    History up to 2027-03-01
+    LINE  ENTRY                                      OUTCOME
+    1     2026-12-31 checkout moon to ann for news   ok: 3 reels out, due 2027-01-28
+    2     2027-01-01 checkout flood to bob for arts  ok: 1 reel out, due 2027-01-08
+    3     2027-01-08 renew flood                     ok: 1 reel out, due 2027-01-15
+    4     2027-01-15 renew flood                     ok: 1 reel out, due 2027-01-22
+    5     2027-01-16 handover moon from ann to bob   ok: 3 reels out, due 2027-01-28
+    6     2027-01-16 confirm moon by bob for arts    ok: 3 reels out, due 2027-01-28
+    7     2027-01-17 renew moon                      ok: 3 reels out, due 2027-02-25
+    8     2027-01-18 renew moon                      refused: it has had its 1 renewal
+    9     2027-02-01 return moon                     ok: all back
+    10    2027-02-01 checkout moon to ann for news   ok: 3 reels out, due 2027-02-04
+    11    2027-02-02 renew moon                      refused: its format and rarity allow no renewals
+
+    """
+  stderr = "reels: 2 entries were refused; the history says why\n"
+  expect_run("history catalog log --on 2027-03-01", added, log, CommandResult { stdout, stderr })
+}
+
+test "a second period from the same date is a mistake, even before that date" with scenarios {
+  expect_mistake(
+    [
+      "period film rare 14 days 1 renewal from 2027-06-01",
+      "period film rare 7 days 1 renewal from 2027-06-01",
+    ],
+    "line 7: rare film already has a period from 2027-06-01",
+  )
+}
