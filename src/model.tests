@@ -17,9 +17,33 @@ pub data Rules {
   lost: Int,
   late_sets: Int,
   periods: Map<Text, Period>,  // by set
+  changes: List<Change> = [],  // the dated lines, in any order
+}
+
+pub data Change { from: Int, line: Line }
+pub type Line = period(set: Text, Period)
+
+// Returns the numbers that are in force on a day.
+fn Rules.on(self, today: Int) -> Rules {
+  var rules = Rules { ..self, changes: [] }
+  for change in @changes.filter(each => each.from <= today).sorted_by(each => each.from) {
+    match change.line {
+      :period(set, period) => rules.periods[set] = period
+    }
+  }
+
+  rules
 }
 
 const set_names: List<Text> = ["moon", "derby", "jazz", "flood"]
+
+// Any two sets share a format, a rarity or neither, so a period can only be found by both.
+table kind_of(set: Str) -> Str {
+  "moon"  => "film rare"
+  "derby" => "film common"
+  "jazz"  => "tape rare"
+  else    => "tape common"
+}
 
 // Those of the sample archive.
 const usual_rules = Rules {
@@ -31,29 +55,62 @@ const usual_rules = Rules {
 }
 
 // Each number can be the least that the catalog allows, or more than its default.
-pub fn random_rules(edit rng: random.Rng) -> Rules {
+fn random_undated_rules(edit rng: random.Rng) -> Rules {
   final_notice = 1 + rng.below(pick(edit rng, [3, 20]))
   Rules {
     recall_notice: rng.below(7),
     final_notice,
     lost: final_notice + 1 + rng.below(pick(edit rng, [3, 40])),
     late_sets: 1 + rng.below(4),
-    periods: Map.of(
-      set_names,
-      set => (set, Period { days: 1 + rng.below(20), renewals: rng.below(4) }),
-    ),
+    periods: Map.of(set_names, set => (set, random_period(edit rng))),
   }
 }
 
-// Any two sets share a format, a rarity or neither, so a period can only be found by both.
+fn random_period(edit rng: random.Rng) -> Period {
+  Period { days: 1 + rng.below(20), renewals: rng.below(4) }
+}
+
+fn random_line(edit rng: random.Rng) -> Line {
+  :period(pick(edit rng, set_names), random_period(edit rng))
+}
+
+// The dates run from just before a log at this pace until about its end.
+pub fn random_rules(edit rng: random.Rng, pace: Pace) -> Rules {
+  var rules = random_undated_rules(edit rng)
+  for _ in 0..rng.below(16) {
+    from = rng.below(20 * (pace + 1)) - 2
+    line = random_line(edit rng)
+    if not rules.changes.any(
+      other => other.from == from and other.line.subject() == line.subject()
+    ) {
+      rules.changes.push(Change { from, line })
+    }
+  }
+
+  rules
+}
+
+fn Line.subject(self) -> Text {
+  match self {
+    :period(set, _) => "period {kind_of(set)}"
+  }
+}
+
+fn Line.text(self) -> Text {
+  match self {
+    :period(_, period) => "{@subject()} {period.days} days {period.renewals} renewals"
+  }
+}
+
 pub fn Rules.catalog_text(self) -> Text {
   var text = ""
-  for index, kind in ["film rare", "film common", "tape rare", "tape common"] {
-    set = set_names[index]
-    text += "period {kind} {@periods[set].days} days {@periods[set].renewals} renewals\n"
+  for set in set_names {
+    kind = kind_of(set)
+    text += "{Line.period(set, @periods[set]).text()}\n"
     text += if set == "moon" { "set moon {kind} parts 1 2 3\n" } else { "set {set} {kind}\n" }
   }
 
+  for change in @changes { text += "{change.line.text()} from {day(change.from)}\n" }
   text + """
     borrower ann on news arts
     borrower bob on arts
@@ -74,6 +131,8 @@ pub data Reel {
   renewals: Int = 0,
   recalled_on: Int? = none,
   is_settled: Bool = false,
+  // What was in force on the day of its checkout.
+  period: Period = Period { days: 0, renewals: 0 },
 }
 
 pub data Model { rules: Rules, today: Int = 0, reels: List<Reel> }
@@ -139,7 +198,7 @@ fn Model.allows_for(self, reel: Reel, action: Action) -> Bool {
     :cancel_handover(_) => reel.offered_to is not none
     :renew => reel.recalled_on is none
       and @today <= reel.due
-      and reel.renewals < @rules.periods[reel.set].renewals
+      and reel.renewals < reel.period.renewals
       and @may_borrow(holder)
     :recall | :bring_back(_) => true
     :settle(_) => @is_lost(reel)
@@ -147,16 +206,20 @@ fn Model.allows_for(self, reel: Reel, action: Action) -> Bool {
 }
 
 pub fn Model.apply(edit self, set: Str, action: Action) {
-  period = @rules.periods[set].days
+  period = @rules.on(@today).periods[set]
   deadline = @today + @rules.recall_notice
   for edit reel in @reels {
     if not is_about(reel, set, action) { continue }
     match action {
-      :check_out(taker) => reel = Reel { ..reel, holder: taker, due: @today + period }
+      :check_out(taker) => reel = Reel { ..reel, holder: taker, due: @today + period.days, period }
       :hand_over(_, _, recipient) => reel.offered_to = recipient
       :confirm(_, taker) => reel = Reel { ..reel, holder: taker, offered_to: none }
       :cancel_handover(_) => reel.offered_to = none
-      :renew => reel = Reel { ..reel, due: reel.due + period, renewals: reel.renewals + 1 }
+      :renew => reel = Reel {
+        ..reel,
+        due: reel.due + reel.period.days,
+        renewals: reel.renewals + 1,
+      }
       :recall => reel = Reel {
         ..reel,
         due: min(reel.due, deadline),
@@ -254,7 +317,7 @@ test "the ledger agrees with the model over a long log" (seed: u32, pace: Pace) 
 
 test "it agrees under any policy, and with a period for each set" (seed: u32, pace: Pace) {
   var rng = random.new(seed)
-  rules = random_rules(edit rng)
+  rules = random_rules(edit rng, pace)
   ledger = Ledger(catalog_file.parse(rules.catalog_text()), day(0))
   compare_over_long_log(ledger, rules, edit rng, pace)
 }

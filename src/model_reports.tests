@@ -4,7 +4,7 @@ import random
 import ./catalog_file
 import ./ledger { Ledger }
 import ./log_file { Entry }
-import ./model { Model, Pace, Reel, random_log, random_rules }
+import ./model { Model, Pace, Reel, Rules, random_log, random_rules }
 import ./replay
 import ./reports
 import ./sample { day }
@@ -95,7 +95,7 @@ fn production_causes(model: Model, name: Str) -> List<Text> {
 fn renewal_row(model: Model, set: Str) -> Text {
   reels = reels_out(model).filter(reel => reel.set == set)
   reel = reels[0]
-  period = model.rules.periods[set]
+  period = reel.period
   if model.allows(set, :renew) {
     return "{set} {day(reel.due)} yes, until {day(reel.due + period.days)}"
   }
@@ -180,7 +180,7 @@ fn expect_reports(ledger: Ledger, model: Model) {
 
 test "every report agrees with the model, on any day and under any policy" (seed: u32, pace: Pace) {
   var rng = random.new(seed)
-  rules = random_rules(edit rng)
+  rules = random_rules(edit rng, pace)
   log = random_log(edit rng, pace)
   catalog = catalog_file.parse(rules.catalog_text())
   entries = log_file.parse(log.map(((_, entry)) => "{entry}").join("\n"))
@@ -201,5 +201,38 @@ test "every report agrees with the model, on any day and under any policy" (seed
     expect rows.map(without_reason) == history
 
     until += 1 + rng.below(8 * pace)
+  }
+}
+
+fn all_reports(rules: Rules, entries: List<Entry>, until: Int) -> List<Text> {
+  replayed = replay.run(catalog_file.parse(rules.catalog_text()), entries, day(until))
+  ledger = replayed.ledger
+  [
+    reports.chase(ledger),
+    reports.loans(ledger),
+    reports.renewals(ledger),
+    reports.borrowers(ledger),
+    reports.history(ledger, replayed.history),
+  ]
+}
+
+// Replays the whole log, and returns what became of the entries before a day.
+fn steps_before(rules: Rules, entries: List<Entry>, number: Int) -> List<replay.Step> {
+  last = entries[entries.size - 1].date
+  replay.run(catalog_file.parse(rules.catalog_text()), entries, last).history
+    .filter(step => step.entry.date < day(number))
+}
+
+test "a dated line changes no report and no outcome before its date" (seed: u32, pace: Pace) {
+  var rng = random.new(seed)
+  rules = random_rules(edit rng, pace)
+  entries = random_log(edit rng, pace).map(((_, entry)) => entry)
+  for index, change in rules.changes {
+    var without = copy rules
+    without.changes.remove(index)
+    expect steps_before(rules, entries, change.from) == steps_before(without, entries, change.from)
+    for until in [change.from - 1, change.from - 2 - rng.below(30)] {
+      expect all_reports(rules, entries, until) == all_reports(without, entries, until)
+    }
   }
 }
