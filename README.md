@@ -52,6 +52,17 @@ one twice.
 | `lost` | 30 | At this many days late, a reel is declared lost, and its production is blocked too |
 | `late-sets` | 3 | A production is blocked while it has this many late sets |
 
+**To change a period, add a dated line, and don't edit the old one.** Every report replays the whole
+log, so an edited line would change what became of past entries.
+
+    period film rare 7 days 1 renewal from 2027-02-01
+
+- A dated line is in force from that day until the next date for the same format and rarity. Before
+  the first date, the undated line holds.
+- Dated lines may come in any order, before or after the sets. A dated period needs the undated one
+  somewhere above it.
+- A loan keeps the period and renewals from the day of its checkout, until the whole set is back.
+
 The log is in order of date. A set is checked out whole. After that, `moon` means every part that's
 still out, settled or not, and `moon/2,3` just those parts. In the lists of reels that are out,
 `moon` always means the whole set.

@@ -1,5 +1,7 @@
 // What the librarians supply: the borrowing periods, the sets, the borrowers, and the policy on
 // late reels.
+import time { Date }
+import ./timeline { Timeline }
 
 pub type Count = Int where it >= 0
 pub type Positive = Int where it >= 1
@@ -10,7 +12,7 @@ pub data Terms { days: Positive, renewals: Count }
 pub data Kind { format: Text, rarity: Text }
 
 // A set has one reel for each of its parts. A lone reel or tape is a set with one part.
-pub data ReelSet { terms: Terms, parts: PartNames }
+pub data ReelSet { kind: Kind, parts: PartNames }
 pub type PartNames = List<Text> where it.size > 0
 
 // Who answers for a reel, and the production that they have it for.
@@ -25,6 +27,8 @@ pub data Policy {
 
 pub type CatalogError =
   | repeated_period(Kind)
+  | repeated_dated_period(Kind, from: Date)
+  | no_undated_period(Kind)
   | no_period(Kind)
   | repeated_set(Text)
   | repeated_part(set: Text)
@@ -35,6 +39,9 @@ CatalogError is Shown {
   fn text(self) -> Text {
     match self {
       :repeated_period(kind) => "{kind.rarity} {kind.format} already has a period"
+      :repeated_dated_period(kind, from) =>
+        "{kind.rarity} {kind.format} already has a period from {from}"
+      :no_undated_period(kind) => "{kind.rarity} {kind.format} needs a period with no date first"
       :no_period(kind) => "no period has been given for {kind.rarity} {kind.format}"
       :repeated_set(set) => "there's already a set called {set}"
       :repeated_part(set) => "two parts of {set} have the same name"
@@ -46,40 +53,63 @@ CatalogError is Shown {
 
 pub type Catalog {
   pub policy: Policy,
-  periods: Map<Kind, Terms> = Map(),
+  periods: Map<Kind, Timeline<Terms>> = Map(),
   pub readonly sets: Map<Text, ReelSet> = Map(),
   pub readonly productions_of: Map<Text, List<Text>> = Map(),  // by borrower
 }
+  // Every set has a period on every day.
+  claim every _, set in @sets { @periods.has(set.kind) }
+  claim every _, periods in @periods { periods.has(none) }
   // No list names anything twice.
   claim every _, set in @sets { set.parts.all_distinct(part => part) }
   claim every _, productions in @productions_of { productions.all_distinct(name => name) }
 
 pub fn Catalog.new(policy: Policy = Policy {}) -> Catalog { Catalog { policy } }
 
-pub fn Catalog.add_period(edit self, kind: Kind, terms: Terms) fails CatalogError {
-  claim succeeds == not (old @periods).has(kind)
-  claim every each: Kind {
-    @periods.get(each)
-      == if succeeds and each == kind { some(terms) } else { (old @periods).get(each) }
+// Returns the period for a set that's checked out on that day, or none if there's no such set.
+pub fn Catalog.terms_on(self, set: Str, day: Date) -> Terms? {
+  claim (result is not none) == @sets.has(set)
+  claim if @sets.get(set) is some(reels) { result == @periods[reels.kind].on(day) }
+
+  @periods[(try @sets.get(set)).kind].on(day)
+}
+
+// A dated period holds from that day until its kind's next date. The undated one has to come first.
+pub fn Catalog.add_period(edit self, kind: Kind, terms: Terms, from: Date? = none)
+    fails CatalogError {
+  claim succeeds
+    == if (old @periods).get(kind) is some(was) { not was.has(from) } else { from is none }
+  claim if succeeds {
+    @periods.get(kind) is some(now)
+      and now.is_with((old @periods).get(kind) else Timeline(), terms, from)
   }
 
-  if @periods.has(kind) { fail CatalogError.repeated_period(kind) }
-  @periods[kind] = terms
+  claim every other: Kind {
+    other == kind or identical(@periods.get(other), (old @periods).get(other))
+  }
+
+  claim if fails { identical(self, old self) }
+
+  if from is not none and not @periods.has(kind) { fail CatalogError.no_undated_period(kind) }
+  if not @periods.get_or_insert(kind, Timeline()).add(terms, from) {
+    date = from else fail CatalogError.repeated_period(kind)
+    fail CatalogError.repeated_dated_period(kind, date)
+  }
 }
 
 pub fn Catalog.add_set(edit self, name: Str, kind: Kind, take parts: PartNames) fails CatalogError {
-  // The set gets the period for its format and rarity, and no other set changes.
+  // The set has the format, rarity and parts that were given, and no other set changes.
   claim if succeeds {
-    @sets.get(name) is some(set) and @periods.get(kind) == set.terms and set.parts == old parts
+    @sets.get(name) is some(set) and set.kind == kind and set.parts == old parts
   }
 
   claim identical(@periods, old @periods)
   claim every other: Text { other == name or @sets.get(other) == (old @sets).get(other) }
 
-  terms = @periods.get(kind) else fail CatalogError.no_period(kind)
+  if not @periods.has(kind) { fail CatalogError.no_period(kind) }
   if @sets.has(name) { fail CatalogError.repeated_set(name) }
   if has_repeat(parts) { fail CatalogError.repeated_part(name) }
-  @sets[name] = ReelSet { terms, parts }
+  @sets[name] = ReelSet { kind, parts }
 }
 
 pub fn Catalog.add_borrower(edit self, name: Str, take productions: List<Text>) fails CatalogError {

@@ -1,3 +1,5 @@
+import ./sample { day }
+
 const rare_film = Kind { format: "film", rarity: "rare" }
 const common_film = Kind { format: "film", rarity: "common" }
 const rare_tape = Kind { format: "tape", rarity: "rare" }
@@ -8,8 +10,8 @@ test "a set's period depends on both its format and its rarity" {
   catalog.add_period(common_film, Terms { days: 21, renewals: 2 })
   catalog.add_set("moon", rare_film, ["1", "2"])
   catalog.add_set("derby", common_film, ["1"])
-  expect catalog.sets["moon"].terms == Terms { days: 7, renewals: 1 }
-  expect catalog.sets["derby"].terms == Terms { days: 21, renewals: 2 }
+  expect catalog.terms_on("moon", day(0)) == Terms { days: 7, renewals: 1 }
+  expect catalog.terms_on("derby", day(0)) == Terms { days: 21, renewals: 2 }
   expect catalog.add_set("jazz", rare_tape, ["1"]) fails :no_period(_)
 }
 
@@ -23,4 +25,14 @@ test "nothing can be declared twice" {
   expect catalog.add_set("mars", rare_film, ["1", "2", "1"]) fails :repeated_part("mars")
   expect catalog.add_borrower("ann", ["arts"]) fails :repeated_borrower("ann")
   expect catalog.add_borrower("cat", ["arts", "news", "arts"]) fails :repeated_production("cat")
+}
+
+test "a dated period holds from its day until the next, in whatever order they're added" {
+  var catalog = Catalog()
+  catalog.add_period(rare_film, Terms { days: 28, renewals: 1 })
+  catalog.add_period(rare_film, Terms { days: 3, renewals: 1 }, from: day(20))
+  catalog.add_set("moon", rare_film, ["1"])
+  catalog.add_period(rare_film, Terms { days: 7, renewals: 1 }, from: day(10))
+  expect [9, 10, 19, 20, 9999].filter_map(number => catalog.terms_on("moon", day(number))?.days)
+    == [28, 7, 7, 3, 3]
 }

@@ -1,9 +1,10 @@
 // Reads a catalog from text.
+import time { Date }
 import ./catalog { Catalog, CatalogError, Count, Kind, PartNames, Policy, Positive, Terms }
 import ./lines { BadLine, Malformed }
 
 const forms: [Str] = [
-  "period FORMAT RARITY N days N renewals",
+  "period FORMAT RARITY N days N renewals [from DATE]",
   "set NAME FORMAT RARITY [parts PART...]",
   "borrower NAME on PRODUCTION...",
   "policy recall-notice|final-notice|lost|late-sets N",
@@ -19,9 +20,10 @@ type PolicyLines {
 
 pub fn parse(text: Str) -> Catalog {
   var catalog = Catalog(), policy = PolicyLines {}, last_stage_line = 0
-  lines.for_each(text, (number, words) => {
+  lines.for_each(text, (number, line) => {
+    (words, from) = split_date(line)
     if words is ["policy", "final-notice" | "lost", _] { last_stage_line = number }
-    add_line(edit catalog, edit policy, words) catch CatalogError(e) {
+    add_line(edit catalog, edit policy, words, from) catch CatalogError(e) {
       fail Malformed { problem: "{e}" }
     }
   })
@@ -33,11 +35,19 @@ pub fn parse(text: Str) -> Catalog {
   catalog
 }
 
-fn add_line(edit catalog: Catalog, edit policy: PolicyLines, words: [Str]) {
+// Takes `from DATE` off the end of a line that may have it.
+fn split_date(words: [Str]) -> ([Str], Date?) {
+  match words {
+    ["period", _, _, _, _, _, _, "from", date] => (words[..words.size - 2], lines.parse_date(date))
+    else => (words, none)
+  }
+}
+
+fn add_line(edit catalog: Catalog, edit policy: PolicyLines, words: [Str], from: Date?) {
   match words {
     ["period", format, rarity, days, "days" | "day", renewals, "renewals" | "renewal"] => {
       terms = Terms { days: parse_positive(days), renewals: parse_count(renewals) }
-      catalog.add_period(Kind { format, rarity }, terms)
+      catalog.add_period(Kind { format, rarity }, terms, from)
     }
     ["set", name, format, rarity] =>
       catalog.add_set(parse_name(name), Kind { format, rarity }, ["1"])

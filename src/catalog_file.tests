@@ -1,3 +1,5 @@
+import ./sample { day }
+
 fn problem_in(text: Str) -> Text {
   _ = parse(text) catch e { return "{e}" }
   "none"
@@ -17,7 +19,7 @@ test "every kind of line is read" {
     policy late-sets 9
     """)
 
-  expect catalog.sets["moon"].terms == Terms { days: 7, renewals: 1 }
+  expect catalog.terms_on("moon", day(0)) == Terms { days: 7, renewals: 1 }
   expect catalog.sets["moon"].parts == ["picture", "sound"]
   expect catalog.sets["jazz"].parts == ["1"]
   expect catalog.productions_of["ann"] == ["news", "arts"]
@@ -56,4 +58,14 @@ test "a remark after a list isn't read as more parts or productions" {
 
 test "a comma between productions isn't read as part of a name" {
   expect problem_in("borrower ann on news, arts") == "line 1: news, has a comma in it"
+}
+
+test "a dated period needs a real date, and an undated period above it" {
+  period = "period film rare 7 days 1 renewal"
+  expect problem_in("{period} from 2027-01-01\n{period}")
+    == "line 1: rare film needs a period with no date first"
+  expect problem_in("{period}\n{period} from 2027-02-29")
+    == "line 2: expected a date such as 2027-01-31, but found 2027-02-29"
+  expect problem_in("{period} {each("from", "2027-01-01", "from 2027-01-01 from 2027-01-02")}")
+    == "line 1: expected `period FORMAT RARITY N days N renewals [from DATE]`"
 }

@@ -34,15 +34,16 @@ pub type Ledger {
 }
   // A set whose parts are all back isn't outstanding.
   claim every _, loan in @loans { not loan.out.is_empty() }
-  // The rules that a loan is judged by stay the same while it runs.
+  // The catalog stays the same while the ledger runs.
   claim every method { identical(@catalog, old @catalog) }
   // The rules are claims of `apply`, so no other method may change a loan.
   claim every method except [apply] { identical(@loans, old @loans) }
-  // Every loan is of the catalog's reels and on its terms, with no more renewals than they allow.
+  // Every loan is of the catalog's reels, and on the terms that were in force at its checkout, with
+  // no more renewals than they allow.
   claim every set, loan in @loans {
     @catalog.sets.get(set) is some(reels)
-      and loan.terms == reels.terms
-      and loan.renewals <= reels.terms.renewals
+      and @catalog.terms_on(set, loan.checked_out_on) == loan.terms
+      and loan.renewals <= loan.terms.renewals
       and every part, _ in loan.out { reels.parts.has(part) }
   }
   // Whatever happens after a recall, the set is due within the notice.
@@ -103,7 +104,7 @@ pub fn Ledger.recipient_of(self, set: Str, part: Str) -> Text? {
 pub fn Ledger.renewal(self, set: Str) -> Renewal? {
   claim (result is some(:granted(_))) == @may_renew(set)
   claim if result is some(:granted(until)) {
-    time.days_between(@loans[set].due, until) == @catalog.sets[set].terms.days
+    time.days_between(@loans[set].due, until) == @loans[set].terms.days
   }
 
   loan = try @loans.get(set)
@@ -189,16 +190,22 @@ pub fn Ledger.apply(edit self, set: Str, action: Action) fails Refusal | Unknown
   // A checkout is for one of the catalog's periods, and nothing carries over from an earlier loan.
   claim if succeeds and action is :check_out(_) {
     @loans.get(set) is some(now)
-      and time.days_between(@today, now.due) == @catalog.sets[set].terms.days
+      and now.checked_out_on == @today
+      and time.days_between(@today, now.due) == now.terms.days
       and now.renewals == 0
       and now.recalled_on is none
+  }
+
+  // A loan keeps the numbers that it was checked out under.
+  claim if (old @loans).get(set) is some(was) and @loans.get(set) is some(now) {
+    now.checked_out_on == was.checked_out_on and now.terms == was.terms
   }
 
   // A renewal adds a period and is counted, and a recall leaves the catalog's notice at most.
   // Nothing else moves a due date, uses a renewal or recalls a set.
   claim if succeeds and (old @loans).get(set) is some(was) and @loans.get(set) is some(now) {
     match action {
-      :renew => time.days_between(was.due, now.due) == @catalog.sets[set].terms.days
+      :renew => time.days_between(was.due, now.due) == was.terms.days
         and now.renewals == was.renewals + 1
         and now.recalled_on is none
       :recall => time.days_between(@today, now.due)
@@ -279,7 +286,8 @@ fn Ledger.loan_after(self, set: Str, action: Action) -> Loan {
   var loan = @loans.get(set) else {
     :check_out(holder) = action else fail Refusal.not_on_loan
     @check_not_blocked(holder)
-    return Loan(@catalog.sets[set], holder, @today)
+    terms = @catalog.terms_on(set, @today) else panic("the set is in the catalog")
+    return Loan(@catalog.sets[set].parts, terms, holder, @today)
   }
 
   is_lost = loan.stage(@today, @catalog.policy) is :lost
@@ -322,9 +330,11 @@ fn Ledger.blocks_on_any(self, parties: [Party]) -> List<Block> {
 }
 
 spec fn Ledger.allows(self, set: Str, action: Action) -> Bool {
-  @knows_names(set, action) and @catalog.sets.get(set) is some(reels) and match action {
-    :check_out(taker) =>
-      not @loans.has(set) and @may_borrow(taker) and @today.plus_days(reels.terms.days) is not none
+  @knows_names(set, action) and match action {
+    :check_out(taker) => not @loans.has(set)
+      and @may_borrow(taker)
+      and @catalog.terms_on(set, @today) is some(terms)
+      and @today.plus_days(terms.days) is not none
     :hand_over(parts, giver, recipient) => giver != recipient
       and not @is_lost(set)
       and @are_all_out(

@@ -1,4 +1,5 @@
 // What the catalog's and the log's formats share: each line is a list of words.
+import time { Date }
 import unicode
 
 pub data BadLine { number: Int, problem: Text }
@@ -47,6 +48,11 @@ fn words_of(line: Str) -> List<Str> {
 
 fn is_line_break(c: Char) -> Bool {
   c is '\r' | '\u{b}' | '\u{c}' | '\u{85}' | '\u{2028}' | '\u{2029}'
+}
+
+pub fn parse_date(word: Str) -> Date {
+  Date.parse(word)
+    else fail Malformed { problem: "expected a date such as 2027-01-31, but found {word}" }
 }
 
 // Explains a line that fits none of `forms`, by showing the one that it seems to be trying for.

@@ -1,6 +1,6 @@
 // One loan of one set. Its reels share a due date, and each has its own holder.
 import time { Date }
-import ./catalog { Count, Holder, Policy, ReelSet, Terms }
+import ./catalog { Count, Holder, PartNames, Policy, Terms }
 import ./party { Party }
 import ./refusal { Block, Obstacle, Refusal }
 import ./stage { Stage }
@@ -13,7 +13,8 @@ pub data Custody {
 }
 
 pub type Loan {
-  pub readonly terms: Terms,
+  pub readonly checked_out_on: Date,
+  pub readonly terms: Terms,  // as they were on that day
   pub readonly due: Date,
   pub readonly renewals: Count = 0,
   pub readonly recalled_on: Date? = none,
@@ -22,23 +23,26 @@ pub type Loan {
 
 pub type Renewal = granted(until: Date) | refused(List<Obstacle>)
 
-internal fn Loan.new(set: ReelSet, holder: Holder, today: Date) -> Loan {
-  claim succeeds == (today.plus_days(set.terms.days) is not none)
-  claim if succeeds { time.days_between(today, result.due) == set.terms.days }
+internal fn Loan.new(parts: PartNames, terms: Terms, holder: Holder, today: Date) -> Loan {
+  claim succeeds == (today.plus_days(terms.days) is not none)
+  claim if succeeds { time.days_between(today, result.due) == terms.days }
   claim if succeeds {
-    result.terms == set.terms and result.renewals == 0 and result.recalled_on is none
+    result.checked_out_on == today
+      and result.terms == terms
+      and result.renewals == 0
+      and result.recalled_on is none
   }
 
   claim if succeeds {
     every part: Text {
-      result.out.get(part) == if set.parts.has(part) { some(Custody { holder }) } else { none }
+      result.out.get(part) == if parts.has(part) { some(Custody { holder }) } else { none }
     }
   }
 
-  due = days_after(today, set.terms.days) else fail Refusal.past_calendar
+  due = days_after(today, terms.days) else fail Refusal.past_calendar
   var out = Map<Text, Custody>()
-  for part in set.parts { out[part] = Custody { holder } }
-  Loan { terms: set.terms, due, out }
+  for part in parts { out[part] = Custody { holder } }
+  Loan { checked_out_on: today, terms, due, out }
 }
 
 // Returns none if the part isn't out.

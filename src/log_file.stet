@@ -45,8 +45,7 @@ pub fn reels_text(set: Str, parts: Parts) -> Text {
 pub fn parse(text: Str) -> List<Entry> {
   var entries = List<Entry>()
   lines.for_each(text, (line, words) => {
-    date = Date.parse(words[0])
-      else fail Malformed { problem: "expected a date such as 2027-01-31, but found {words[0]}" }
+    date = lines.parse_date(words[0])
     (set, action) = parse_action(words[1..])
     entries.push(Entry { line, date, set, action })
   })

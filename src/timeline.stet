@@ -1,0 +1,71 @@
+// A value that changes on given dates, such as a borrowing period.
+import time { Date }
+
+data Change<T> { from: Date, value: T }
+
+pub type Timeline<T> {
+  undated: T? = none,  // holds until the first change
+  changes: List<Change<T>> = [],
+}
+  claim every later in 0..@changes.size {
+    every earlier in 0..later { @changes[earlier].from < @changes[later].from }
+  }
+
+pub fn Timeline.new<T: Plain>() -> Timeline<T> {
+  claim every from: Date? { not result.has(from) }
+  claim every day: Date { result.on(day) is none }
+
+  Timeline {}
+}
+
+// Returns the value that's in force on a day.
+pub fn Timeline.on<T: Plain>(self, day: Date) -> T? {
+  claim if @is_latest(none, day) { identical(result, @undated) }
+  claim every change in @changes {
+    if @is_latest(change.from, day) { identical(result, some(change.value)) }
+  }
+
+  begun = @changes.partition_point(change => change.from <= day)
+  if begun == 0 { @undated } else { @changes[begun - 1].value }
+}
+
+// Adds a value from a date, or else the undated one. Returns false if there already is one.
+pub fn Timeline.add<T: Plain>(edit self, value: T, from: Date?) -> Bool {
+  claim result == not (old self).has(from)
+  claim if result { @is_with(old self, value, from) } else { identical(self, old self) }
+
+  date = from else {
+    if @undated is not none { return false }
+    @undated = value
+    return true
+  }
+
+  at = @changes.partition_point(change => change.from < date)
+  if @changes.get(at)?.from == date { return false }
+  @changes.insert(at, Change { from: date, value })
+  true
+}
+
+// The value is in force from its date until the next date, and every other day is as it was.
+pub spec fn Timeline.is_with<T: Plain>(self, before: Timeline<T>, value: T, from: Date?) -> Bool {
+  (every each: Date? { @has(each) == (each == from or before.has(each)) }) and every day: Date {
+    identical(@on(day), if before.is_latest(from, day) { some(value) } else { before.on(day) })
+  }
+}
+
+pub spec fn Timeline.has(self, from: Date?) -> Bool {
+  if from is some(date) {
+    any change in @changes { change.from == date }
+  } else {
+    @undated is not none
+  }
+}
+
+// By that day, `from` has come and no later change has.
+spec fn Timeline.is_latest(self, from: Date?, day: Date) -> Bool {
+  if from is some(date) {
+    date <= day and every change in @changes { not (date < change.from <= day) }
+  } else {
+    every change in @changes { day < change.from }
+  }
+}
