@@ -221,3 +221,53 @@ test "a second period from the same date is a mistake, even before that date" wi
     "line 7: rare film already has a period from 2027-06-01",
   )
 }
+
+test "a loan keeps the policy from the day of its checkout" with scenarios {
+  added: [Str] = [
+    "policy lost 10 from 2027-01-01",
+    "policy final-notice 5 from 2027-01-01",
+    "policy recall-notice 0 from 2027-01-01",
+  ]
+  log = """
+    2026-12-31 checkout moon to ann for news
+    2027-01-01 checkout flood to bob for arts
+    2027-01-10 recall moon
+    2027-01-10 recall flood
+    """
+  stdout = """
+    Chase list on 2027-01-20
+    REELS  HOLDER  PRODUCTION  DUE         STATUS
+    flood  bob     arts        2027-01-10  RECALLED; lost, 10 days late
+    moon   ann     news        2027-01-12  RECALLED; overdue, 8 days late, lost in 22 days
+
+    """
+  expect_run("chase catalog log --on 2027-01-20", added, log, CommandResult { stdout })
+}
+
+test "late-sets goes by the day of the entry" with scenarios {
+  added: [Str] = ["policy late-sets 1 from 2027-02-10"]
+  log = """
+    2027-01-04 checkout moon to ann for news
+    2027-02-09 checkout flood to ann for news
+    2027-02-09 return flood
+    2027-02-10 checkout flood to ann for news
+    """
+  stdout = """
+    History up to 2027-02-10
+    LINE  ENTRY                                      OUTCOME
+    1     2027-01-04 checkout moon to ann for news   ok: 3 reels out, due 2027-02-01
+    2     2027-02-09 checkout flood to ann for news  ok: 1 reel out, due 2027-03-09
+    3     2027-02-09 return flood                    ok: all back
+    4     2027-02-10 checkout flood to ann for news  refused: production news is blocked (1 set is late)
+
+    """
+  stderr = "reels: 1 entry was refused; the history says why\n"
+  expect_run("history catalog log --on 2027-02-10", added, log, CommandResult { stdout, stderr })
+}
+
+test "a final notice has to come before a loss, even after the report's date" with scenarios {
+  expect_mistake(
+    ["policy lost 10 from 2027-06-01"],
+    "line 6: from 2027-06-01, final-notice (14) has to be less than lost (10)",
+  )
+}
