@@ -21,14 +21,24 @@ pub data Rules {
 }
 
 pub data Change { from: Int, line: Line }
-pub type Line = period(set: Text, Period)
+
+pub type Line =
+  | period(set: Text, Period)
+  | recall_notice(Int)
+  | final_notice(Int)
+  | lost(Int)
+  | late_sets(Int)
 
 // Returns the numbers that are in force on a day.
-fn Rules.on(self, today: Int) -> Rules {
+pub fn Rules.on(self, today: Int) -> Rules {
   var rules = Rules { ..self, changes: [] }
   for change in @changes.filter(each => each.from <= today).sorted_by(each => each.from) {
     match change.line {
       :period(set, period) => rules.periods[set] = period
+      :recall_notice(days) => rules.recall_notice = days
+      :final_notice(days) => rules.final_notice = days
+      :lost(days) => rules.lost = days
+      :late_sets(count) => rules.late_sets = count
     }
   }
 
@@ -36,6 +46,12 @@ fn Rules.on(self, today: Int) -> Rules {
 }
 
 const set_names: List<Text> = ["moon", "derby", "jazz", "flood"]
+
+// The numbers only change on the lines' dates, so no other day needs checking.
+pub fn Rules.are_valid(self) -> Bool {
+  @final_notice < @lost
+    and @changes.map(change => @on(change.from)).all(rules => rules.final_notice < rules.lost)
+}
 
 // Any two sets share a format, a rarity or neither, so a period can only be found by both.
 table kind_of(set: Str) -> Str {
@@ -71,7 +87,14 @@ fn random_period(edit rng: random.Rng) -> Period {
 }
 
 fn random_line(edit rng: random.Rng) -> Line {
-  :period(pick(edit rng, set_names), random_period(edit rng))
+  other = random_undated_rules(edit rng)
+  match rng.below(8) {
+    0 => :recall_notice(other.recall_notice)
+    1 => :final_notice(other.final_notice)
+    2 => :lost(other.lost)
+    3 => :late_sets(other.late_sets)
+    else => :period(pick(edit rng, set_names), random_period(edit rng))
+  }
 }
 
 // The dates run from just before a log at this pace until about its end.
@@ -84,6 +107,7 @@ pub fn random_rules(edit rng: random.Rng, pace: Pace) -> Rules {
       other => other.from == from and other.line.subject() == line.subject()
     ) {
       rules.changes.push(Change { from, line })
+      if not rules.are_valid() { _ = rules.changes.pop() }
     }
   }
 
@@ -93,12 +117,18 @@ pub fn random_rules(edit rng: random.Rng, pace: Pace) -> Rules {
 fn Line.subject(self) -> Text {
   match self {
     :period(set, _) => "period {kind_of(set)}"
+    :recall_notice(_) => "policy recall-notice"
+    :final_notice(_) => "policy final-notice"
+    :lost(_) => "policy lost"
+    :late_sets(_) => "policy late-sets"
   }
 }
 
 fn Line.text(self) -> Text {
   match self {
     :period(_, period) => "{@subject()} {period.days} days {period.renewals} renewals"
+    :recall_notice(number) | :final_notice(number) | :lost(number) | :late_sets(number) =>
+      "{@subject()} {number}"
   }
 }
 
@@ -133,6 +163,9 @@ pub data Reel {
   is_settled: Bool = false,
   // What was in force on the day of its checkout.
   period: Period = Period { days: 0, renewals: 0 },
+  recall_notice: Int = 0,
+  final_notice: Int = 0,
+  lost: Int = 0,
 }
 
 pub data Model { rules: Rules, today: Int = 0, reels: List<Reel> }
@@ -149,16 +182,17 @@ pub fn Model.late_reels(self) -> List<Reel> {
 fn Model.blocks_borrower(self, name: Str) -> Bool {
   @late_reels().any(
     reel => reel.holder?.borrower == name
-      and (reel.recalled_on is not none or @today >= reel.due + @rules.final_notice)
+      and (reel.recalled_on is not none or @today >= reel.due + reel.final_notice)
   )
 }
 
 fn Model.blocks_production(self, name: Str) -> Bool {
   late = @late_reels().filter(reel => reel.holder?.production == name)
-  late.any(reel => @is_lost(reel)) or Set.of(late.map(reel => reel.set)).size >= @rules.late_sets
+  late.any(reel => @is_lost(reel))
+    or Set.of(late.map(reel => reel.set)).size >= @rules.on(@today).late_sets
 }
 
-pub fn Model.is_lost(self, reel: Reel) -> Bool { @today >= reel.due + @rules.lost }
+pub fn Model.is_lost(self, reel: Reel) -> Bool { @today >= reel.due + reel.lost }
 
 fn Model.may_borrow(self, holder: Holder) -> Bool {
   not @blocks_borrower(holder.borrower) and not @blocks_production(holder.production)
@@ -206,12 +240,19 @@ fn Model.allows_for(self, reel: Reel, action: Action) -> Bool {
 }
 
 pub fn Model.apply(edit self, set: Str, action: Action) {
-  period = @rules.on(@today).periods[set]
-  deadline = @today + @rules.recall_notice
+  now = @rules.on(@today)
   for edit reel in @reels {
     if not is_about(reel, set, action) { continue }
     match action {
-      :check_out(taker) => reel = Reel { ..reel, holder: taker, due: @today + period.days, period }
+      :check_out(taker) => reel = Reel {
+        ..reel,
+        holder: taker,
+        due: @today + now.periods[set].days,
+        period: now.periods[set],
+        recall_notice: now.recall_notice,
+        final_notice: now.final_notice,
+        lost: now.lost,
+      }
       :hand_over(_, _, recipient) => reel.offered_to = recipient
       :confirm(_, taker) => reel = Reel { ..reel, holder: taker, offered_to: none }
       :cancel_handover(_) => reel.offered_to = none
@@ -222,7 +263,7 @@ pub fn Model.apply(edit self, set: Str, action: Action) {
       }
       :recall => reel = Reel {
         ..reel,
-        due: min(reel.due, deadline),
+        due: min(reel.due, @today + reel.recall_notice),
         recalled_on: reel.recalled_on else @today,
       }
       :bring_back(_) => reel = Reel { set: reel.set, part: reel.part }
@@ -320,4 +361,29 @@ test "it agrees under any policy, and with a period for each set" (seed: u32, pa
   rules = random_rules(edit rng, pace)
   ledger = Ledger(catalog_file.parse(rules.catalog_text()), day(0))
   compare_over_long_log(ledger, rules, edit rng, pace)
+}
+
+// With so few dates and numbers, lines often clash or mend each other.
+type Small = Int where 1 <= it <= 4
+
+test "a catalog is refused just for a repeated date, or a day with no final notice" (
+  final_notice: Small,
+  lost: Small,
+  lines: List<(Bool, Small, Small)>,
+) {
+  var rules = Rules { ..usual_rules, final_notice, lost }
+  for (is_lost, days, from) in lines {
+    rules.changes.push(Change {
+      from,
+      line: if is_lost { :lost(days) } else { :final_notice(days) },
+    })
+
+    subjects = Set.of(rules.changes.map(change => (change.from, change.line.subject())))
+    each_day = List.filled_by(6, today => rules.on(today))
+    if subjects.size == rules.changes.size and each_day.all(now => now.final_notice < now.lost) {
+      expect catalog_file.parse(rules.catalog_text()) succeeds
+    } else {
+      expect catalog_file.parse(rules.catalog_text()) fails _
+    }
+  }
 }

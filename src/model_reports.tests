@@ -15,15 +15,15 @@ fn sets_in(reels: [Reel]) -> List<Text> { Set.of(reels.map(reel => reel.set)).ke
 
 fn status_of(model: Model, reel: Reel) -> Text {
   late = model.today - reel.due
-  countdown = "lost in {(model.rules.lost - late).with_noun("day")}"
+  countdown = "lost in {(reel.lost - late).with_noun("day")}"
   var remarks = List<Text>()
   if reel.recalled_on is not none { remarks.push("RECALLED") }
   remarks.push(
     if late <= 0 {
       "on time"
-    } else if late < model.rules.final_notice {
+    } else if late < reel.final_notice {
       "overdue, {late.with_noun("day")} late, {countdown}"
-    } else if late < model.rules.lost {
+    } else if late < reel.lost {
       "final notice, {late.with_noun("day")} late, {countdown}"
     } else {
       "lost, {late.with_noun("day")} late"
@@ -73,7 +73,7 @@ fn borrower_causes(model: Model, name: Str) -> List<Text> {
     if reel.holder?.borrower != name { continue }
     if model.is_lost(reel) {
       causes.push_unique("{reel.set} is declared lost")
-    } else if model.today >= reel.due + model.rules.final_notice {
+    } else if model.today >= reel.due + reel.final_notice {
       causes.push_unique("{reel.set} is at final notice")
     } else if reel.recalled_on is not none {
       causes.push_unique("{reel.set} is recalled and late")
@@ -88,7 +88,10 @@ fn production_causes(model: Model, name: Str) -> List<Text> {
   var causes =
     sets_in(late.filter(reel => model.is_lost(reel))).map(set => "{set} is declared lost")
   count = sets_in(late).size
-  if count >= model.rules.late_sets { causes.push(count.with_noun("set is late", "sets are late")) }
+  if count >= model.rules.on(model.today).late_sets {
+    causes.push(count.with_noun("set is late", "sets are late"))
+  }
+
   causes
 }
 
@@ -230,6 +233,8 @@ test "a dated line changes no report and no outcome before its date" (seed: u32,
   for index, change in rules.changes {
     var without = copy rules
     without.changes.remove(index)
+    if not without.are_valid() { continue }
+
     expect steps_before(rules, entries, change.from) == steps_before(without, entries, change.from)
     for until in [change.from - 1, change.from - 2 - rng.below(30)] {
       expect all_reports(rules, entries, until) == all_reports(without, entries, until)
