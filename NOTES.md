@@ -5,7 +5,6 @@ SPEC.md is a brief, so these were decided without the owner.
 - **What blocks someone?** A borrower is blocked by a reel at final notice or lost, or by a recalled reel that's late. A production is blocked by a lost reel, or by too many late sets at once. The librarians supply the numbers.
 - **May a blocked borrower confirm a handover?** No, or the corridor would be a way around the block. The giver goes on answering for the reel, wherever it is.
 - **Does a loss block forever?** No. The librarians can settle it, which lifts the block. The reel keeps its holder and its set stays outstanding, so the rest of that set can't be lent.
-- **Does a changed period apply to past loans?** Yes. The catalog has no dates, so each replay judges the whole log by the current catalog, and an entry that was once accepted may then be refused. Cutting a period from 28 days to 14 can undo a renewal, which blocks its borrower, which undoes their next checkout, so a reel that's really out drops off every list. A changed policy can do the same. The alternative is to give periods and policies a starting date.
 - **What if a refused checkout happened anyway?** The archive is still shown as the holder, and the reel is never chased. Only the history and the count of refusals show it. The alternative is to record the loan and flag it.
 - **Is a recalled set kept for whoever needed it?** No. Once it's back, the same borrower may check it out again that day, with a new period and new renewals. The alternative is a recall that names who it's for, and reserves the set.
 - **May a late set be confirmed a part at a time?** Not if the first part blocks its recipient, though one entry for all the parts is accepted. The alternative is to overlook a block that comes from the same set.
@@ -19,6 +18,8 @@ SPEC.md is a brief, so these were decided without the owner.
 4. Nobody who is blocked, and no blocked production, gets another reel or more time.
 5. Nobody is blocked unless they answer for a late reel.
 6. An entry that's refused changes nothing.
+7. Adding a valid line dated D changes no report for a day before D, and no outcome of an entry before D.
+8. A loan is judged to its end by the numbers that it was checked out under.
 
 ## Other rules
 - Days are calendar days. A reel is on time through its due date, and late from the next day.
@@ -32,4 +33,5 @@ SPEC.md is a brief, so these were decided without the owner.
 - A borrower may only borrow for a production that the catalog lists them on. Every name in the log has to stay in the catalog.
 - Entries after the report's date are checked for their form and order, but not for their names.
 - A checkout or a renewal that would be due after the year 9999 is refused.
+- If `final-notice` isn't less than `lost`, the earliest such day is reported. The line that's named is the one of those two that starts on that day, or the lower in the file if both do.
 - Any kind of space separates words, even a no-break space. A word of only invisible characters is a mistake, and so are two lines with any break between them but LF or CR LF, even after a comment.

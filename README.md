@@ -52,16 +52,20 @@ one twice.
 | `lost` | 30 | At this many days late, a reel is declared lost, and its production is blocked too |
 | `late-sets` | 3 | A production is blocked while it has this many late sets |
 
-**To change a period, add a dated line, and don't edit the old one.** Every report replays the whole
-log, so an edited line would change what became of past entries.
+**To change a period or a policy, add a dated line, and don't edit the old one.** Every report
+replays the whole log, so an edited line would change what became of past entries.
 
     period film rare 7 days 1 renewal from 2027-02-01
+    policy lost 20 from 2027-03-01
 
-- A dated line is in force from that day until the next date for the same format and rarity. Before
-  the first date, the undated line holds.
+- A dated line is in force from that day until the next date for the same format and rarity, or the
+  same policy. Before the first date, the undated line holds, or else the policy's default.
 - Dated lines may come in any order, before or after the sets. A dated period needs the undated one
   somewhere above it.
-- A loan keeps the period and renewals from the day of its checkout, until the whole set is back.
+- A loan keeps the period, renewals, `recall-notice`, `final-notice` and `lost` from the day of its
+  checkout, until the whole set is back. `late-sets` goes by the day of the entry or the report.
+- Two lines for the same thing from the same date are a mistake, and so is any day, past or future,
+  on which `final-notice` isn't less than `lost`.
 
 The log is in order of date. A set is checked out whole. After that, `moon` means every part that's
 still out, settled or not, and `moon/2,3` just those parts. In the lists of reels that are out,

@@ -12,6 +12,7 @@ import ./src/lines
 import ./src/loan
 import ./src/log_file
 import ./src/party
+import ./src/policy
 import ./src/refusal
 import ./src/replay
 import ./src/reports
@@ -22,7 +23,9 @@ pub type Catalog = catalog.Catalog
 pub type Kind = catalog.Kind
 pub type Terms = catalog.Terms
 pub type ReelSet = catalog.ReelSet
-pub type Policy = catalog.Policy
+pub type Policy = policy.Policy
+pub type PolicySchedule = policy.PolicySchedule
+pub type PolicyNumber = policy.PolicyNumber
 pub type PartNames = catalog.PartNames
 pub type Count = catalog.Count
 pub type Positive = catalog.Positive
@@ -38,6 +41,7 @@ pub type Outcome = replay.Outcome
 // How the loans stand on one day.
 pub type Ledger = ledger.Ledger
 pub type Loan = loan.Loan
+pub type LoanPolicy = policy.LoanPolicy
 pub type Custody = loan.Custody
 pub type Holder = catalog.Holder
 pub type Holding = holdings.Holding
@@ -53,6 +57,7 @@ pub type Obstacle = refusal.Obstacle
 // What a call can fail with.
 pub type BadLine = lines.BadLine
 pub type CatalogError = catalog.CatalogError
+pub type NoFinalNotice = policy.NoFinalNotice
 pub type OutOfOrder = ledger.OutOfOrder
 pub type Refusal = refusal.Refusal
 pub type Unknown = refusal.Unknown

@@ -1,33 +1,31 @@
 // Who may not borrow more, and why. A block isn't stored. It's worked out from the loans, so it
 // lifts as soon as its cause has gone.
 import time { Date }
-import ./catalog { Policy }
+import ./catalog { Positive }
 import ./loan { Loan }
 import ./party { Party }
 import ./refusal { Block, Cause }
 
 // Returns every block on a party. If there are none, it may borrow. Only `candidates` are looked
-// at, so they have to include every set that counts against it.
+// at, so they have to include every set that counts against it. `late_limit` is today's number of
+// late sets that blocks a production.
 pub fn find(
   party: Party,
   candidates: Set<Text>,
   loans: Map<Text, Loan>,
   today: Date,
-  policy: Policy,
+  late_limit: Positive,
 ) -> List<Block> {
   proved require misses_none(party, candidates, loans)
-  claim result.is_empty() == not is_blocked(party, loans, today, policy)
+  claim result.is_empty() == not is_blocked(party, loans, today, late_limit)
 
   // Nobody is blocked unless they answer for a late reel.
   claim result.is_empty() or any _, loan in loans { is_late_with(party, loan, today) }
 
   late = late_sets(party, candidates, loans, today)
-  var causes = late.filter_map(set => cause_from(party, set, loans[set], today, policy))
-  prove causes.is_empty()
-    == every set in late { not is_enough_to_block(party, loans[set], today, policy) }
-  if party is :production(_) and late.size >= policy.late_sets {
-    causes.push(:late_sets(late.size))
-  }
+  var causes = late.filter_map(set => cause_from(party, set, loans[set], today))
+  prove causes.is_empty() == every set in late { not is_enough_to_block(party, loans[set], today) }
+  if party is :production(_) and late.size >= late_limit { causes.push(:late_sets(late.size)) }
 
   causes.map(cause => Block { party, cause })
 }
@@ -70,10 +68,10 @@ fn late_sets(
 }
 
 // Says how one loan that a party answers for is enough to block it.
-fn cause_from(party: Party, set: Str, loan: Loan, today: Date, policy: Policy) -> Cause? {
-  claim (result is not none) == is_enough_to_block(party, loan, today, policy)
+fn cause_from(party: Party, set: Str, loan: Loan, today: Date) -> Cause? {
+  claim (result is not none) == is_enough_to_block(party, loan, today)
 
-  match (party, loan.stage(today, policy)) {
+  match (party, loan.stage(today)) {
     (_, :lost) => :lost(set)
     (:borrower(_), :final_notice) => :final_notice(set)
     (:borrower(_), :overdue) if loan.recalled_on is not none => :ignored_recall(set)
@@ -82,10 +80,15 @@ fn cause_from(party: Party, set: Str, loan: Loan, today: Date, policy: Policy) -
 }
 
 // The rule itself, which the claims here and on the ledger refer to.
-pub spec fn is_blocked(party: Party, loans: Map<Text, Loan>, today: Date, policy: Policy) -> Bool {
+pub spec fn is_blocked(
+  party: Party,
+  loans: Map<Text, Loan>,
+  today: Date,
+  late_limit: Positive,
+) -> Bool {
   late_count = loans.keys().count(set => is_late_with(party, loans[set], today))
-  party is :production(_) and late_count >= policy.late_sets or any _, loan in loans {
-    is_late_with(party, loan, today) and is_enough_to_block(party, loan, today, policy)
+  party is :production(_) and late_count >= late_limit or any _, loan in loans {
+    is_late_with(party, loan, today) and is_enough_to_block(party, loan, today)
   }
 }
 
@@ -93,10 +96,10 @@ spec fn is_late_with(party: Party, loan: Loan, today: Date) -> Bool {
   loan.counts_against(party) and time.days_between(loan.due, today) > 0
 }
 
-spec fn is_enough_to_block(party: Party, loan: Loan, today: Date, policy: Policy) -> Bool {
+spec fn is_enough_to_block(party: Party, loan: Loan, today: Date) -> Bool {
   time.days_between(loan.due, today) >= match party {
-    :borrower(_) => if loan.recalled_on is none { policy.final_notice } else { 1 }
-    :production(_) => policy.lost
+    :borrower(_) => if loan.recalled_on is none { loan.policy.final_notice } else { 1 }
+    :production(_) => loan.policy.lost
   }
 }
 

@@ -1,6 +1,7 @@
 // What the librarians supply: the borrowing periods, the sets, the borrowers, and the policy on
 // late reels.
 import time { Date }
+import ./policy { NoFinalNotice, Policy, PolicySchedule }
 import ./timeline { Timeline }
 
 pub type Count = Int where it >= 0
@@ -18,13 +19,6 @@ pub type PartNames = List<Text> where it.size > 0
 // Who answers for a reel, and the production that they have it for.
 pub data Holder { borrower: Text, production: Text }
 
-pub data Policy {
-  recall_notice: Count = 2,     // the days that a recall leaves for bringing a set back
-  final_notice: Positive = 14,  // the days late at which the last warning is given
-  lost: Positive = 30,          // the days late at which a reel is declared lost
-  late_sets: Positive = 3,      // how many late sets block a production
-} where final_notice < lost
-
 pub type CatalogError =
   | repeated_period(Kind)
   | repeated_dated_period(Kind, from: Date)
@@ -34,6 +28,7 @@ pub type CatalogError =
   | repeated_part(set: Text)
   | repeated_borrower(Text)
   | repeated_production(borrower: Text)
+  | repeated_policy(from: Date?)
 
 CatalogError is Shown {
   fn text(self) -> Text {
@@ -47,16 +42,20 @@ CatalogError is Shown {
       :repeated_part(set) => "two parts of {set} have the same name"
       :repeated_borrower(borrower) => "there's already a borrower called {borrower}"
       :repeated_production(borrower) => "{borrower} is listed on a production twice"
+      :repeated_policy(none) => "that policy has already been given"
+      :repeated_policy(some(from)) => "that policy has already been given from {from}"
     }
   }
 }
 
 pub type Catalog {
-  pub policy: Policy,
+  pub readonly policy: PolicySchedule,
   periods: Map<Kind, Timeline<Terms>> = Map(),
   pub readonly sets: Map<Text, ReelSet> = Map(),
   pub readonly productions_of: Map<Text, List<Text>> = Map(),  // by borrower
 }
+  // On every day, the final notice comes before a loss.
+  claim @policy.is_valid()
   // Every set has a period on every day.
   claim every _, set in @sets { @periods.has(set.kind) }
   claim every _, periods in @periods { periods.has(none) }
@@ -64,7 +63,23 @@ pub type Catalog {
   claim every _, set in @sets { set.parts.all_distinct(part => part) }
   claim every _, productions in @productions_of { productions.all_distinct(name => name) }
 
-pub fn Catalog.new(policy: Policy = Policy {}) -> Catalog { Catalog { policy } }
+pub fn Catalog.new(policy: Policy = Policy {}) -> Catalog {
+  Catalog { policy: PolicySchedule(policy) }
+}
+
+pub fn Catalog.policy_on(self, day: Date) -> Policy { @policy.on(day) }
+
+// Replaces the whole policy. To add to it, start from a copy of `policy`.
+pub fn Catalog.set_policy(edit self, take schedule: PolicySchedule) fails NoFinalNotice {
+  claim succeeds == (old schedule).is_valid()
+  claim identical(
+    self,
+    if succeeds { Catalog { ..old self, policy: old schedule } } else { old self },
+  )
+
+  schedule.check()
+  @policy = schedule
+}
 
 // Returns the period for a set that's checked out on that day, or none if there's no such set.
 pub fn Catalog.terms_on(self, set: Str, day: Date) -> Terms? {

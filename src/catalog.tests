@@ -36,3 +36,17 @@ test "a dated period holds from its day until the next, in whatever order they'r
   expect [9, 10, 19, 20, 9999].filter_map(number => catalog.terms_on("moon", day(number))?.days)
     == [28, 7, 7, 3, 3]
 }
+
+test "each number of the policy has its own dates, and they're checked together" {
+  undated = Policy { recall_notice: 5 }
+  var catalog = Catalog(undated), schedule = catalog.policy
+  schedule.add(:lost(10), from: day(20))
+  expect catalog.set_policy(schedule) fails NoFinalNotice { final_notice: 14, lost: 10, .. }
+  expect catalog.policy_on(day(20)) == undated
+
+  schedule.add(:final_notice(4), from: day(10))
+  catalog.set_policy(schedule)
+  expect catalog.policy_on(day(9)) == undated
+  expect catalog.policy_on(day(each(10, 19))) == Policy { ..undated, final_notice: 4 }
+  expect catalog.policy_on(day(20)) == Policy { ..undated, final_notice: 4, lost: 10 }
+}

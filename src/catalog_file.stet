@@ -1,35 +1,29 @@
 // Reads a catalog from text.
 import time { Date }
-import ./catalog { Catalog, CatalogError, Count, Kind, PartNames, Policy, Positive, Terms }
+import ./catalog { Catalog, CatalogError, Count, Kind, PartNames, Positive, Terms }
 import ./lines { BadLine, Malformed }
+import ./policy { PolicySchedule }
 
 const forms: [Str] = [
   "period FORMAT RARITY N days N renewals [from DATE]",
   "set NAME FORMAT RARITY [parts PART...]",
   "borrower NAME on PRODUCTION...",
-  "policy recall-notice|final-notice|lost|late-sets N",
+  "policy recall-notice|final-notice|lost|late-sets N [from DATE]",
 ]
 
-// The policy's numbers may come in any order, so they're only compared once all have been read.
-type PolicyLines {
-  recall_notice: Count? = none,
-  final_notice: Positive? = none,
-  lost: Positive? = none,
-  late_sets: Positive? = none,
-}
-
 pub fn parse(text: Str) -> Catalog {
-  var catalog = Catalog(), policy = PolicyLines {}, last_stage_line = 0
+  var catalog = Catalog(), policy = PolicySchedule()
+  var last_stage_line = Map<Date?, Int>()  // by the date that it's from
   lines.for_each(text, (number, line) => {
     (words, from) = split_date(line)
-    if words is ["policy", "final-notice" | "lost", _] { last_stage_line = number }
+    if words is ["policy", "final-notice" | "lost", _] { last_stage_line[from] = number }
     add_line(edit catalog, edit policy, words, from) catch CatalogError(e) {
       fail Malformed { problem: "{e}" }
     }
   })
 
-  catalog.policy = policy.finish() catch e {
-    fail BadLine { number: last_stage_line, problem: e.problem }
+  catalog.set_policy(policy) catch e {
+    fail BadLine { number: last_stage_line[e.from], problem: "{e}" }
   }
 
   catalog
@@ -38,12 +32,13 @@ pub fn parse(text: Str) -> Catalog {
 // Takes `from DATE` off the end of a line that may have it.
 fn split_date(words: [Str]) -> ([Str], Date?) {
   match words {
-    ["period", _, _, _, _, _, _, "from", date] => (words[..words.size - 2], lines.parse_date(date))
+    ["period", _, _, _, _, _, _, "from", date] | ["policy", _, _, "from", date] =>
+      (words[..words.size - 2], lines.parse_date(date))
     else => (words, none)
   }
 }
 
-fn add_line(edit catalog: Catalog, edit policy: PolicyLines, words: [Str], from: Date?) {
+fn add_line(edit catalog: Catalog, edit policy: PolicySchedule, words: [Str], from: Date?) {
   match words {
     ["period", format, rarity, days, "days" | "day", renewals, "renewals" | "renewal"] => {
       terms = Terms { days: parse_positive(days), renewals: parse_count(renewals) }
@@ -57,35 +52,11 @@ fn add_line(edit catalog: Catalog, edit policy: PolicyLines, words: [Str], from:
     }
     ["borrower", name, "on", _, ..] =>
       catalog.add_borrower(name, words[3..].map(word => parse_list_item(word)))
-    ["policy", "recall-notice", days] => set_once(edit policy.recall_notice, parse_count(days))
-    ["policy", "final-notice", days] => set_once(edit policy.final_notice, parse_positive(days))
-    ["policy", "lost", days] => set_once(edit policy.lost, parse_positive(days))
-    ["policy", "late-sets", count] => set_once(edit policy.late_sets, parse_positive(count))
+    ["policy", "recall-notice", days] => policy.add(:recall_notice(parse_count(days)), from)
+    ["policy", "final-notice", days] => policy.add(:final_notice(parse_positive(days)), from)
+    ["policy", "lost", days] => policy.add(:lost(parse_positive(days)), from)
+    ["policy", "late-sets", count] => policy.add(:late_sets(parse_positive(count)), from)
     else => fail lines.unexpected(words.first(), forms)
-  }
-}
-
-fn set_once<T>(edit setting: T?, take value: T) {
-  if setting is not none {
-    fail Malformed { problem: "that policy has already been given" }
-  }
-
-  setting = value
-}
-
-fn PolicyLines.finish(self) -> Policy {
-  usual = Policy {}
-  final_notice = @final_notice else usual.final_notice
-  lost = @lost else usual.lost
-  if final_notice >= lost {
-    fail Malformed { problem: "final-notice ({final_notice}) has to be less than lost ({lost})" }
-  }
-
-  Policy {
-    recall_notice: @recall_notice else usual.recall_notice,
-    final_notice,
-    lost,
-    late_sets: @late_sets else usual.late_sets,
   }
 }
 

@@ -1,3 +1,4 @@
+import ./policy { Policy }
 import ./sample { day }
 
 fn problem_in(text: Str) -> Text {
@@ -23,15 +24,17 @@ test "every kind of line is read" {
   expect catalog.sets["moon"].parts == ["picture", "sound"]
   expect catalog.sets["jazz"].parts == ["1"]
   expect catalog.productions_of["ann"] == ["news", "arts"]
-  expect catalog.policy == Policy { recall_notice: 0, final_notice: 4, lost: 5, late_sets: 9 }
+  expect catalog.policy_on(day(0))
+    == Policy { recall_notice: 0, final_notice: 4, lost: 5, late_sets: 9 }
 }
 
 test "a policy that isn't given has its usual value" {
-  expect parse("").policy == Policy { recall_notice: 2, final_notice: 14, lost: 30, late_sets: 3 }
+  expect parse("").policy_on(day(0))
+    == Policy { recall_notice: 2, final_notice: 14, lost: 30, late_sets: 3 }
 }
 
 test "a byte-order mark and CR LF are accepted" {
-  expect parse("\u{feff}policy lost 60\r\n").policy.lost == 60
+  expect parse("\u{feff}policy lost 60\r\n").policy_on(day(0)).lost == 60
 }
 
 test "a mistake is reported with its line" {
@@ -68,4 +71,28 @@ test "a dated period needs a real date, and an undated period above it" {
     == "line 2: expected a date such as 2027-01-31, but found 2027-02-29"
   expect problem_in("{period} {each("from", "2027-01-01", "from 2027-01-01 from 2027-01-02")}")
     == "line 1: expected `period FORMAT RARITY N days N renewals [from DATE]`"
+}
+
+test "a dated policy needs a real date, and one of its own" {
+  expect problem_in("policy lost 20 from soon")
+    == "line 1: expected a date such as 2027-01-31, but found soon"
+  line = "policy {each("recall-notice", "final-notice", "lost", "late-sets")} 20 from 2027-01-01"
+  expect problem_in("{line}\n{line}\n{line}")
+    == "line 2: that policy has already been given from 2027-01-01"
+}
+
+test "the line that's named begins the first day with no final notice" {
+  expect problem_in("""
+    policy final-notice 50 from 2027-09-01
+    policy lost 10 from 2027-06-01
+    policy final-notice 5 from 2027-06-02
+    policy late-sets 1 from 2027-06-01
+    policy final-notice 10
+    """)
+    == "line 2: from 2027-06-01, final-notice (10) has to be less than lost (10)"
+}
+
+test "from is an ordinary name elsewhere" {
+  catalog = parse("period from from 7 days 1 renewal\nset moon from from parts to from back")
+  expect catalog.sets["moon"].parts == ["to", "from", "back"]
 }

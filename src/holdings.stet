@@ -82,7 +82,7 @@ fn holdings_of(ledger: Ledger, set: Text, loan: Loan) -> List<Holding> {
       custody,
       due: loan.due,
       days_late: loan.days_late(ledger.today),
-      stage: loan.stage(ledger.today, ledger.catalog.policy),
+      stage: loan.stage(ledger.today),
       is_recalled: loan.recalled_on is not none,
     })
   }
@@ -138,7 +138,7 @@ spec fn Holding.is_true_of(self, ledger: Ledger) -> Bool {
   ledger.loans.get(@set) is some(loan)
     and @due == loan.due
     and @days_late == time.days_between(loan.due, ledger.today)
-    and @stage == Stage.after(@days_late, ledger.catalog.policy)
+    and @stage == Stage.after(@days_late, loan.policy)
     and @is_recalled == (loan.recalled_on is not none)
     and @parts.all_distinct(part => part)
     and every part in @parts { loan.out.get(part) == @custody }

@@ -38,24 +38,25 @@ pub type Ledger {
   claim every method { identical(@catalog, old @catalog) }
   // The rules are claims of `apply`, so no other method may change a loan.
   claim every method except [apply] { identical(@loans, old @loans) }
-  // Every loan is of the catalog's reels, and on the terms that were in force at its checkout, with
-  // no more renewals than they allow.
+  // Every loan is of the catalog's reels, and has the numbers that were in force at its checkout,
+  // with no more renewals than they allow.
   claim every set, loan in @loans {
     @catalog.sets.get(set) is some(reels)
       and @catalog.terms_on(set, loan.checked_out_on) == loan.terms
+      and @catalog.policy_on(loan.checked_out_on).for_loan() == loan.policy
       and loan.renewals <= loan.terms.renewals
       and every part, _ in loan.out { reels.parts.has(part) }
   }
   // Whatever happens after a recall, the set is due within the notice.
   claim every _, loan in @loans {
     if loan.recalled_on is some(date) {
-      time.days_between(date, loan.due) <= @catalog.policy.recall_notice
+      time.days_between(date, loan.due) <= loan.policy.recall_notice
     }
   }
   // Nobody is let off a reel that isn't lost.
   claim every _, loan in @loans {
     every _, custody in loan.out {
-      if custody.is_settled { time.days_between(loan.due, @today) >= @catalog.policy.lost }
+      if custody.is_settled { time.days_between(loan.due, @today) >= loan.policy.lost }
     }
   }
   // No loan can escape a block by being left out of the index.
@@ -115,7 +116,7 @@ pub fn Ledger.renewal(self, set: Str) -> Renewal? {
 pub fn Ledger.blocks_on(self, party: Party) -> List<Block> {
   claim result.is_empty() == not @is_blocked(party)
 
-  blocks.find(party, @index.sets_of(party), @loans, @today, @catalog.policy)
+  blocks.find(party, @index.sets_of(party), @loans, @today, @catalog.policy_on(@today).late_sets)
 }
 
 // Records something that happened to a set today.
@@ -198,7 +199,7 @@ pub fn Ledger.apply(edit self, set: Str, action: Action) fails Refusal | Unknown
 
   // A loan keeps the numbers that it was checked out under.
   claim if (old @loans).get(set) is some(was) and @loans.get(set) is some(now) {
-    now.checked_out_on == was.checked_out_on and now.terms == was.terms
+    now.checked_out_on == was.checked_out_on and now.terms == was.terms and now.policy == was.policy
   }
 
   // A renewal adds a period and is counted, and a recall leaves the catalog's notice at most.
@@ -209,7 +210,7 @@ pub fn Ledger.apply(edit self, set: Str, action: Action) fails Refusal | Unknown
         and now.renewals == was.renewals + 1
         and now.recalled_on is none
       :recall => time.days_between(@today, now.due)
-          == min(time.days_between(@today, was.due), @catalog.policy.recall_notice)
+          == min(time.days_between(@today, was.due), was.policy.recall_notice)
         and now.renewals == was.renewals
         and now.recalled_on == (was.recalled_on else @today)
       else =>
@@ -287,10 +288,11 @@ fn Ledger.loan_after(self, set: Str, action: Action) -> Loan {
     :check_out(holder) = action else fail Refusal.not_on_loan
     @check_not_blocked(holder)
     terms = @catalog.terms_on(set, @today) else panic("the set is in the catalog")
-    return Loan(@catalog.sets[set].parts, terms, holder, @today)
+    policy = @catalog.policy_on(@today).for_loan()
+    return Loan(@catalog.sets[set].parts, terms, policy, holder, @today)
   }
 
-  is_lost = loan.stage(@today, @catalog.policy) is :lost
+  is_lost = loan.stage(@today) is :lost
   match action {
     :check_out(_) => fail Refusal.still_outstanding
     :hand_over(_, _, _) | :confirm(_, _) if is_lost => fail Refusal.declared_lost
@@ -302,7 +304,7 @@ fn Ledger.loan_after(self, set: Str, action: Action) -> Loan {
     }
     :cancel_handover(parts) => loan.cancel_handover(parts.names(loan))
     :renew => loan.renew(@today, @blocks_on_holders(loan))
-    :recall => loan.recall(@today, @catalog.policy.recall_notice)
+    :recall => loan.recall(@today)
     :bring_back(parts) => loan.take_back(parts.names(loan))
     :settle(parts) => loan.settle(parts.names(loan))
   }
@@ -387,7 +389,7 @@ spec fn Ledger.knows_holder(self, holder: Holder) -> Bool {
 }
 
 spec fn Ledger.is_lost(self, set: Str) -> Bool {
-  @loans.get(set) is some(loan) and time.days_between(loan.due, @today) >= @catalog.policy.lost
+  @loans.get(set) is some(loan) and time.days_between(loan.due, @today) >= loan.policy.lost
 }
 
 spec fn Ledger.is_settled(self, set: Str, part: Str) -> Bool {
@@ -395,7 +397,7 @@ spec fn Ledger.is_settled(self, set: Str, part: Str) -> Bool {
 }
 
 spec fn Ledger.is_blocked(self, party: Party) -> Bool {
-  blocks.is_blocked(party, @loans, @today, @catalog.policy)
+  blocks.is_blocked(party, @loans, @today, @catalog.policy_on(@today).late_sets)
 }
 
 spec fn Ledger.may_borrow(self, holder: Holder) -> Bool {

@@ -1,7 +1,8 @@
 // One loan of one set. Its reels share a due date, and each has its own holder.
 import time { Date }
-import ./catalog { Count, Holder, PartNames, Policy, Terms }
+import ./catalog { Count, Holder, PartNames, Terms }
 import ./party { Party }
+import ./policy { LoanPolicy }
 import ./refusal { Block, Obstacle, Refusal }
 import ./stage { Stage }
 
@@ -14,7 +15,8 @@ pub data Custody {
 
 pub type Loan {
   pub readonly checked_out_on: Date,
-  pub readonly terms: Terms,  // as they were on that day
+  pub readonly terms: Terms,        // as they were on that day
+  pub readonly policy: LoanPolicy,  // as it was on that day
   pub readonly due: Date,
   pub readonly renewals: Count = 0,
   pub readonly recalled_on: Date? = none,
@@ -23,12 +25,19 @@ pub type Loan {
 
 pub type Renewal = granted(until: Date) | refused(List<Obstacle>)
 
-internal fn Loan.new(parts: PartNames, terms: Terms, holder: Holder, today: Date) -> Loan {
+internal fn Loan.new(
+  parts: PartNames,
+  terms: Terms,
+  policy: LoanPolicy,
+  holder: Holder,
+  today: Date,
+) -> Loan {
   claim succeeds == (today.plus_days(terms.days) is not none)
   claim if succeeds { time.days_between(today, result.due) == terms.days }
   claim if succeeds {
     result.checked_out_on == today
       and result.terms == terms
+      and result.policy == policy
       and result.renewals == 0
       and result.recalled_on is none
   }
@@ -42,7 +51,7 @@ internal fn Loan.new(parts: PartNames, terms: Terms, holder: Holder, today: Date
   due = days_after(today, terms.days) else fail Refusal.past_calendar
   var out = Map<Text, Custody>()
   for part in parts { out[part] = Custody { holder } }
-  Loan { checked_out_on: today, terms, due, out }
+  Loan { checked_out_on: today, terms, policy, due, out }
 }
 
 // Returns none if the part isn't out.
@@ -72,9 +81,7 @@ pub fn Loan.parties(self) -> Set<Party> {
 // This is 0 on the due date, and negative before it.
 pub fn Loan.days_late(self, today: Date) -> Int { time.days_between(@due, today) }
 
-pub fn Loan.stage(self, today: Date, policy: Policy) -> Stage {
-  Stage.after(@days_late(today), policy)
-}
+pub fn Loan.stage(self, today: Date) -> Stage { Stage.after(@days_late(today), @policy) }
 
 internal fn Loan.hand_over(edit self, parts: [Text], giver: Str, recipient: Str) {
   claim if succeeds {
@@ -127,13 +134,16 @@ internal fn Loan.cancel_handover(edit self, parts: [Text]) {
   @update(parts, custody => Custody { ..custody, offered_to: none })
 }
 
-internal fn Loan.recall(edit self, today: Date, notice: Count) {
-  claim time.days_between(today, @due) == min(time.days_between(today, old @due), notice)
+internal fn Loan.recall(edit self, today: Date) {
+  claim time.days_between(today, @due)
+    == min(time.days_between(today, old @due), @policy.recall_notice)
   claim @due <= old @due and @recalled_on == ((old @recalled_on) else today)
   claim identical(self, Loan { ..old self, due: @due, recalled_on: @recalled_on })
 
   if @recalled_on is none { @recalled_on = today }
-  if days_after(today, notice) is some(deadline) and deadline < @due { @due = deadline }
+  if days_after(today, @policy.recall_notice) is some(deadline) and deadline < @due {
+    @due = deadline
+  }
 }
 
 // Says what asking for a renewal today would lead to. A refusal gives every reason, including

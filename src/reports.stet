@@ -46,7 +46,7 @@ fn holding_row(ledger: Ledger, holding: Holding) -> List<Text> {
     holder.borrower,
     holder.production,
     "{holding.due}",
-    status(holding, ledger.catalog.policy.lost),
+    status(holding, ledger.loans[holding.set].policy.lost),
   ]
 }
 

@@ -1,5 +1,5 @@
 // The steps by which a neglected loan moves toward being declared lost.
-import ./catalog { Policy }
+import ./policy { LoanPolicy, Policy }
 
 pub table Stage | label: Str {
   on_time       | "on time"
@@ -8,7 +8,7 @@ pub table Stage | label: Str {
   lost          | "lost"
 }
 
-pub fn Stage.after(days_late: Int, policy: Policy) -> Stage {
+pub fn Stage.after(days_late: Int, policy: LoanPolicy) -> Stage {
   claim (result is :on_time) == (days_late <= 0)
   claim (result is :final_notice) == (policy.final_notice <= days_late < policy.lost)
   claim (result is :lost) == (days_late >= policy.lost)
@@ -18,12 +18,12 @@ pub fn Stage.after(days_late: Int, policy: Policy) -> Stage {
   if days_late > 0 { :overdue } else { :on_time }
 }
 
-pub proof fn waiting_never_helps(days_late: Int, more_days_late: Int, policy: Policy) {
+pub proof fn waiting_never_helps(days_late: Int, more_days_late: Int, policy: LoanPolicy) {
   require days_late <= more_days_late
   claim Int(Stage.after(days_late, policy)) <= Int(Stage.after(more_days_late, policy))
 }
 
 test "each stage begins on its day" {
-  expect [-1, 0, 1, 13, 14, 29, 30].map(days => Stage.after(days, Policy {}))
+  expect [-1, 0, 1, 13, 14, 29, 30].map(days => Stage.after(days, Policy {}.for_loan()))
     == [:on_time, :on_time, :overdue, :overdue, :final_notice, :final_notice, :lost]
 }

@@ -4,7 +4,7 @@ import time { Date }
 data Change<T> { from: Date, value: T }
 
 pub type Timeline<T> {
-  undated: T? = none,  // holds until the first change
+  pub readonly undated: T? = none,  // holds until the first change
   changes: List<Change<T>> = [],
 }
   claim every later in 0..@changes.size {
@@ -28,6 +28,8 @@ pub fn Timeline.on<T: Plain>(self, day: Date) -> T? {
   begun = @changes.partition_point(change => change.from <= day)
   if begun == 0 { @undated } else { @changes[begun - 1].value }
 }
+
+pub fn Timeline.dates(self) -> List<Date> { @changes.map(change => change.from) }
 
 // Adds a value from a date, or else the undated one. Returns false if there already is one.
 pub fn Timeline.add<T: Plain>(edit self, value: T, from: Date?) -> Bool {

@@ -1,0 +1,101 @@
+// The policy on late reels, and how it changes over time.
+import time { Date }
+import ./catalog { CatalogError, Count, Positive }
+import ./timeline { Timeline }
+
+// The numbers that are in force on one day.
+pub data Policy {
+  recall_notice: Count = 2,     // the days that a recall leaves for bringing a set back
+  final_notice: Positive = 14,  // the days late at which the last warning is given
+  lost: Positive = 30,          // the days late at which a reel is declared lost
+  late_sets: Positive = 3,      // how many late sets block a production
+} where final_notice < lost
+
+// The part of the policy that a loan keeps from its checkout.
+pub data LoanPolicy { recall_notice: Count, final_notice: Positive, lost: Positive }
+  where final_notice < lost
+
+pub fn Policy.for_loan(self) -> LoanPolicy {
+  claim result.recall_notice == @recall_notice
+  claim result.final_notice == @final_notice and result.lost == @lost
+
+  LoanPolicy { recall_notice: @recall_notice, final_notice: @final_notice, lost: @lost }
+}
+
+pub type PolicyNumber =
+  | recall_notice(Count)
+  | final_notice(Positive)
+  | lost(Positive)
+  | late_sets(Positive)
+
+// Each number has its own dates. They may be added in any order, so they're only compared once a
+// catalog is given the whole schedule.
+pub type PolicySchedule {
+  defaults: Policy,
+  recall_notice: Timeline<Count> = Timeline(),
+  final_notice: Timeline<Positive> = Timeline(),
+  lost: Timeline<Positive> = Timeline(),
+  late_sets: Timeline<Positive> = Timeline(),
+}
+
+// From this date, or from the start, a reel would be declared lost without a final notice.
+pub data NoFinalNotice { from: Date?, final_notice: Int, lost: Int }
+
+NoFinalNotice is Shown {
+  fn text(self) -> Text {
+    rule = "final-notice ({@final_notice}) has to be less than lost ({@lost})"
+    if @from is some(date) { "from {date}, {rule}" } else { rule }
+  }
+}
+
+pub fn PolicySchedule.new(defaults: Policy = Policy {}) -> PolicySchedule {
+  PolicySchedule { defaults }
+}
+
+// A dated number holds from that day until its next date, and an undated one until its first.
+pub fn PolicySchedule.add(edit self, number: PolicyNumber, from: Date? = none) fails CatalogError {
+  is_new = match number {
+    :recall_notice(days) => @recall_notice.add(days, from)
+    :final_notice(days) => @final_notice.add(days, from)
+    :lost(days) => @lost.add(days, from)
+    :late_sets(count) => @late_sets.add(count, from)
+  }
+
+  if not is_new { fail CatalogError.repeated_policy(from) }
+}
+
+internal fn PolicySchedule.on(self, day: Date) -> Policy {
+  proved require @is_valid()
+
+  Policy {
+    recall_notice: @recall_notice.on(day) else @defaults.recall_notice,
+    final_notice: @final_notice.on(day) else @defaults.final_notice,
+    lost: @lost.on(day) else @defaults.lost,
+    late_sets: @late_sets.on(day) else @defaults.late_sets,
+  }
+}
+
+// Fails for the first day that has no final notice.
+internal fn PolicySchedule.check(self) fails NoFinalNotice {
+  claim succeeds == @is_valid()
+
+  @check_from(none, @final_notice.undated, @lost.undated)
+  for date in (@final_notice.dates() + @lost.dates()).sorted() {
+    @check_from(date, @final_notice.on(date), @lost.on(date))
+  }
+}
+
+fn PolicySchedule.check_from(self, from: Date?, given_notice: Positive?, given_lost: Positive?) {
+  final_notice = given_notice else @defaults.final_notice
+  lost = given_lost else @defaults.lost
+  if final_notice >= lost { fail NoFinalNotice { from, final_notice, lost } }
+}
+
+pub spec fn PolicySchedule.is_valid(self) -> Bool {
+  (@final_notice.undated else @defaults.final_notice) < (@lost.undated else @defaults.lost)
+    and every day: Date { @gives_notice(day) }
+}
+
+spec fn PolicySchedule.gives_notice(self, day: Date) -> Bool {
+  (@final_notice.on(day) else @defaults.final_notice) < (@lost.on(day) else @defaults.lost)
+}
