@@ -38,12 +38,14 @@ pub type Ledger {
   claim every method { identical(@catalog, old @catalog) }
   // The rules are claims of `apply`, so no other method may change a loan.
   claim every method except [apply] { identical(@loans, old @loans) }
-  // Every loan is of the catalog's reels, and has the numbers that were in force at its checkout,
-  // with no more renewals than they allow.
+  // Every loan has the numbers that were in force on the day of its checkout.
+  claim every set, loan in @loans { @catalog.terms_on(set, loan.checked_out_on) == loan.terms }
+  claim every _, loan in @loans {
+    @catalog.policy_on(loan.checked_out_on).for_loan() == loan.policy
+  }
+  // Every loan is of the catalog's reels, with no more renewals than its terms allow.
   claim every set, loan in @loans {
     @catalog.sets.get(set) is some(reels)
-      and @catalog.terms_on(set, loan.checked_out_on) == loan.terms
-      and @catalog.policy_on(loan.checked_out_on).for_loan() == loan.policy
       and loan.renewals <= loan.terms.renewals
       and every part, _ in loan.out { reels.parts.has(part) }
   }
@@ -181,7 +183,10 @@ pub fn Ledger.apply(edit self, set: Str, action: Action) fails Refusal | Unknown
     every part in reels.parts {
       match action {
         :check_out(taker) => @holder_of(set, part) == taker
-        :confirm(parts, taker) => if parts.covers(part) { @holder_of(set, part) == taker }
+        :confirm(parts, taker) => if parts.covers(part)
+            and (old self).holder_of(set, part) is not none {
+          @holder_of(set, part) == taker
+        }
         :bring_back(parts) => if parts.covers(part) { @holder_of(set, part) is none }
         else => true
       }
@@ -273,9 +278,15 @@ pub fn Ledger.apply(edit self, set: Str, action: Action) fails Refusal | Unknown
   // An action is refused only if the rules forbid it.
   claim succeeds == (old self).allows(set, action)
 
+  proof unfold Ledger.loan_after
   loan = @loan_after(set, action)
   if @loans.get(set) is some(before) { @index.remove(set, before.parties().keys()) }
+  prove every party: Party { not @index.lists(party, set) }
   @index.add(set, loan.parties().keys())
+  prove every party: Party {
+    @index.lists(party, set) == any _, custody in loan.out { party.is_one_of(custody.holder) }
+  }
+
   if loan.out.is_empty() { @loans.swap_remove(set) } else { @loans[set] = loan }
 }
 
@@ -287,9 +298,7 @@ fn Ledger.loan_after(self, set: Str, action: Action) -> Loan {
   var loan = @loans.get(set) else {
     :check_out(holder) = action else fail Refusal.not_on_loan
     @check_not_blocked(holder)
-    terms = @catalog.terms_on(set, @today) else panic("the set is in the catalog")
-    policy = @catalog.policy_on(@today).for_loan()
-    return Loan(@catalog.sets[set].parts, terms, policy, holder, @today)
+    return @new_loan(set, holder)
   }
 
   is_lost = loan.stage(@today) is :lost
@@ -310,6 +319,20 @@ fn Ledger.loan_after(self, set: Str, action: Action) -> Loan {
   }
 
   loan
+}
+
+fn Ledger.new_loan(self, set: Str, holder: Holder) -> Loan {
+  proved require @catalog.sets.has(set)
+  claim succeeds
+    == (@catalog.terms_on(set, @today) is some(terms) and @today.plus_days(terms.days) is not none)
+  claim if succeeds {
+    @catalog.terms_on(set, @today) == result.terms
+      and @catalog.policy_on(@today).for_loan() == result.policy
+      and result.is_new(@catalog.sets[set].parts, holder, @today)
+  }
+
+  terms = @catalog.terms_on(set, @today) else panic("the set is in the catalog")
+  Loan(@catalog.sets[set].parts, terms, @catalog.policy_on(@today).for_loan(), holder, @today)
 }
 
 fn Ledger.check_not_blocked(self, holder: Holder) {
@@ -449,6 +472,10 @@ fn Ledger.check_holder(self, holder: Holder) {
 }
 
 fn Parts.names(self, loan: Loan) -> List<Text> {
+  claim every part: Text {
+    result.has(part) == if self is :only(names) { names.has(part) } else { loan.out.has(part) }
+  }
+
   match self {
     :all => loan.out.keys()
     :only(names) => names

@@ -33,25 +33,25 @@ internal fn Loan.new(
   today: Date,
 ) -> Loan {
   claim succeeds == (today.plus_days(terms.days) is not none)
-  claim if succeeds { time.days_between(today, result.due) == terms.days }
-  claim if succeeds {
-    result.checked_out_on == today
-      and result.terms == terms
-      and result.policy == policy
-      and result.renewals == 0
-      and result.recalled_on is none
-  }
-
-  claim if succeeds {
-    every part: Text {
-      result.out.get(part) == if parts.has(part) { some(Custody { holder }) } else { none }
-    }
-  }
+  claim if succeeds { result.terms == terms and result.policy == policy }
+  claim if succeeds { result.is_new(parts, holder, today) }
 
   due = days_after(today, terms.days) else fail Refusal.past_calendar
   var out = Map<Text, Custody>()
   for part in parts { out[part] = Custody { holder } }
   Loan { checked_out_on: today, terms, policy, due, out }
+}
+
+// These parts went out to the holder today, for one period, and nothing has happened since.
+pub spec fn Loan.is_new(self, parts: [Text], holder: Holder, today: Date) -> Bool {
+  @checked_out_on == today
+    and time.days_between(today, @due) == @terms.days
+    and @renewals == 0
+    and not @out.is_empty()
+    and @recalled_on is none
+    and every part: Text {
+      @out.get(part) == if parts.has(part) { some(Custody { holder }) } else { none }
+    }
 }
 
 // Returns none if the part isn't out.
@@ -201,6 +201,10 @@ internal fn Loan.settle(edit self, parts: [Text]) {
 internal fn Loan.take_back(edit self, parts: [Text]) {
   claim succeeds == parts.all(part => (old @out).has(part))
   claim identical(self, Loan { ..old self, out: @out })
+  claim if succeeds {
+    @out.is_empty() or any part, _ in old @out { not parts.has(part) }
+  }
+
   claim if succeeds {
     every part: Text {
       @out.get(part) == if parts.has(part) { none } else { (old @out).get(part) }

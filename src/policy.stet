@@ -83,6 +83,8 @@ internal fn PolicySchedule.check(self) fails NoFinalNotice {
   for date in (@final_notice.dates() + @lost.dates()).sorted() {
     @check_from(date, @final_notice.on(date), @lost.on(date))
   }
+
+  prove every day: Date { @gives_notice(day) } by { other_days_follow(self, day) }
 }
 
 fn PolicySchedule.check_from(self, from: Date?, given_notice: Positive?, given_lost: Positive?) {
@@ -92,10 +94,37 @@ fn PolicySchedule.check_from(self, from: Date?, given_notice: Positive?, given_l
 }
 
 pub spec fn PolicySchedule.is_valid(self) -> Bool {
+  opaque
+  @gives_notice_at_first() and every day: Date { @gives_notice(day) }
+}
+
+spec fn PolicySchedule.gives_notice_at_first(self) -> Bool {
   (@final_notice.undated else @defaults.final_notice) < (@lost.undated else @defaults.lost)
-    and every day: Date { @gives_notice(day) }
 }
 
 spec fn PolicySchedule.gives_notice(self, day: Date) -> Bool {
   (@final_notice.on(day) else @defaults.final_notice) < (@lost.on(day) else @defaults.lost)
+}
+
+// Any other day has the numbers of the last date before it.
+proof fn other_days_follow(schedule: PolicySchedule, day: Date) {
+  require schedule.gives_notice_at_first()
+  require every date in schedule.final_notice.dates() { schedule.gives_notice(date) }
+  require every date in schedule.lost.dates() { schedule.gives_notice(date) }
+  claim schedule.gives_notice(day)
+
+  if last_by(schedule.final_notice.dates() + schedule.lost.dates(), day) is some(last) {
+    timeline.holds_between_dates(schedule.final_notice, last, day)
+    timeline.holds_between_dates(schedule.lost, last, day)
+  }
+}
+
+// The latest of the dates that isn't after the day.
+spec fn last_by(dates: [Date], day: Date) -> Date? {
+  claim if result is some(last) { dates.has(last) and last <= day }
+  claim every date in dates { date > day or result is some(last) and date <= last }
+
+  date = dates.last() else return none
+  rest = last_by(dates[..dates.size - 1], day)
+  if date > day or rest is some(other) and other > date { rest } else { date }
 }

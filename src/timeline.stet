@@ -71,3 +71,8 @@ spec fn Timeline.is_latest(self, from: Date?, day: Date) -> Bool {
     every change in @changes { day < change.from }
   }
 }
+
+pub proof fn holds_between_dates<T: Plain>(timeline: Timeline<T>, first: Date, last: Date) {
+  require first <= last, every date in timeline.dates() { not (first < date <= last) }
+  claim identical(timeline.on(first), timeline.on(last))
+}
