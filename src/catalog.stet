@@ -104,6 +104,14 @@ pub fn Catalog.add_period(edit self, kind: Kind, terms: Terms, from: Date? = non
   }
 
   claim if fails { identical(self, old self) }
+  claim identical(self, Catalog { ..old self, periods: @periods })
+
+  // The past stays as it was.
+  claim every set: Text {
+    every day: Date {
+      if from is some(date) and day < date { @terms_on(set, day) == (old self).terms_on(set, day) }
+    }
+  }
 
   if from is not none and not @periods.has(kind) { fail CatalogError.no_undated_period(kind) }
   if not @periods.get_or_insert(kind, Timeline()).add(terms, from) {

@@ -321,6 +321,17 @@ fn Ledger.loan_after(self, set: Str, action: Action) -> Loan {
   loan
 }
 
+// Whether an action is accepted depends on the loans and on today's numbers. So a line that's dated
+// later can't change it.
+pub proof fn other_days_are_ignored(a: Ledger, b: Ledger, set: Text, action: Action) {
+  require a.today == b.today, identical(a.loans, b.loans)
+  require identical(a.catalog.sets, b.catalog.sets)
+  require identical(a.catalog.productions_of, b.catalog.productions_of)
+  require a.catalog.terms_on(set, a.today) == b.catalog.terms_on(set, b.today)
+  require a.catalog.policy_on(a.today) == b.catalog.policy_on(b.today)
+  claim a.allows(set, action) == b.allows(set, action)
+}
+
 fn Ledger.new_loan(self, set: Str, holder: Holder) -> Loan {
   proved require @catalog.sets.has(set)
   claim succeeds

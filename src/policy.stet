@@ -54,6 +54,17 @@ pub fn PolicySchedule.new(defaults: Policy = Policy {}) -> PolicySchedule {
 
 // A dated number holds from that day until its next date, and an undated one until its first.
 pub fn PolicySchedule.add(edit self, number: PolicyNumber, from: Date? = none) fails CatalogError {
+  spec was = old self
+  claim if succeeds { @is_with(was, number, from) } else { identical(self, was) }
+  claim succeeds == not was.has(number, from)
+
+  // The past stays as it was.
+  claim every day: Date {
+    if from is some(date) and day < date and was.gives_notice(day) {
+      @gives_notice(day) and @on(day) == was.on(day)
+    }
+  }
+
   is_new = match number {
     :recall_notice(days) => @recall_notice.add(days, from)
     :final_notice(days) => @final_notice.add(days, from)
@@ -65,7 +76,7 @@ pub fn PolicySchedule.add(edit self, number: PolicyNumber, from: Date? = none) f
 }
 
 internal fn PolicySchedule.on(self, day: Date) -> Policy {
-  proved require @is_valid()
+  proved require @gives_notice(day)
 
   Policy {
     recall_notice: @recall_notice.on(day) else @defaults.recall_notice,
@@ -91,6 +102,34 @@ fn PolicySchedule.check_from(self, from: Date?, given_notice: Positive?, given_l
   final_notice = given_notice else @defaults.final_notice
   lost = given_lost else @defaults.lost
   if final_notice >= lost { fail NoFinalNotice { from, final_notice, lost } }
+}
+
+// The number has been added to its own timeline, and the other three are as they were.
+spec fn PolicySchedule.is_with(
+  self,
+  was: PolicySchedule,
+  number: PolicyNumber,
+  from: Date?,
+) -> Bool {
+  match number {
+    :recall_notice(days) => @recall_notice.is_with(was.recall_notice, days, from)
+      and identical(self, PolicySchedule { ..was, recall_notice: @recall_notice })
+    :final_notice(days) => @final_notice.is_with(was.final_notice, days, from)
+      and identical(self, PolicySchedule { ..was, final_notice: @final_notice })
+    :lost(days) =>
+      @lost.is_with(was.lost, days, from) and identical(self, PolicySchedule { ..was, lost: @lost })
+    :late_sets(count) => @late_sets.is_with(was.late_sets, count, from)
+      and identical(self, PolicySchedule { ..was, late_sets: @late_sets })
+  }
+}
+
+spec fn PolicySchedule.has(self, number: PolicyNumber, from: Date?) -> Bool {
+  match number {
+    :recall_notice(_) => @recall_notice.has(from)
+    :final_notice(_) => @final_notice.has(from)
+    :lost(_) => @lost.has(from)
+    :late_sets(_) => @late_sets.has(from)
+  }
 }
 
 pub spec fn PolicySchedule.is_valid(self) -> Bool {
