@@ -92,6 +92,10 @@ Build a `Catalog`, or read one with `parse_catalog`. Then either give `replay_lo
 `renewal` and `blocks_on`. `to_chase` gives the chase list as data.
 [example/demo.stet](example/demo.stet) is a short program to start from.
 
+`Catalog.add_period` takes `from: DATE`. For a dated policy, `add` each number to a `PolicySchedule`,
+and give that to `Catalog.set_policy`, which checks it whole. `terms_on` and `policy_on` say what's
+in force on a day, and a `Loan` has the `terms` and `policy` that it keeps.
+
 ## What's proved
 
 For every catalog, every ledger, and every action that's applied to it:

@@ -1,5 +1,5 @@
 // Uses the library directly, with no files.
-import reels { Catalog, Holder, Kind, Ledger, Terms }
+import reels { Catalog, Holder, Kind, Ledger, PolicySchedule, Terms }
 import time { Date }
 
 fn main() {
@@ -10,12 +10,25 @@ fn main() {
   catalog.add_borrower("ann", ["news"])
   catalog.add_borrower("bob", ["arts"])
 
+  // Both of these start after the first checkout, so that loan keeps its 14 days and its notice.
+  next_day = Date { year: 2027, month: 1, day: 5 }
+  catalog.add_period(rare_film, Terms { days: 7, renewals: 1 }, from: next_day)
+  var policy = PolicySchedule()
+  policy.add(:recall_notice(0), from: next_day)
+  catalog.set_policy(policy)
+
   var ledger = Ledger(catalog, Date { year: 2027, month: 1, day: 4 })
   ledger.apply("moon", :check_out(Holder { borrower: "ann", production: "news" }))
   ledger.apply("moon", :hand_over(:only(["sound"]), "ann", "bob"))
   ledger.apply("moon", :recall)
 
-  ledger.advance_to(Date { year: 2027, month: 1, day: 5 })
+  ledger.advance_to(next_day)
   ledger.apply("moon", :renew) catch refusal { Console.print("Not renewed: {refusal}") }
   Console.print(reels.chase_report(ledger).trim_end())
+
+  ledger.apply("moon", :bring_back(:all))
+  ledger.apply("moon", :check_out(Holder { borrower: "bob", production: "arts" }))
+  Console.print("Lent again until {ledger.loans["moon"].due}")
+  ledger.apply("moon", :recall)
+  Console.print("Recalled for {ledger.loans["moon"].due}")
 }

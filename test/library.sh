@@ -14,4 +14,6 @@ Chase list on 2027-01-05
 REELS         HOLDER  PRODUCTION  DUE         STATUS
 moon/picture  ann     news        2027-01-06  RECALLED; on time
 moon/sound    ann     news        2027-01-06  RECALLED; on time; bob hasn't confirmed
+Lent again until 2027-01-12
+Recalled for 2027-01-05
 END
