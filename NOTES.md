@@ -1,15 +1,7 @@
 # Notes
 
 ## Open questions
-SPEC.md is a brief, so these were decided without the owner.
-- **What blocks someone?** A borrower is blocked by a reel at final notice or lost, or by a recalled reel that's late. A production is blocked by a lost reel, or by too many late sets at once. The librarians supply the numbers.
-- **May a blocked borrower confirm a handover?** No, or the corridor would be a way around the block. The giver goes on answering for the reel, wherever it is.
-- **Does a loss block forever?** No. The librarians can settle it, which lifts the block. The reel keeps its holder and its set stays outstanding, so the rest of that set can't be lent.
-- **What if a refused checkout happened anyway?** The archive is still shown as the holder, and the reel is never chased. Only the history and the count of refusals show it. The alternative is to record the loan and flag it.
-- **Is a recalled set kept for whoever needed it?** No. Once it's back, the same borrower may check it out again that day, with a new period and new renewals. The alternative is a recall that names who it's for, and reserves the set.
-- **May a late set be confirmed a part at a time?** Not if the first part blocks its recipient, though one entry for all the parts is accepted. The alternative is to overlook a block that comes from the same set.
-- **Should productions be declared?** They aren't, so a misspelling on a borrower's line, such as `News` for `news`, makes a second production that the first one's block doesn't reach. The alternative is a `production` line in the catalog.
-- **Should a refusal list every reason, however many?** It does, so if one production has 2,000 lost sets, the renewals report is over 200 MB. The alternative is to name the first few and count the rest.
+- **Should `from DATE` be refused at the end of a list?** Only periods and policies have dates, so `set moon film rare parts 1 2 from 2027-01-01` has four parts, and a borrower's line gains two productions in the same way. The alternative is to call that a mistake, which would rule out a part named `from` followed by one that's named by a date.
 
 ## Rules that must always hold
 1. Every reel has exactly one holder: the archive, or one borrower. Nobody is made to answer for a reel that they didn't check out or confirm.
@@ -29,9 +21,17 @@ SPEC.md is a brief, so these were decided without the owner.
 - A reel has one waiting handover at most. It waits until it's confirmed or canceled, or the reel is returned.
 - A late or recalled reel can be handed over, and whoever confirms takes on any block that it causes. A lost reel can't be, but it can be returned, even once it's settled.
 - An entry about several parts is refused whole if it's wrong for any of them. That goes for a set's bare name too, and for an entry that names a part that's back.
+- A borrower is blocked by a reel at final notice or lost, or by a recalled reel that's late. A production is blocked by a lost reel, or by too many late sets at once.
+- A blocked borrower can't confirm a handover. The giver goes on answering for the reel, wherever it is.
+- Confirming one part of a late set can block its recipient from confirming the rest, though one entry for all the parts is accepted.
+- Settling a lost reel lifts its block. It keeps its holder and its set stays outstanding, so the rest of that set can't be lent.
+- A refused checkout has no effect, even if it happened anyway. The archive is still shown as the holder, and only the history and the count of refusals show it.
+- A recall keeps the set for nobody. Once it's back, even the same borrower may check it out that day, with a new period and new renewals.
+- A refusal lists every reason, however many there are.
+- Productions aren't declared, so `News` and `news` on borrowers' lines are two productions, with separate blocks.
 - A block lifts as soon as its cause has gone. A borrower whose production is blocked may still borrow for another.
 - A borrower may only borrow for a production that the catalog lists them on. Every name in the log has to stay in the catalog.
 - Entries after the report's date are checked for their form and order, but not for their names.
 - A checkout or a renewal that would be due after the year 9999 is refused.
-- If `final-notice` isn't less than `lost`, the earliest such day is reported. The line that's named is the one of those two that starts on that day, or the lower in the file if both do.
+- If `final-notice` isn't less than `lost`, the earliest such day is reported. The line that's named is the one of those two that starts on that day, or the later in the file if both do.
 - Any kind of space separates words, even a no-break space. A word of only invisible characters is a mistake, and so are two lines with any break between them but LF or CR LF, even after a comment.

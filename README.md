@@ -102,8 +102,11 @@ For every catalog, every ledger, and every action that's applied to it:
 - A reel gets a new holder only by a checkout from the archive, or when the recipient confirms a
   handover that its holder began. A handover waits until it's confirmed or canceled, or the reel is
   returned.
-- A checkout is due in one of the set's periods. A renewal adds one period and uses up one of the
-  set's renewals. A recall makes the set due in `recall-notice` days, unless it was due sooner. No
+- A loan has the period, renewals, `recall-notice`, `final-notice` and `lost` that the catalog gives
+  for the day of its checkout. No action changes them, and the rules below go by them.
+- Whether an action is accepted doesn't depend on the catalog's numbers for any later day.
+- A checkout is due in one of the loan's periods. A renewal adds one period and uses up one of the
+  loan's renewals. A recall makes the set due in `recall-notice` days, unless it was due sooner. No
   other action moves a due date, uses a renewal or marks a set as recalled.
 - Only a renewal makes a due date later, and no action makes a reel late. A recall lasts until the
   whole set is back, and no renewal is granted meanwhile.
@@ -119,7 +122,13 @@ For every catalog, every ledger, and every action that's applied to it:
 - A new ledger has nothing on loan, and none of its methods but `apply` changes a loan.
 
 For the catalog, the lists and the replay:
-- A set that `add_set` accepts has the period that was added for its format and rarity.
+- A set that `add_set` accepts has the periods that were added for its format and rarity.
+- A period or a policy's number holds from its date until the next one for the same thing, in
+  whatever order they're added. Adding one changes no number for an earlier day, and a second from
+  the same date is refused.
+- `set_policy` accepts a schedule exactly when `final-notice` is less than `lost`, before the first
+  date and on every day.
+- No set has a part twice, and no borrower has a production twice.
 - `holdings.to_chase` has every reel that's late, recalled or waiting for a confirmation, unless
   it's settled, and no other. Each is there once, under its holder, with its true due date, days
   late and stage. Recalls come first, and the recalls and the rest are each in order of due date.
@@ -131,6 +140,8 @@ For the catalog, the lists and the replay:
 
 The proofs start from a `Catalog` and a list of entries, and stop at data. So these are only tested:
 - Reading the two files, and which sets and borrowers a catalog accepts.
+- That `policy_on` puts a day's four numbers together, with a default for each that wasn't given.
+- That a dated line leaves the printed reports and the replay's outcomes before its date unchanged.
 - That the replay gives the ledger each entry's own set and action, records the right outcome, and
   stops only for a mistake in the log.
 - Which reasons are given for a refusal, a block or a renewal that can't be granted.
@@ -138,6 +149,6 @@ The proofs start from a `Catalog` and a list of entries, and stop at data. So th
 - The command's options and exit codes, and that nothing panics.
 
 src/model.tests compares the ledger with a separate model, over random logs under random policies
-and periods. src/model_reports.tests replays such logs from text, and compares all five reports
-with the model, apart from the reasons in the history, which have examples. test/large.sh replays
-670,000 entries, which takes about 2 seconds and 460 MB.
+and periods, dated and undated. src/model_reports.tests replays such logs from text, and compares
+all five reports with the model, apart from the reasons in the history, which have examples.
+test/large.sh replays 670,000 entries, which takes about 3 seconds and 470 MB.
