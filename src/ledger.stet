@@ -356,7 +356,13 @@ fn Ledger.check_not_blocked(self, holder: Holder) {
 fn Ledger.blocks_on_holders(self, loan: Loan) -> List<Block> {
   claim result.is_empty() == every _, custody in loan.out { @may_borrow(custody.holder) }
 
-  @blocks_on_any(loan.parties().keys())
+  parties = loan.parties().keys()
+  prove every _, custody in loan.out {
+    parties.has(:borrower(custody.holder.borrower))
+      and parties.has(:production(custody.holder.production))
+  }
+
+  @blocks_on_any(parties)
 }
 
 fn Ledger.blocks_on_any(self, parties: [Party]) -> List<Block> {
