@@ -1,7 +1,8 @@
 # Notes
 
 ## Open questions
-- **Should `from DATE` be refused at the end of a list?** Only periods and policies have dates, so `set moon film rare parts 1 2 from 2027-01-01` has four parts, and a borrower's line gains two productions in the same way. The alternative is to call that a mistake, which would rule out a part named `from` followed by one that's named by a date.
+- **Should a handover be able to pass the queue?** Handovers change no queue, so a holder can pass a set to someone who isn't waiting, though that doesn't move its due date. Someone who's waiting and is handed the set also stays in the queue, so until they withdraw, they prevent its renewal, and it's kept for them once it's back.
+- **Should `from` and an impossible date be a mistake too?** A `set` or `borrower` line is refused only if it ends with `from` and a real date. So `from 2027-02-30` there is still read as two names, as `from back` is.
 
 ## Rules that must always hold
 1. Every reel has exactly one holder: the archive, or one borrower. Nobody is made to answer for a reel that they didn't check out or confirm.
@@ -12,11 +13,14 @@
 6. An entry that's refused changes nothing.
 7. Adding a valid line dated D changes no report for a day before D, and no outcome of an entry before D.
 8. A loan is judged to its end by the numbers that it was checked out under.
+9. While anyone waits for a set, it isn't renewed, and only the first in its queue can check it out.
+10. A reservation ends only by its borrower's checkout, a withdrawal, or a whole turn uncollected. Only an urgent one overtakes it.
+11. No turn runs while any part of the set is out.
 
 ## Other rules
 - Days are calendar days. A reel is on time through its due date, and late from the next day.
 - A set is checked out, renewed and recalled whole, so its reels share one due date. A handover doesn't change it.
-- A renewal adds one period to the due date. It's refused if the set is recalled or late, if its renewals are used up, or if the holder or the production of any part is blocked.
+- A renewal adds one period to the due date. It's refused if the set is recalled or late, if its renewals are used up, if the holder or the production of any part is blocked, or if anyone is waiting for it. That reason comes last, and names the first in the queue.
 - A set may be recalled again. The first recall's date is the one that's reported.
 - A reel has one waiting handover at most. It waits until it's confirmed or canceled, or the reel is returned.
 - A late or recalled reel can be handed over, and whoever confirms takes on any block that it causes. A lost reel can't be, but it can be returned, even once it's settled.
@@ -26,12 +30,20 @@
 - Confirming one part of a late set can block its recipient from confirming the rest, though one entry for all the parts is accepted.
 - Settling a lost reel lifts its block. It keeps its holder and its set stays outstanding, so the rest of that set can't be lent.
 - A refused checkout has no effect, even if it happened anyway. The archive is still shown as the holder, and only the history and the count of refusals show it.
-- A recall keeps the set for nobody. Once it's back, even the same borrower may check it out that day, with a new period and new renewals.
-- A refusal lists every reason, however many there are.
+- A recall with no name keeps the set for nobody. Once it's back, and if nobody is waiting, even the same borrower may check it out that day, with a new period and new renewals.
+- A reservation or a named recall is refused whole, for the first of these: the borrower holds a part, even a settled one; they're already waiting, unless this makes their reservation urgent; or they or the production are blocked.
+- An urgent reservation that replaces an ordinary one has the recall's production. If its borrower's turn is running, that turn goes on, and doesn't start again.
+- Someone who's overtaken during their turn gets a whole new one when they're first again.
+- A withdrawal never undoes a recall, and someone who's blocked may withdraw.
+- Someone who becomes blocked keeps their place and their turn, which can lapse meanwhile. If only the reservation's production is blocked, they may collect the set for another.
+- Someone else's checkout of a set that's kept is refused for that alone, even if they're blocked too.
+- A turn that would end after 9999-12-31 ends on that day.
+- A refused renewal lists every reason, and a refusal for a block lists every block, however many there are.
 - Productions aren't declared, so `News` and `news` on borrowers' lines are two productions, with separate blocks.
 - A block lifts as soon as its cause has gone. A borrower whose production is blocked may still borrow for another.
 - A borrower may only borrow for a production that the catalog lists them on. Every name in the log has to stay in the catalog.
 - Entries after the report's date are checked for their form and order, but not for their names.
-- A checkout or a renewal that would be due after the year 9999 is refused.
+- A checkout or a renewal that would be due after the year 9999 is refused, even a checkout that would be recalled at once.
+- A `set` or `borrower` line that ends with `from` and a date is a mistake.
 - If `final-notice` isn't less than `lost`, the earliest such day is reported. The line that's named is the one of those two that starts on that day, or the later in the file if both do.
 - Any kind of space separates words, even a no-break space. A word of only invisible characters is a mistake, and so are two lines with any break between them but LF or CR LF, even after a comment.
