@@ -34,6 +34,10 @@ fn split_date(words: [Str]) -> ([Str], Date?) {
   match words {
     ["period", _, _, _, _, _, _, "from", date] | ["policy", _, _, "from", date] =>
       (words[..words.size - 2], lines.parse_date(date))
+    // These would otherwise be read as two more parts or productions.
+    ["set" | "borrower", .., "from", date] if Date.parse(date) is not none => fail Malformed {
+      problem: "only a period or a policy can start from a date",
+    }
     else => (words, none)
   }
 }

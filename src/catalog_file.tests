@@ -96,3 +96,16 @@ test "from is an ordinary name elsewhere" {
   catalog = parse("period from from 7 days 1 renewal\nset moon from from parts to from back")
   expect catalog.sets["moon"].parts == ["to", "from", "back"]
 }
+
+test "a set or a borrower can't start from a date" {
+  line = each("set moon a b parts 1 2", "set moon a b", "set moon", "borrower ann on news")
+  expect problem_in("period a b 7 days 1 renewal\n{line} from 2027-01-01")
+    == "line 2: only a period or a policy can start from a date"
+}
+
+test "a part or a production can still be named by a date" {
+  names = each("2027-01-01", "from 2027-01-01 on", "to 2027-01-01")
+  catalog = parse("period a b 7 days 1 renewal\nset s a b parts {names}\nborrower ann on {names}")
+  expect catalog.sets["s"].parts.join(" ") == names
+  expect catalog.productions_of["ann"].join(" ") == names
+}

@@ -271,3 +271,10 @@ test "a final notice has to come before a loss, even after the report's date" wi
     "line 6: from 2027-06-01, final-notice (14) has to be less than lost (10)",
   )
 }
+
+test "a borrower's line can't end with a date" with scenarios {
+  expect_mistake(
+    ["borrower cat on news arts", "borrower dev on sport", "borrower eve on news from 2027-01-01"],
+    "line 8: only a period or a policy can start from a date",
+  )
+}
