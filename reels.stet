@@ -13,6 +13,7 @@ import ./src/loan
 import ./src/log_file
 import ./src/party
 import ./src/policy
+import ./src/queues
 import ./src/refusal
 import ./src/replay
 import ./src/reports
@@ -46,6 +47,10 @@ pub type Custody = loan.Custody
 pub type Holder = catalog.Holder
 pub type Holding = holdings.Holding
 pub type Stage = stage.Stage
+
+// Who is waiting for each set.
+pub type Queues = queues.Queues
+pub type Reservation = queues.Reservation
 
 // Who may have more reels or more time.
 pub type Party = party.Party

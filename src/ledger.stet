@@ -1,10 +1,11 @@
-// The state of the archive's loans on one day. `apply` is the only way to change a loan.
+// The state of the archive's loans and queues on one day. `apply` is the only way to change a loan.
 import time { Date }
 import ./blocks
 import ./catalog { Catalog, Holder, PartNames, ReelSet }
 import ./loan { Custody, Loan, Renewal }
 import ./party { Party }
 import ./party_index { PartyIndex }
+import ./queues { Queues, Reservation }
 import ./refusal { Block, Refusal, Unknown }
 
 // Which reels of a set an action is about. `all` means every part that's still out, settled or not.
@@ -19,6 +20,8 @@ pub type Action =
   | recall
   | bring_back(Parts)
   | settle(Parts)
+  | reserve(Holder)
+  | withdraw(borrower: Text)
 
 pub data OutOfOrder { date: Date, today: Date }
 
@@ -30,6 +33,7 @@ pub type Ledger {
   pub readonly catalog: Catalog,
   pub readonly today: Date,
   pub readonly loans: Map<Text, Loan> = Map(),  // by set, for the sets that are outstanding
+  pub readonly queues: Queues = Queues(),
   index: PartyIndex = PartyIndex(),
 }
   // A set whose parts are all back isn't outstanding.
@@ -111,7 +115,7 @@ pub fn Ledger.renewal(self, set: Str) -> Renewal? {
   }
 
   loan = try @loans.get(set)
-  loan.renewal(@today, @blocks_on_holders(loan))
+  loan.renewal(@today, @blocks_on_holders(loan), @queues.first_for(set))
 }
 
 // Returns every reason that a borrower or a production may not borrow more today.
@@ -279,7 +283,15 @@ pub fn Ledger.apply(edit self, set: Str, action: Action) fails Refusal | Unknown
   claim succeeds == (old self).allows(set, action)
 
   proof unfold Ledger.loan_after
-  loan = @loan_after(set, action)
+  after = @loan_after(set, action)
+  match action {
+    :reserve(taker) => @queues.join(set, Reservation { holder: taker })
+    :check_out(taker) => @queues.leave(set, taker.borrower)
+    :withdraw(borrower) => @queues.leave(set, borrower)
+    else => {}
+  }
+
+  loan = after else return
   if @loans.get(set) is some(before) { @index.remove(set, before.parties().keys()) }
   prove every party: Party { not @index.lists(party, set) }
   @index.add(set, loan.parties().keys())
@@ -290,12 +302,14 @@ pub fn Ledger.apply(edit self, set: Str, action: Action) fails Refusal | Unknown
   if loan.out.is_empty() { @loans.swap_remove(set) } else { @loans[set] = loan }
 }
 
-// Returns what an action would make of a set's loan.
-fn Ledger.loan_after(self, set: Str, action: Action) -> Loan {
+// Returns what an action would make of a set's loan, or none if the set would stay on the shelf.
+fn Ledger.loan_after(self, set: Str, action: Action) -> Loan? {
   claim succeeds == @allows(set, action)
 
   @check_names(set, action)
+  @check_queue(set, action)
   var loan = @loans.get(set) else {
+    if action is :reserve(_) | :withdraw(_) { return none }
     :check_out(holder) = action else fail Refusal.not_on_loan
     @check_not_blocked(holder)
     return @new_loan(set, holder)
@@ -312,19 +326,41 @@ fn Ledger.loan_after(self, set: Str, action: Action) -> Loan {
       @check_not_blocked(recipient)
     }
     :cancel_handover(parts) => loan.cancel_handover(parts.names(loan))
-    :renew => loan.renew(@today, @blocks_on_holders(loan))
+    :renew => loan.renew(@today, @blocks_on_holders(loan), @queues.first_for(set))
     :recall => loan.recall(@today)
     :bring_back(parts) => loan.take_back(parts.names(loan))
     :settle(parts) => loan.settle(parts.names(loan))
+    :reserve(_) | :withdraw(_) => {}
   }
 
   loan
 }
 
-// Whether an action is accepted depends on the loans and on today's numbers. So a line that's dated
-// later can't change it.
+fn Ledger.check_queue(self, set: Str, action: Action) {
+  match action {
+    :reserve(taker) => @check_may_join(set, taker)
+    :withdraw(borrower) if @queues.reservation_of(set, borrower) is none =>
+      fail Refusal.not_waiting(borrower)
+    else => {}
+  }
+}
+
+fn Ledger.check_may_join(self, set: Str, taker: Holder) {
+  if @loans.get(set) is some(loan) and loan.has_part_with(taker.borrower) {
+    fail Refusal.already_has(taker.borrower)
+  }
+
+  if @queues.reservation_of(set, taker.borrower) is not none {
+    fail Refusal.already_waiting(taker.borrower)
+  }
+
+  @check_not_blocked(taker)
+}
+
+// Whether an action is accepted depends on the loans, the queues and today's numbers. So a line
+// that's dated later can't change it.
 pub proof fn other_days_are_ignored(a: Ledger, b: Ledger, set: Text, action: Action) {
-  require a.today == b.today, identical(a.loans, b.loans)
+  require a.today == b.today, identical(a.loans, b.loans), identical(a.queues, b.queues)
   require identical(a.catalog.sets, b.catalog.sets)
   require identical(a.catalog.productions_of, b.catalog.productions_of)
   require a.catalog.terms_on(set, a.today) == b.catalog.terms_on(set, b.today)
@@ -392,7 +428,20 @@ spec fn Ledger.allows(self, set: Str, action: Action) -> Bool {
     :recall => @loans.has(set)
     :bring_back(parts) => @are_all_out(set, parts, _ => true)
     :settle(parts) => @is_lost(set) and @are_all_out(set, parts, _ => true)
+    :reserve(taker) => not @has_part(set, taker.borrower)
+      and not @is_waiting(set, taker.borrower)
+      and @may_borrow(taker)
+    :withdraw(borrower) => @is_waiting(set, borrower)
   }
+}
+
+spec fn Ledger.has_part(self, set: Str, borrower: Str) -> Bool {
+  @loans.get(set) is some(loan)
+    and any _, custody in loan.out { custody.holder.borrower == borrower }
+}
+
+spec fn Ledger.is_waiting(self, set: Str, borrower: Str) -> Bool {
+  any each in @queues.of(set) { each.holder.borrower == borrower }
 }
 
 // The set is on loan, and each reel that `parts` means is out and meets the condition.
@@ -413,7 +462,8 @@ spec fn Ledger.are_all_out(
 // The catalog has all that an action names, and lists each borrower on their production.
 spec fn Ledger.knows_names(self, set: Str, action: Action) -> Bool {
   @catalog.sets.get(set) is some(reels) and match action {
-    :check_out(taker) => @knows_holder(taker)
+    :check_out(taker) | :reserve(taker) => @knows_holder(taker)
+    :withdraw(borrower) => @catalog.productions_of.has(borrower)
     :hand_over(parts, giver, recipient) => parts.are_in(reels)
       and @catalog.productions_of.has(giver)
       and @catalog.productions_of.has(recipient)
@@ -447,6 +497,7 @@ spec fn Ledger.may_borrow(self, holder: Holder) -> Bool {
 spec fn Ledger.may_renew(self, set: Str) -> Bool {
   @loans.get(set) is some(loan)
     and loan.is_renewable(@today)
+    and @queues.of(set).is_empty()
     and every _, custody in loan.out { @may_borrow(custody.holder) }
 }
 
@@ -455,7 +506,8 @@ fn Ledger.check_names(self, set: Str, action: Action) {
 
   if not @catalog.sets.has(set) { fail Unknown.set(set) }
   match action {
-    :check_out(holder) => @check_holder(holder)
+    :check_out(holder) | :reserve(holder) => @check_holder(holder)
+    :withdraw(borrower) => @check_borrower(borrower)
     :hand_over(parts, giver, recipient) => {
       @check_parts(set, parts)
       @check_borrower(giver)

@@ -57,6 +57,10 @@ pub spec fn Loan.is_new(self, parts: [Text], holder: Holder, today: Date) -> Boo
 // Returns none if the part isn't out.
 pub fn Loan.holder_of(self, part: Str) -> Holder? { @out.get(part)?.holder }
 
+pub fn Loan.has_part_with(self, borrower: Str) -> Bool {
+  @out.any((_, custody) => custody.holder.borrower == borrower)
+}
+
 pub fn Loan.counts_against(self, party: Party) -> Bool {
   claim result == any _, custody in @out {
     not custody.is_settled
@@ -147,9 +151,10 @@ internal fn Loan.recall(edit self, today: Date) {
 }
 
 // Says what asking for a renewal today would lead to. A refusal gives every reason, including
-// the `blocks` that are on its parties.
-internal fn Loan.renewal(self, today: Date, blocks: [Block]) -> Renewal {
-  claim (result is :granted(_)) == (blocks.is_empty() and @is_renewable(today))
+// the `blocks` that are on its parties, and the borrower that it's `wanted_by` first.
+internal fn Loan.renewal(self, today: Date, blocks: [Block], wanted_by: Text?) -> Renewal {
+  claim (result is :granted(_))
+    == (blocks.is_empty() and wanted_by is none and @is_renewable(today))
   claim if result is :granted(until) { time.days_between(@due, until) == @terms.days }
   claim if result is :refused(reasons) { not reasons.is_empty() }
 
@@ -158,8 +163,10 @@ internal fn Loan.renewal(self, today: Date, blocks: [Block]) -> Renewal {
   if @days_late(today) > 0 { obstacles.push(:overdue(@days_late(today))) }
   if @renewals >= @terms.renewals { obstacles.push(:no_renewals_left(@terms.renewals)) }
   obstacles.append(blocks.map(block => Obstacle.blocked(block)))
-  until = days_after(@due, @terms.days) else return :refused(obstacles + [:past_calendar])
-  if obstacles.is_empty() { :granted(until) } else { :refused(obstacles) }
+  until = days_after(@due, @terms.days)
+  if until is none { obstacles.push(:past_calendar) }
+  if wanted_by is some(borrower) { obstacles.push(:wanted_by(borrower)) }
+  if obstacles.is_empty() and until is some(date) { :granted(date) } else { :refused(obstacles) }
 }
 
 // Nothing about the loan itself prevents a renewal.
@@ -170,15 +177,15 @@ pub spec fn Loan.is_renewable(self, today: Date) -> Bool {
     and @due.plus_days(@terms.days) is not none
 }
 
-internal fn Loan.renew(edit self, today: Date, blocks: [Block]) {
-  claim succeeds == (blocks.is_empty() and (old self).is_renewable(today))
+internal fn Loan.renew(edit self, today: Date, blocks: [Block], wanted_by: Text?) {
+  claim succeeds == (blocks.is_empty() and wanted_by is none and (old self).is_renewable(today))
   claim if succeeds {
     time.days_between(old @due, @due) == @terms.days and @renewals == old @renewals + 1
   }
 
   claim identical(self, Loan { ..old self, due: @due, renewals: @renewals })
 
-  match @renewal(today, blocks) {
+  match @renewal(today, blocks, wanted_by) {
     :refused(obstacles) => fail Refusal.not_renewable(obstacles)
     :granted(until) => {
       @due = until

@@ -15,6 +15,8 @@ const forms: [Str] = [
   "DATE recall SET",
   "DATE return REELS",
   "DATE settle REELS",
+  "DATE reserve SET by BORROWER for PRODUCTION",
+  "DATE withdraw SET by BORROWER",
 ]
 
 // An entry prints as it's written in the log.
@@ -31,6 +33,8 @@ Entry is Shown {
       :recall => "recall {@set}"
       :bring_back(parts) => "return {reels_text(@set, parts)}"
       :settle(parts) => "settle {reels_text(@set, parts)}"
+      :reserve(taker) => "reserve {@set} by {taker.borrower} for {taker.production}"
+      :withdraw(borrower) => "withdraw {@set} by {borrower}"
     }
   }
 }
@@ -67,10 +71,12 @@ fn parse_action(words: [Str]) -> (Text, Action) {
     ["recall", _] => :recall
     ["return", _] => :bring_back(parts)
     ["settle", _] => :settle(parts)
+    ["reserve", _, "by", borrower, "for", production] => :reserve(Holder { borrower, production })
+    ["withdraw", _, "by", borrower] => :withdraw(borrower)
     else => fail lines.unexpected(verb, forms)
   }
 
-  if parts is :only(_) and action is :check_out(_) | :renew | :recall {
+  if parts is :only(_) and action is :check_out(_) | :renew | :recall | :reserve(_) | :withdraw(_) {
     fail Malformed { problem: "{verb} is for a whole set, and not for parts" }
   }
 

@@ -20,6 +20,8 @@ test "every kind of entry prints as it was written" {
     "recall moon",
     "return moon/3",
     "settle moon",
+    "reserve moon by bob for arts",
+    "withdraw moon by bob",
   )
 
   expect "{parse(line)[0]}" == line
@@ -37,4 +39,10 @@ test "a slip in naming parts is never read as the whole set" {
   expect problem_in("2027-01-04 return moon/") == "expected SET or SET/PART,PART, but found moon/"
   expect problem_in("2027-01-04 return moon " + each("2", "#2", "/2"))
     == "expected `DATE return REELS`"
+}
+
+test "only a whole set has a queue" {
+  (verb, rest) = each(("reserve", "by bob for arts"), ("withdraw", "by bob"))
+  expect problem_in("2027-01-04 {verb} moon/1 {rest}")
+    == "{verb} is for a whole set, and not for parts"
 }

@@ -278,3 +278,34 @@ test "a borrower's line can't end with a date" with scenarios {
     "line 8: only a period or a policy can start from a date",
   )
 }
+
+// Runs a command on the small catalog, with two more borrowers and a period of 14 days.
+fn expect_queue_run(command: Str, added: [Str], log: Str, expected: CommandResult) {
+  with_tool(() => {
+    catalog = small_catalog.replace("28 days", "14 days")
+      + "\nborrower cat on news arts\nborrower dev on sport"
+    write_file("catalog", "{catalog}\n{added.join("\n")}")
+    write_file("log", log)
+    expect run_command(command) == expected
+  })
+}
+
+test "a renewal is refused while anyone waits" with scenarios {
+  log = """
+    2027-01-04 checkout moon to ann for news
+    2027-01-04 checkout flood to dev for sport
+    2027-01-05 renew moon
+    2027-01-06 reserve moon by bob for arts
+    2027-01-06 reserve moon by cat for news
+    2027-01-06 reserve flood by cat for news
+    2027-01-07 withdraw flood by cat
+    """
+  stdout = """
+    Renewals if asked for on 2027-01-08
+    SET    DUE         RENEWABLE
+    flood  2027-01-18  yes, until 2027-02-01
+    moon   2027-02-01  no: it has had its 1 renewal; bob is waiting for it
+
+    """
+  expect_queue_run("renewals catalog log --on 2027-01-08", [], log, CommandResult { stdout })
+}

@@ -168,7 +168,14 @@ pub data Reel {
   lost: Int = 0,
 }
 
-pub data Model { rules: Rules, today: Int = 0, reels: List<Reel> }
+pub data Wish { set: Text, holder: Holder }
+
+pub data Model {
+  rules: Rules,
+  today: Int = 0,
+  reels: List<Reel>,
+  wishes: List<Wish> = [],  // for every set, in the order that they were made
+}
 
 pub fn Model.new(rules: Rules) -> Model {
   moon = ["1", "2", "3"].map(part => Reel { set: "moon", part })
@@ -198,9 +205,25 @@ fn Model.may_borrow(self, holder: Holder) -> Bool {
   not @blocks_borrower(holder.borrower) and not @blocks_production(holder.production)
 }
 
+pub fn Model.queue(self, set: Str) -> List<Wish> { @wishes.filter(wish => wish.set == set) }
+
+fn Model.wish_of(self, set: Str, name: Str) -> Wish? {
+  @queue(set).first_where(wish => wish.holder.borrower == name)
+}
+
+fn Model.drop_wish(edit self, set: Str, name: Str) {
+  @wishes.retain(wish => wish.set != set or wish.holder.borrower != name)
+}
+
+fn Model.may_join(self, set: Str, taker: Holder) -> Bool {
+  @may_borrow(taker)
+    and not @reels.any(reel => reel.set == set and reel.holder?.borrower == taker.borrower)
+}
+
 fn is_about(reel: Reel, set: Str, action: Action) -> Bool {
   reel.set == set and match action {
     :check_out(_) => true
+    :reserve(_) | :withdraw(_) => false
     :renew | :recall => reel.holder is not none
     :hand_over(parts, _, _)
       | :confirm(parts, _)
@@ -216,13 +239,18 @@ fn is_about(reel: Reel, set: Str, action: Action) -> Bool {
 
 pub fn Model.allows(self, set: Str, action: Action) -> Bool {
   reels = @reels.filter(reel => is_about(reel, set, action))
-  not reels.is_empty() and reels.all(reel => @allows_for(reel, action))
+  match action {
+    :reserve(taker) => @may_join(set, taker) and @wish_of(set, taker.borrower) is none
+    :withdraw(name) => @wish_of(set, name) is not none
+    :renew if not @queue(set).is_empty() => false
+    else => not reels.is_empty() and reels.all(reel => @allows_for(reel, action))
+  }
 }
 
 fn Model.allows_for(self, reel: Reel, action: Action) -> Bool {
   holder = reel.holder else return action is :check_out(taker) and @may_borrow(taker)
   match action {
-    :check_out(_) => false
+    :check_out(_) | :reserve(_) | :withdraw(_) => false
     :hand_over(_, giver, recipient) => giver == holder.borrower
       and giver != recipient
       and reel.offered_to is none
@@ -240,6 +268,16 @@ fn Model.allows_for(self, reel: Reel, action: Action) -> Bool {
 }
 
 pub fn Model.apply(edit self, set: Str, action: Action) {
+  @change_reels(set, action)
+  match action {
+    :reserve(holder) => @wishes.push(Wish { set, holder })
+    :withdraw(name) => @drop_wish(set, name)
+    :check_out(taker) => @drop_wish(set, taker.borrower)
+    else => {}
+  }
+}
+
+fn Model.change_reels(edit self, set: Str, action: Action) {
   now = @rules.on(@today)
   for edit reel in @reels {
     if not is_about(reel, set, action) { continue }
@@ -268,6 +306,7 @@ pub fn Model.apply(edit self, set: Str, action: Action) {
       }
       :bring_back(_) => reel = Reel { set: reel.set, part: reel.part }
       :settle(_) => reel.is_settled = true
+      :reserve(_) | :withdraw(_) => {}
     }
   }
 }
@@ -289,6 +328,11 @@ fn expect_agreement(ledger: Ledger, model: Model) {
     } else {
       expect rows.is_empty()
     }
+  }
+
+  for set in set_names {
+    expect ledger.queues.of(set).map(each => each.holder)
+      == model.queue(set).map(wish => wish.holder)
   }
 
   for holder in [ann, bob, cat] {
@@ -320,16 +364,30 @@ fn random_action(edit rng: random.Rng, set: Str) -> Action {
   pick(edit rng, actions)
 }
 
+fn random_queue_action(edit rng: random.Rng) -> Action {
+  taker = pick(edit rng, [ann, ann_for_arts, bob, cat])
+  actions: List<Action> = [:reserve(taker), :withdraw(taker.borrower)]
+  pick(edit rng, actions)
+}
+
 // At a slow pace loans are renewed and passed around, and at a fast one they're lost.
 pub type Pace = Int where 1 <= it <= 12
 
 // Returns entries in order of date, each with the number of its day. Many will be refused.
 pub fn random_log(edit rng: random.Rng, pace: Pace) -> List<(Int, Entry)> {
   var today = 0, log = List<(Int, Entry)>()
-  for line in 1..=300 {
+
+  // A queue prevents renewals, so only some sets get one, and their entries come on top of the
+  // rest.
+  wanted = set_names.filter(_ => rng.below(2) == 0)
+  for _ in 0..300 {
     if rng.below(8) == 0 { today += 1 + rng.below(pace) }
     set = pick(edit rng, ["moon", "moon", "derby", "jazz", "flood"])
-    log.push((today, Entry { line, date: day(today), set, action: random_action(edit rng, set) }))
+    var actions: List<Action> = [random_action(edit rng, set)]
+    if wanted.has(set) and rng.below(3) == 0 { actions.push(random_queue_action(edit rng)) }
+    for action in actions {
+      log.push((today, Entry { line: log.size + 1, date: day(today), set, action }))
+    }
   }
 
   log

@@ -125,6 +125,10 @@ fn renewal_row(model: Model, set: Str) -> Text {
     }
   }
 
+  if model.queue(set).first() is some(wish) {
+    reasons.push("{wish.holder.borrower} is waiting for it")
+  }
+
   "{set} {day(reel.due)} no: {reasons.join("; ")}"
 }
 
@@ -149,7 +153,9 @@ fn outcome_of(edit model: Model, entry: Entry) -> Text {
   model.apply(entry.set, entry.action)
   reels = reels_out(model).filter(reel => reel.set == entry.set)
   reel = reels.first() else return "ok: all back"
-  "ok: {reels.size.with_noun("reel")} out, due {day(reel.due)}"
+  queue = model.queue(entry.set)
+  remark = if queue.is_empty() { "" } else { "; {queue.size} waiting" }
+  "ok: {reels.size.with_noun("reel")} out, due {day(reel.due)}{remark}"
 }
 
 // Returns a table's rows, without its title, its headings or its padding.

@@ -34,6 +34,9 @@ pub type Refusal =
   | blocked(List<Block>)
   | past_calendar
   | not_renewable(List<Obstacle>)
+  | already_has(borrower: Text)
+  | already_waiting(borrower: Text)
+  | not_waiting(borrower: Text)
 
 Refusal is Shown {
   fn text(self) -> Text {
@@ -50,6 +53,9 @@ Refusal is Shown {
       :past_calendar => "it would be due after the year 9999"
       :blocked(blocks) => blocks.map(block => "{block}").join("; ")
       :not_renewable(obstacles) => obstacles.map(obstacle => "{obstacle}").join("; ")
+      :already_has(borrower) => "{borrower} already has it"
+      :already_waiting(borrower) => "{borrower} is already waiting"
+      :not_waiting(borrower) => "{borrower} isn't waiting"
     }
   }
 }
@@ -61,6 +67,7 @@ pub type Obstacle =
   | no_renewals_left(allowed: Int)
   | blocked(Block)
   | past_calendar
+  | wanted_by(borrower: Text)
 
 Obstacle is Shown {
   fn text(self) -> Text {
@@ -71,6 +78,7 @@ Obstacle is Shown {
       :no_renewals_left(allowed) => "it has had its {allowed.with_noun("renewal")}"
       :blocked(block) => "{block}"
       :past_calendar => "{Refusal.past_calendar}"
+      :wanted_by(borrower) => "{borrower} is waiting for it"
     }
   }
 }

@@ -6,8 +6,11 @@ import ./lines { BadLine }
 import ./log_file { Entry }
 import ./refusal { Refusal, Unknown }
 
-// What an entry left its set's loan as.
-pub type Outcome = outstanding(due: Date, parts_out: Int) | all_back | refused(Refusal)
+// What an entry left its set as.
+pub type Outcome =
+  | outstanding(due: Date, parts_out: Int, waiting: Int)
+  | all_back
+  | refused(Refusal)
 
 pub data Step { entry: Entry, outcome: Outcome }
 
@@ -78,5 +81,5 @@ fn apply(edit ledger: Ledger, entry: Entry) -> Outcome {
   }
 
   loan = ledger.loans.get(entry.set) else return :all_back
-  :outstanding(loan.due, loan.out.size)
+  :outstanding(loan.due, loan.out.size, ledger.queues.of(entry.set).size)
 }

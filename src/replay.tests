@@ -12,8 +12,12 @@ const moon_log = """
   """
 
 test "a refused entry is recorded, and the replay goes on" {
-  expect replay_of(moon_log, 7).history.map(step => step.outcome)
-    == [:outstanding(day(14), 3), :refused(:still_outstanding), :outstanding(day(14), 2), :all_back]
+  expect replay_of(moon_log, 7).history.map(step => step.outcome) == [
+    :outstanding(day(14), 3, 0),
+    :refused(:still_outstanding),
+    :outstanding(day(14), 2, 0),
+    :all_back,
+  ]
 }
 
 test "entries after the date are counted, and not replayed" {

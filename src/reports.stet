@@ -104,7 +104,10 @@ fn history_row(step: Step) -> List<Text> {
 
 fn describe(outcome: Outcome) -> Text {
   match outcome {
-    :outstanding(due, parts_out) => "ok: {parts_out.with_noun("reel")} out, due {due}"
+    :outstanding(due, parts_out, waiting) => {
+      text = "ok: {parts_out.with_noun("reel")} out, due {due}"
+      if waiting > 0 { "{text}; {waiting} waiting" } else { text }
+    }
     :all_back => "ok: all back"
     :refused(refusal) => "refused: {refusal}"
   }
