@@ -22,3 +22,4 @@ policy recall-notice 2
 policy final-notice 14
 policy lost 30
 policy late-sets 3
+policy pickup 3

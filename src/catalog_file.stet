@@ -8,7 +8,7 @@ const forms: [Str] = [
   "period FORMAT RARITY N days N renewals [from DATE]",
   "set NAME FORMAT RARITY [parts PART...]",
   "borrower NAME on PRODUCTION...",
-  "policy recall-notice|final-notice|lost|late-sets N [from DATE]",
+  "policy recall-notice|final-notice|lost|late-sets|pickup N [from DATE]",
 ]
 
 pub fn parse(text: Str) -> Catalog {
@@ -60,6 +60,7 @@ fn add_line(edit catalog: Catalog, edit policy: PolicySchedule, words: [Str], fr
     ["policy", "final-notice", days] => policy.add(:final_notice(parse_positive(days)), from)
     ["policy", "lost", days] => policy.add(:lost(parse_positive(days)), from)
     ["policy", "late-sets", count] => policy.add(:late_sets(parse_positive(count)), from)
+    ["policy", "pickup", days] => policy.add(:pickup(parse_count(days)), from)
     else => fail lines.unexpected(words.first(), forms)
   }
 }

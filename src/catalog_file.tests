@@ -18,6 +18,7 @@ test "every kind of line is read" {
     policy final-notice 4
     policy recall-notice 0
     policy late-sets 9
+    policy pickup 0
     """)
 
   expect catalog.terms_on("moon", day(0)) == Terms { days: 7, renewals: 1 }
@@ -25,12 +26,12 @@ test "every kind of line is read" {
   expect catalog.sets["jazz"].parts == ["1"]
   expect catalog.productions_of["ann"] == ["news", "arts"]
   expect catalog.policy_on(day(0))
-    == Policy { recall_notice: 0, final_notice: 4, lost: 5, late_sets: 9 }
+    == Policy { recall_notice: 0, final_notice: 4, lost: 5, late_sets: 9, pickup: 0 }
 }
 
 test "a policy that isn't given has its usual value" {
   expect parse("").policy_on(day(0))
-    == Policy { recall_notice: 2, final_notice: 14, lost: 30, late_sets: 3 }
+    == Policy { recall_notice: 2, final_notice: 14, lost: 30, late_sets: 3, pickup: 3 }
 }
 
 test "a byte-order mark and CR LF are accepted" {
@@ -44,7 +45,7 @@ test "a mistake is reported with its line" {
   expect problem_in("set a film rare parts 1,2") == "line 1: 1,2 has a slash or a comma in it"
   expect problem_in("period a b 0 days 0 renewals")
     == "line 1: expected a number, 1 or more, but found 0"
-  expect problem_in("policy recall-notice -1")
+  expect problem_in("policy {each("recall-notice", "pickup")} -1")
     == "line 1: expected a number, 0 or more, but found -1"
   expect problem_in("policy lost 40\npolicy lost 50")
     == "line 2: that policy has already been given"
@@ -76,7 +77,8 @@ test "a dated period needs a real date, and an undated period above it" {
 test "a dated policy needs a real date, and one of its own" {
   expect problem_in("policy lost 20 from soon")
     == "line 1: expected a date such as 2027-01-31, but found soon"
-  line = "policy {each("recall-notice", "final-notice", "lost", "late-sets")} 20 from 2027-01-01"
+  name = each("recall-notice", "final-notice", "lost", "late-sets", "pickup")
+  line = "policy {name} 20 from 2027-01-01"
   expect problem_in("{line}\n{line}\n{line}")
     == "line 2: that policy has already been given from 2027-01-01"
 }

@@ -16,6 +16,7 @@ pub data Rules {
   final_notice: Int,
   lost: Int,
   late_sets: Int,
+  pickup: Int,
   periods: Map<Text, Period>,  // by set
   changes: List<Change> = [],  // the dated lines, in any order
 }
@@ -28,6 +29,7 @@ pub type Line =
   | final_notice(Int)
   | lost(Int)
   | late_sets(Int)
+  | pickup(Int)
 
 // Returns the numbers that are in force on a day.
 pub fn Rules.on(self, today: Int) -> Rules {
@@ -39,6 +41,7 @@ pub fn Rules.on(self, today: Int) -> Rules {
       :final_notice(days) => rules.final_notice = days
       :lost(days) => rules.lost = days
       :late_sets(count) => rules.late_sets = count
+      :pickup(days) => rules.pickup = days
     }
   }
 
@@ -67,6 +70,7 @@ const usual_rules = Rules {
   final_notice: 14,
   lost: 30,
   late_sets: 3,
+  pickup: 3,
   periods: Map.of(set_names, set => (set, Period { days: 10, renewals: 2 })),
 }
 
@@ -78,6 +82,7 @@ fn random_undated_rules(edit rng: random.Rng) -> Rules {
     final_notice,
     lost: final_notice + 1 + rng.below(pick(edit rng, [3, 40])),
     late_sets: 1 + rng.below(4),
+    pickup: rng.below(pick(edit rng, [3, 15])),
     periods: Map.of(set_names, set => (set, random_period(edit rng))),
   }
 }
@@ -88,11 +93,12 @@ fn random_period(edit rng: random.Rng) -> Period {
 
 fn random_line(edit rng: random.Rng) -> Line {
   other = random_undated_rules(edit rng)
-  match rng.below(8) {
+  match rng.below(10) {
     0 => :recall_notice(other.recall_notice)
     1 => :final_notice(other.final_notice)
     2 => :lost(other.lost)
     3 => :late_sets(other.late_sets)
+    4 | 5 => :pickup(other.pickup)
     else => :period(pick(edit rng, set_names), random_period(edit rng))
   }
 }
@@ -100,7 +106,7 @@ fn random_line(edit rng: random.Rng) -> Line {
 // The dates run from just before a log at this pace until about its end.
 pub fn random_rules(edit rng: random.Rng, pace: Pace) -> Rules {
   var rules = random_undated_rules(edit rng)
-  for _ in 0..rng.below(16) {
+  for _ in 0..rng.below(20) {
     from = rng.below(20 * (pace + 1)) - 2
     line = random_line(edit rng)
     if not rules.changes.any(
@@ -121,14 +127,18 @@ fn Line.subject(self) -> Text {
     :final_notice(_) => "policy final-notice"
     :lost(_) => "policy lost"
     :late_sets(_) => "policy late-sets"
+    :pickup(_) => "policy pickup"
   }
 }
 
 fn Line.text(self) -> Text {
   match self {
     :period(_, period) => "{@subject()} {period.days} days {period.renewals} renewals"
-    :recall_notice(number) | :final_notice(number) | :lost(number) | :late_sets(number) =>
-      "{@subject()} {number}"
+    :recall_notice(number)
+      | :final_notice(number)
+      | :lost(number)
+      | :late_sets(number)
+      | :pickup(number) => "{@subject()} {number}"
   }
 }
 
@@ -149,6 +159,7 @@ pub fn Rules.catalog_text(self) -> Text {
     policy final-notice {@final_notice}
     policy lost {@lost}
     policy late-sets {@late_sets}
+    policy pickup {@pickup}
     """
 }
 
@@ -330,6 +341,7 @@ fn expect_agreement(ledger: Ledger, model: Model) {
     }
   }
 
+  expect ledger.catalog.policy_on(ledger.today).pickup == model.rules.on(model.today).pickup
   for set in set_names {
     expect ledger.queues.of(set).map(each => each.holder)
       == model.queue(set).map(wish => wish.holder)

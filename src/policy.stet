@@ -1,4 +1,4 @@
-// The policy on late reels, and how it changes over time.
+// The policy on late reels and turns, and how it changes over time.
 import time { Date }
 import ./catalog { CatalogError, Count, Positive }
 import ./timeline { Timeline }
@@ -9,6 +9,7 @@ pub data Policy {
   final_notice: Positive = 14,  // the days late at which the last warning is given
   lost: Positive = 30,          // the days late at which a reel is declared lost
   late_sets: Positive = 3,      // how many late sets block a production
+  pickup: Count = 3,            // how many days after its start a turn to collect a set ends
 } where final_notice < lost
 
 // The part of the policy that a loan keeps from its checkout.
@@ -27,6 +28,7 @@ pub type PolicyNumber =
   | final_notice(Positive)
   | lost(Positive)
   | late_sets(Positive)
+  | pickup(Count)
 
 // Each number has its own dates. They may be added in any order, so they're only compared once a
 // catalog is given the whole schedule.
@@ -36,6 +38,7 @@ pub type PolicySchedule {
   final_notice: Timeline<Positive> = Timeline(),
   lost: Timeline<Positive> = Timeline(),
   late_sets: Timeline<Positive> = Timeline(),
+  pickup: Timeline<Count> = Timeline(),
 }
 
 // From this date, or from the start, a reel would be declared lost without a final notice.
@@ -70,6 +73,7 @@ pub fn PolicySchedule.add(edit self, number: PolicyNumber, from: Date? = none) f
     :final_notice(days) => @final_notice.add(days, from)
     :lost(days) => @lost.add(days, from)
     :late_sets(count) => @late_sets.add(count, from)
+    :pickup(days) => @pickup.add(days, from)
   }
 
   if not is_new { fail CatalogError.repeated_policy(from) }
@@ -83,6 +87,7 @@ internal fn PolicySchedule.on(self, day: Date) -> Policy {
     final_notice: @final_notice.on(day) else @defaults.final_notice,
     lost: @lost.on(day) else @defaults.lost,
     late_sets: @late_sets.on(day) else @defaults.late_sets,
+    pickup: @pickup.on(day) else @defaults.pickup,
   }
 }
 
@@ -104,7 +109,7 @@ fn PolicySchedule.check_from(self, from: Date?, given_notice: Positive?, given_l
   if final_notice >= lost { fail NoFinalNotice { from, final_notice, lost } }
 }
 
-// The number has been added to its own timeline, and the other three are as they were.
+// The number has been added to its own timeline, and the others are as they were.
 spec fn PolicySchedule.is_with(
   self,
   was: PolicySchedule,
@@ -120,6 +125,8 @@ spec fn PolicySchedule.is_with(
       @lost.is_with(was.lost, days, from) and identical(self, PolicySchedule { ..was, lost: @lost })
     :late_sets(count) => @late_sets.is_with(was.late_sets, count, from)
       and identical(self, PolicySchedule { ..was, late_sets: @late_sets })
+    :pickup(days) => @pickup.is_with(was.pickup, days, from)
+      and identical(self, PolicySchedule { ..was, pickup: @pickup })
   }
 }
 
@@ -129,6 +136,7 @@ spec fn PolicySchedule.has(self, number: PolicyNumber, from: Date?) -> Bool {
     :final_notice(_) => @final_notice.has(from)
     :lost(_) => @lost.has(from)
     :late_sets(_) => @late_sets.has(from)
+    :pickup(_) => @pickup.has(from)
   }
 }
 
