@@ -51,6 +51,7 @@ pub type Stage = stage.Stage
 // Who is waiting for each set.
 pub type Queues = queues.Queues
 pub type Reservation = queues.Reservation
+pub type Turn = queues.Turn
 
 // Who may have more reels or more time.
 pub type Party = party.Party

@@ -87,12 +87,14 @@ pub fn Ledger.new(take catalog: Catalog, today: Date) -> Ledger {
   Ledger { catalog, today }
 }
 
+// Any reservation whose turn ends before that date lapses.
 pub fn Ledger.advance_to(edit self, date: Date) fails OutOfOrder {
   claim identical(@loans, old @loans)
   claim succeeds == (date >= old @today)
   claim @today == if succeeds { date } else { old @today }
 
   if date < @today { fail OutOfOrder { date, today: @today } }
+  if date > @today { @queues.lapse_before(date, @catalog) }
   @today = date
 }
 
@@ -291,6 +293,8 @@ pub fn Ledger.apply(edit self, set: Str, action: Action) fails Refusal | Unknown
     else => {}
   }
 
+  is_out = after is some(loan) and not loan.out.is_empty()
+  @queues.update_turn(set, is_out, @today, @catalog)
   loan = after else return
   if @loans.get(set) is some(before) { @index.remove(set, before.parties().keys()) }
   prove every party: Party { not @index.lists(party, set) }
@@ -338,6 +342,8 @@ fn Ledger.loan_after(self, set: Str, action: Action) -> Loan? {
 
 fn Ledger.check_queue(self, set: Str, action: Action) {
   match action {
+    :check_out(taker) if @queues.turns.get(set) is some(turn) and turn.borrower != taker.borrower =>
+      fail Refusal.kept(turn)
     :reserve(taker) => @check_may_join(set, taker)
     :withdraw(borrower) if @queues.reservation_of(set, borrower) is none =>
       fail Refusal.not_waiting(borrower)
@@ -410,6 +416,7 @@ fn Ledger.blocks_on_any(self, parties: [Party]) -> List<Block> {
 spec fn Ledger.allows(self, set: Str, action: Action) -> Bool {
   @knows_names(set, action) and match action {
     :check_out(taker) => not @loans.has(set)
+      and (@queues.of(set).is_empty() or @queues.of(set)[0].holder.borrower == taker.borrower)
       and @may_borrow(taker)
       and @catalog.terms_on(set, @today) is some(terms)
       and @today.plus_days(terms.days) is not none

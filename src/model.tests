@@ -6,6 +6,7 @@ import ./catalog_file
 import ./holdings
 import ./ledger { Action, Ledger, Parts }
 import ./log_file { Entry }
+import ./queues { Turn }
 import ./sample { ann, ann_for_arts, bob, cat, day, new_ledger }
 
 pub data Period { days: Int, renewals: Int }
@@ -185,7 +186,8 @@ pub data Model {
   rules: Rules,
   today: Int = 0,
   reels: List<Reel>,
-  wishes: List<Wish> = [],  // for every set, in the order that they were made
+  wishes: List<Wish> = [],             // for every set, in the order that they were made
+  kept_until: Map<Text, Int> = Map(),  // by set
 }
 
 pub fn Model.new(rules: Rules) -> Model {
@@ -226,6 +228,27 @@ fn Model.drop_wish(edit self, set: Str, name: Str) {
   @wishes.retain(wish => wish.set != set or wish.holder.borrower != name)
 }
 
+// The borrower for whom a set is on the shelf.
+pub fn Model.kept_for(self, set: Str) -> Text? {
+  if @reels.any(reel => reel.set == set and reel.holder is not none) { return none }
+  @queue(set).first()?.holder.borrower
+}
+
+fn Model.start_turn(edit self, set: Str) { @kept_until[set] = @today + @rules.on(@today).pickup }
+
+// Each morning, a turn that ended the night before passes to the next in the queue.
+pub fn Model.advance_to(edit self, today: Int) {
+  while @today < today {
+    @today += 1
+    for set in set_names {
+      if @kept_for(set) is some(name) and @kept_until[set] == @today - 1 {
+        @drop_wish(set, name)
+        @start_turn(set)
+      }
+    }
+  }
+}
+
 fn Model.may_join(self, set: Str, taker: Holder) -> Bool {
   @may_borrow(taker)
     and not @reels.any(reel => reel.set == set and reel.holder?.borrower == taker.borrower)
@@ -253,6 +276,7 @@ pub fn Model.allows(self, set: Str, action: Action) -> Bool {
   match action {
     :reserve(taker) => @may_join(set, taker) and @wish_of(set, taker.borrower) is none
     :withdraw(name) => @wish_of(set, name) is not none
+    :check_out(taker) if @kept_for(set) is some(name) and name != taker.borrower => false
     :renew if not @queue(set).is_empty() => false
     else => not reels.is_empty() and reels.all(reel => @allows_for(reel, action))
   }
@@ -279,6 +303,7 @@ fn Model.allows_for(self, reel: Reel, action: Action) -> Bool {
 }
 
 pub fn Model.apply(edit self, set: Str, action: Action) {
+  was_kept_for = @kept_for(set)
   @change_reels(set, action)
   match action {
     :reserve(holder) => @wishes.push(Wish { set, holder })
@@ -286,6 +311,8 @@ pub fn Model.apply(edit self, set: Str, action: Action) {
     :check_out(taker) => @drop_wish(set, taker.borrower)
     else => {}
   }
+
+  if @kept_for(set) != was_kept_for { @start_turn(set) }
 }
 
 fn Model.change_reels(edit self, set: Str, action: Action) {
@@ -345,6 +372,8 @@ fn expect_agreement(ledger: Ledger, model: Model) {
   for set in set_names {
     expect ledger.queues.of(set).map(each => each.holder)
       == model.queue(set).map(wish => wish.holder)
+    expect ledger.queues.turns.get(set)
+      == model.kept_for(set).map(borrower => Turn { borrower, until: day(model.kept_until[set]) })
   }
 
   for holder in [ann, bob, cat] {
@@ -408,7 +437,7 @@ pub fn random_log(edit rng: random.Rng, pace: Pace) -> List<(Int, Entry)> {
 fn compare_over_long_log(take ledger: Ledger, rules: Rules, edit rng: random.Rng, pace: Pace) {
   var model = Model(rules)
   for (today, entry) in random_log(edit rng, pace) {
-    model.today = today
+    model.advance_to(today)
     ledger.advance_to(entry.date)
     if model.allows(entry.set, entry.action) {
       model.apply(entry.set, entry.action)

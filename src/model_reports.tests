@@ -152,6 +152,10 @@ fn outcome_of(edit model: Model, entry: Entry) -> Text {
 
   model.apply(entry.set, entry.action)
   reels = reels_out(model).filter(reel => reel.set == entry.set)
+  if model.kept_for(entry.set) is some(name) {
+    return "ok: all back; kept for {name} until {day(model.kept_until[entry.set])}"
+  }
+
   reel = reels.first() else return "ok: all back"
   queue = model.queue(entry.set)
   remark = if queue.is_empty() { "" } else { "; {queue.size} waiting" }
@@ -198,11 +202,11 @@ test "every report agrees with the model, on any day and under any policy" (seed
   var model = Model(rules), history = List<Text>(), until = -1
   while reels_out(model).any(reel => not model.is_lost(reel)) or history.size < log.size {
     for (today, entry) in log[history.size..].filter(((today, _)) => today <= until) {
-      model.today = today
+      model.advance_to(today)
       history.push("{entry.line} {entry} {outcome_of(edit model, entry)}")
     }
 
-    model.today = until
+    model.advance_to(until)
     replayed = replay.run(catalog, entries, day(until))
     expect_reports(replayed.ledger, model)
     expect replayed.later_entries == log.size - history.size

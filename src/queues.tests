@@ -1,4 +1,4 @@
-import time { Date }
+import ./catalog_file
 import ./ledger { Ledger }
 import ./refusal { Refusal, Unknown }
 import ./sample { ann, ann_for_arts, bob, cat, day, moon_with_ann, new_ledger }
@@ -54,4 +54,85 @@ test "a set isn't renewed while anyone waits, and that reason comes last" {
   ledger.apply("moon", :reserve(cat))
   expect ledger.renewal("moon")
     == :refused([:no_renewals_left(2), :past_calendar, :wanted_by("bob")])
+}
+
+fn moon_turn(ledger: Ledger) -> (Text, Date)? {
+  ledger.queues.turns.get("moon").map(turn => (copy turn.borrower, turn.until))
+}
+
+// Moon has one part, and bob, cat and ann have just reserved it, in that order.
+fn three_waiting(policy: Str, today: Date) -> Ledger {
+  catalog = catalog_file.parse("""
+    period film rare 10 days 2 renewals
+    set moon film rare
+    borrower ann on news
+    borrower bob on arts
+    borrower cat on news
+    {policy}
+    """)
+  var ledger = Ledger(catalog, today)
+  for holder in [bob, cat, ann] { ledger.apply("moon", :reserve(holder)) }
+  ledger
+}
+
+test "a turn starts only once every part is back" {
+  var ledger = moon_with_ann()
+  ledger.apply("moon", :reserve(bob))
+  ledger.apply("moon", :bring_back(:only(["1", "2"])))
+  ledger.advance_to(day(50))
+  ledger.apply("moon", :settle(:all))
+  expect moon_turn(ledger) is none
+  expect ledger.apply("moon", :check_out(bob)) fails Refusal.still_outstanding
+
+  ledger.apply("moon", :bring_back(:all))
+  expect moon_turn(ledger) == ("bob", day(53))
+}
+
+test "only the first in the queue can collect the set, for any of their productions" {
+  var ledger = new_ledger()
+  ledger.apply("moon", :reserve(ann))
+  ledger.apply("moon", :reserve(bob))
+  ledger.advance_to(day(each(0, 3)))
+  expect ledger.apply("moon", :check_out(each(bob, cat))) fails Refusal.kept(_)
+  ledger.apply("moon", :check_out(ann_for_arts))
+  expect moon_queue(ledger) == ["bob"] and moon_turn(ledger) is none
+}
+
+test "a withdrawal starts a turn only if someone else becomes first" {
+  var ledger = three_waiting("", day(0))
+  ledger.advance_to(day(2))
+  ledger.apply("moon", :withdraw("cat"))
+  expect moon_turn(ledger) == ("bob", day(3))
+  ledger.apply("moon", :withdraw("bob"))
+  expect moon_turn(ledger) == ("ann", day(5))
+}
+
+test "turns lapse one after another, each with the pickup of its first day" {
+  var ledger =
+    three_waiting("policy pickup 0 from 2027-01-02\npolicy pickup 5 from 2027-01-05", day(0))
+  (today, name, until) = each((3, "bob", 3), (4, "cat", 4), (5, "ann", 10), (10, "ann", 10))
+  ledger.advance_to(day(today))
+  expect moon_turn(ledger) == (name, day(until))
+  ledger.advance_to(day(each(11, 1000)))
+  expect ledger.queues.waiting.is_empty() and ledger.queues.turns.is_empty()
+}
+
+test "a turn ends with the calendar at the latest" {
+  pickup = each(2, 3, Int.max_value())
+  var ledger = three_waiting("policy pickup {pickup}", Date { year: 9999, month: 12, day: 29 })
+  ledger.advance_to(end_of_calendar)
+  expect moon_turn(ledger) == ("bob", end_of_calendar)
+}
+
+test "someone who's blocked keeps their turn, and a turn is a better reason than a block" {
+  var ledger = moon_with_ann()
+  ledger.apply("moon", :recall)
+  ledger.apply("jazz", :reserve(ann))
+  ledger.apply("derby", :reserve(bob))
+  ledger.advance_to(day(3))
+  expect ledger.apply("derby", :check_out(ann)) fails Refusal.kept(_)
+  expect ledger.apply("jazz", :check_out(ann)) fails Refusal.blocked(_)
+  expect ledger.apply("jazz", :check_out(bob)) fails Refusal.kept(_)
+  ledger.apply("moon", :bring_back(:all))
+  ledger.apply("jazz", :check_out(ann))
 }

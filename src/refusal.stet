@@ -1,6 +1,7 @@
 // The reasons that an entry in the log can't take effect.
 import time { Date }
 import ./party { Party }
+import ./queues { Turn }
 
 // The entry names something that isn't in the catalog, so it was written down wrongly.
 pub type Unknown =
@@ -34,6 +35,7 @@ pub type Refusal =
   | blocked(List<Block>)
   | past_calendar
   | not_renewable(List<Obstacle>)
+  | kept(Turn)
   | already_has(borrower: Text)
   | already_waiting(borrower: Text)
   | not_waiting(borrower: Text)
@@ -53,6 +55,7 @@ Refusal is Shown {
       :past_calendar => "it would be due after the year 9999"
       :blocked(blocks) => blocks.map(block => "{block}").join("; ")
       :not_renewable(obstacles) => obstacles.map(obstacle => "{obstacle}").join("; ")
+      :kept(turn) => "it's {turn}"
       :already_has(borrower) => "{borrower} already has it"
       :already_waiting(borrower) => "{borrower} is already waiting"
       :not_waiting(borrower) => "{borrower} isn't waiting"

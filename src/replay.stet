@@ -4,12 +4,14 @@ import ./catalog { Catalog }
 import ./ledger { Ledger, OutOfOrder }
 import ./lines { BadLine }
 import ./log_file { Entry }
+import ./queues { Turn }
 import ./refusal { Refusal, Unknown }
 
 // What an entry left its set as.
 pub type Outcome =
   | outstanding(due: Date, parts_out: Int, waiting: Int)
   | all_back
+  | kept(Turn)  // it's all back, and someone is waiting for it
   | refused(Refusal)
 
 pub data Step { entry: Entry, outcome: Outcome }
@@ -80,6 +82,7 @@ fn apply(edit ledger: Ledger, entry: Entry) -> Outcome {
     }
   }
 
+  if ledger.queues.turns.get(entry.set) is some(turn) { return :kept(turn) }
   loan = ledger.loans.get(entry.set) else return :all_back
   :outstanding(loan.due, loan.out.size, ledger.queues.of(entry.set).size)
 }

@@ -109,6 +109,7 @@ fn describe(outcome: Outcome) -> Text {
       if waiting > 0 { "{text}; {waiting} waiting" } else { text }
     }
     :all_back => "ok: all back"
+    :kept(turn) => "ok: all back; {turn}"
     :refused(refusal) => "refused: {refusal}"
   }
 }
