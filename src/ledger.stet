@@ -21,6 +21,7 @@ pub type Action =
   | bring_back(Parts)
   | settle(Parts)
   | reserve(Holder)
+  | recall_for(Holder)  // an urgent reservation, which also recalls the set if it's out
   | withdraw(borrower: Text)
 
 pub data OutOfOrder { date: Date, today: Date }
@@ -200,12 +201,17 @@ pub fn Ledger.apply(edit self, set: Str, action: Action) fails Refusal | Unknown
   }
 
   // A checkout is for one of the catalog's periods, and nothing carries over from an earlier loan.
+  // It's recalled at once if an urgent reservation is still waiting.
   claim if succeeds and action is :check_out(_) {
     @loans.get(set) is some(now)
       and now.checked_out_on == @today
-      and time.days_between(@today, now.due) == now.terms.days
       and now.renewals == 0
-      and now.recalled_on is none
+      and if any each in @queues.of(set) { each.is_urgent } {
+        now.recalled_on == @today
+          and time.days_between(@today, now.due) == min(now.terms.days, now.policy.recall_notice)
+      } else {
+        now.recalled_on is none and time.days_between(@today, now.due) == now.terms.days
+      }
   }
 
   // A loan keeps the numbers that it was checked out under.
@@ -220,7 +226,7 @@ pub fn Ledger.apply(edit self, set: Str, action: Action) fails Refusal | Unknown
       :renew => time.days_between(was.due, now.due) == was.terms.days
         and now.renewals == was.renewals + 1
         and now.recalled_on is none
-      :recall => time.days_between(@today, now.due)
+      :recall | :recall_for(_) => time.days_between(@today, now.due)
           == min(time.days_between(@today, was.due), was.policy.recall_notice)
         and now.renewals == was.renewals
         and now.recalled_on == (was.recalled_on else @today)
@@ -287,7 +293,8 @@ pub fn Ledger.apply(edit self, set: Str, action: Action) fails Refusal | Unknown
   proof unfold Ledger.loan_after
   after = @loan_after(set, action)
   match action {
-    :reserve(taker) => @queues.join(set, Reservation { holder: taker })
+    :reserve(taker) => @queues.join(set, Reservation { holder: taker, is_urgent: false })
+    :recall_for(taker) => @queues.join(set, Reservation { holder: taker, is_urgent: true })
     :check_out(taker) => @queues.leave(set, taker.borrower)
     :withdraw(borrower) => @queues.leave(set, borrower)
     else => {}
@@ -313,10 +320,15 @@ fn Ledger.loan_after(self, set: Str, action: Action) -> Loan? {
   @check_names(set, action)
   @check_queue(set, action)
   var loan = @loans.get(set) else {
-    if action is :reserve(_) | :withdraw(_) { return none }
+    if action is :reserve(_) | :recall_for(_) | :withdraw(_) { return none }
     :check_out(holder) = action else fail Refusal.not_on_loan
     @check_not_blocked(holder)
-    return @new_loan(set, holder)
+    var lent = @new_loan(set, holder)
+    if @queues.of(set).any(each => each.is_urgent and each.holder.borrower != holder.borrower) {
+      lent.recall(@today)
+    }
+
+    return lent
   }
 
   is_lost = loan.stage(@today) is :lost
@@ -331,7 +343,7 @@ fn Ledger.loan_after(self, set: Str, action: Action) -> Loan? {
     }
     :cancel_handover(parts) => loan.cancel_handover(parts.names(loan))
     :renew => loan.renew(@today, @blocks_on_holders(loan), @queues.first_for(set))
-    :recall => loan.recall(@today)
+    :recall | :recall_for(_) => loan.recall(@today)
     :bring_back(parts) => loan.take_back(parts.names(loan))
     :settle(parts) => loan.settle(parts.names(loan))
     :reserve(_) | :withdraw(_) => {}
@@ -344,19 +356,20 @@ fn Ledger.check_queue(self, set: Str, action: Action) {
   match action {
     :check_out(taker) if @queues.turns.get(set) is some(turn) and turn.borrower != taker.borrower =>
       fail Refusal.kept(turn)
-    :reserve(taker) => @check_may_join(set, taker)
+    :reserve(taker) => @check_may_join(set, taker, is_urgent: false)
+    :recall_for(taker) => @check_may_join(set, taker, is_urgent: true)
     :withdraw(borrower) if @queues.reservation_of(set, borrower) is none =>
       fail Refusal.not_waiting(borrower)
     else => {}
   }
 }
 
-fn Ledger.check_may_join(self, set: Str, taker: Holder) {
+fn Ledger.check_may_join(self, set: Str, taker: Holder, is_urgent: Bool) {
   if @loans.get(set) is some(loan) and loan.has_part_with(taker.borrower) {
     fail Refusal.already_has(taker.borrower)
   }
 
-  if @queues.reservation_of(set, taker.borrower) is not none {
+  if @queues.reservation_of(set, taker.borrower) is some(was) and (was.is_urgent or not is_urgent) {
     fail Refusal.already_waiting(taker.borrower)
   }
 
@@ -438,6 +451,11 @@ spec fn Ledger.allows(self, set: Str, action: Action) -> Bool {
     :reserve(taker) => not @has_part(set, taker.borrower)
       and not @is_waiting(set, taker.borrower)
       and @may_borrow(taker)
+    :recall_for(taker) => not @has_part(set, taker.borrower)
+      and not (any each in @queues.of(set) {
+        each.is_urgent and each.holder.borrower == taker.borrower
+      })
+      and @may_borrow(taker)
     :withdraw(borrower) => @is_waiting(set, borrower)
   }
 }
@@ -469,7 +487,7 @@ spec fn Ledger.are_all_out(
 // The catalog has all that an action names, and lists each borrower on their production.
 spec fn Ledger.knows_names(self, set: Str, action: Action) -> Bool {
   @catalog.sets.get(set) is some(reels) and match action {
-    :check_out(taker) | :reserve(taker) => @knows_holder(taker)
+    :check_out(taker) | :reserve(taker) | :recall_for(taker) => @knows_holder(taker)
     :withdraw(borrower) => @catalog.productions_of.has(borrower)
     :hand_over(parts, giver, recipient) => parts.are_in(reels)
       and @catalog.productions_of.has(giver)
@@ -513,7 +531,7 @@ fn Ledger.check_names(self, set: Str, action: Action) {
 
   if not @catalog.sets.has(set) { fail Unknown.set(set) }
   match action {
-    :check_out(holder) | :reserve(holder) => @check_holder(holder)
+    :check_out(holder) | :reserve(holder) | :recall_for(holder) => @check_holder(holder)
     :withdraw(borrower) => @check_borrower(borrower)
     :hand_over(parts, giver, recipient) => {
       @check_parts(set, parts)

@@ -16,6 +16,7 @@ const forms: [Str] = [
   "DATE return REELS",
   "DATE settle REELS",
   "DATE reserve SET by BORROWER for PRODUCTION",
+  "DATE recall SET by BORROWER for PRODUCTION",
   "DATE withdraw SET by BORROWER",
 ]
 
@@ -34,6 +35,7 @@ Entry is Shown {
       :bring_back(parts) => "return {reels_text(@set, parts)}"
       :settle(parts) => "settle {reels_text(@set, parts)}"
       :reserve(taker) => "reserve {@set} by {taker.borrower} for {taker.production}"
+      :recall_for(taker) => "recall {@set} by {taker.borrower} for {taker.production}"
       :withdraw(borrower) => "withdraw {@set} by {borrower}"
     }
   }
@@ -72,11 +74,13 @@ fn parse_action(words: [Str]) -> (Text, Action) {
     ["return", _] => :bring_back(parts)
     ["settle", _] => :settle(parts)
     ["reserve", _, "by", borrower, "for", production] => :reserve(Holder { borrower, production })
+    ["recall", _, "by", borrower, "for", production] => :recall_for(Holder { borrower, production })
     ["withdraw", _, "by", borrower] => :withdraw(borrower)
     else => fail lines.unexpected(verb, forms)
   }
 
-  if parts is :only(_) and action is :check_out(_) | :renew | :recall | :reserve(_) | :withdraw(_) {
+  if parts is :only(_)
+      and action is :check_out(_) | :renew | :recall | :reserve(_) | :recall_for(_) | :withdraw(_) {
     fail Malformed { problem: "{verb} is for a whole set, and not for parts" }
   }
 

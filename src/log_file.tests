@@ -21,6 +21,7 @@ test "every kind of entry prints as it was written" {
     "return moon/3",
     "settle moon",
     "reserve moon by bob for arts",
+    "recall moon by bob for arts",
     "withdraw moon by bob",
   )
 
@@ -42,7 +43,8 @@ test "a slip in naming parts is never read as the whole set" {
 }
 
 test "only a whole set has a queue" {
-  (verb, rest) = each(("reserve", "by bob for arts"), ("withdraw", "by bob"))
+  (verb, rest) =
+    each(("reserve", "by bob for arts"), ("recall", "by bob for arts"), ("withdraw", "by bob"))
   expect problem_in("2027-01-04 {verb} moon/1 {rest}")
     == "{verb} is for a whole set, and not for parts"
 }

@@ -309,3 +309,100 @@ test "a renewal is refused while anyone waits" with scenarios {
     """
   expect_queue_run("renewals catalog log --on 2027-01-08", [], log, CommandResult { stdout })
 }
+
+test "a set that's recalled for someone is kept for them once it's back" with scenarios {
+  log = """
+    2027-01-04 checkout moon to ann for news
+    2027-01-05 reserve moon by cat for news
+    2027-01-05 renew moon
+    2027-01-06 recall moon by bob for arts
+    2027-01-07 return moon/1,2
+    2027-01-08 return moon
+    2027-01-08 checkout moon to ann for news
+    2027-01-11 checkout moon to bob for arts
+    """
+  stdout = """
+    History up to 2027-01-11
+    LINE  ENTRY                                     OUTCOME
+    1     2027-01-04 checkout moon to ann for news  ok: 3 reels out, due 2027-01-18
+    2     2027-01-05 reserve moon by cat for news   ok: 3 reels out, due 2027-01-18; 1 waiting
+    3     2027-01-05 renew moon                     refused: cat is waiting for it
+    4     2027-01-06 recall moon by bob for arts    ok: 3 reels out, due 2027-01-08; 2 waiting
+    5     2027-01-07 return moon/1,2                ok: 1 reel out, due 2027-01-08; 2 waiting
+    6     2027-01-08 return moon                    ok: all back; kept for bob until 2027-01-11
+    7     2027-01-08 checkout moon to ann for news  refused: it's kept for bob until 2027-01-11
+    8     2027-01-11 checkout moon to bob for arts  ok: 3 reels out, due 2027-01-25; 1 waiting
+
+    """
+  stderr = "reels: 2 entries were refused; the history says why\n"
+  expect_queue_run("history catalog log --on 2027-01-11", [], log, CommandResult { stdout, stderr })
+}
+
+test "each refusal about a queue gives its reason" with scenarios {
+  log = """
+    2027-01-04 checkout flood to dev for sport
+    2027-01-04 checkout moon to ann for news
+    2027-01-04 recall flood
+    2027-01-05 reserve moon by ann for news
+    2027-01-05 reserve moon by dev for sport
+    2027-01-05 reserve moon by dev for sport
+    2027-01-05 withdraw moon by bob
+    2027-01-07 recall moon by dev for sport
+    2027-01-07 return moon/1
+    2027-01-08 return moon
+    2027-01-09 checkout moon to dev for sport
+    2027-01-11 checkout moon to bob for arts
+    2027-01-12 checkout moon to bob for arts
+    """
+  stdout = """
+    History up to 2027-01-12
+    LINE  ENTRY                                       OUTCOME
+    1     2027-01-04 checkout flood to dev for sport  ok: 1 reel out, due 2027-01-18
+    2     2027-01-04 checkout moon to ann for news    ok: 3 reels out, due 2027-01-18
+    3     2027-01-04 recall flood                     ok: 1 reel out, due 2027-01-06
+    4     2027-01-05 reserve moon by ann for news     refused: ann already has it
+    5     2027-01-05 reserve moon by dev for sport    ok: 3 reels out, due 2027-01-18; 1 waiting
+    6     2027-01-05 reserve moon by dev for sport    refused: dev is already waiting
+    7     2027-01-05 withdraw moon by bob             refused: bob isn't waiting
+    8     2027-01-07 recall moon by dev for sport     refused: dev is blocked (flood is recalled and late)
+    9     2027-01-07 return moon/1                    ok: 2 reels out, due 2027-01-18; 1 waiting
+    10    2027-01-08 return moon                      ok: all back; kept for dev until 2027-01-11
+    11    2027-01-09 checkout moon to dev for sport   refused: dev is blocked (flood is recalled and late)
+    12    2027-01-11 checkout moon to bob for arts    refused: it's kept for dev until 2027-01-11
+    13    2027-01-12 checkout moon to bob for arts    ok: 3 reels out, due 2027-01-26
+
+    """
+  stderr = "reels: 6 entries were refused; the history says why\n"
+  expect_queue_run("history catalog log --on 2027-01-12", [], log, CommandResult { stdout, stderr })
+}
+
+test "a set on the shelf can be reserved, and an urgent reservation recalls its next loan"
+    with scenarios {
+  log = """
+    2027-01-04 reserve moon by ann for news
+    2027-01-05 recall moon
+    2027-01-06 recall moon by cat for news
+    2027-01-07 recall moon by bob for arts
+    2027-01-07 checkout moon to cat for arts
+    2027-01-08 withdraw moon by bob
+    2027-01-08 renew moon
+    2027-01-09 return moon
+    2027-01-10 withdraw moon by ann
+    """
+  stdout = """
+    History up to 2027-01-10
+    LINE  ENTRY                                     OUTCOME
+    1     2027-01-04 reserve moon by ann for news   ok: all back; kept for ann until 2027-01-07
+    2     2027-01-05 recall moon                    refused: the set isn't on loan
+    3     2027-01-06 recall moon by cat for news    ok: all back; kept for cat until 2027-01-09
+    4     2027-01-07 recall moon by bob for arts    ok: all back; kept for cat until 2027-01-09
+    5     2027-01-07 checkout moon to cat for arts  ok: 3 reels out, due 2027-01-09; 2 waiting
+    6     2027-01-08 withdraw moon by bob           ok: 3 reels out, due 2027-01-09; 1 waiting
+    7     2027-01-08 renew moon                     refused: it was recalled on 2027-01-07; ann is waiting for it
+    8     2027-01-09 return moon                    ok: all back; kept for ann until 2027-01-12
+    9     2027-01-10 withdraw moon by ann           ok: all back
+
+    """
+  stderr = "reels: 2 entries were refused; the history says why\n"
+  expect_queue_run("history catalog log --on 2027-01-10", [], log, CommandResult { stdout, stderr })
+}

@@ -180,7 +180,7 @@ pub data Reel {
   lost: Int = 0,
 }
 
-pub data Wish { set: Text, holder: Holder }
+pub data Wish { set: Text, holder: Holder, is_urgent: Bool }
 
 pub data Model {
   rules: Rules,
@@ -218,7 +218,10 @@ fn Model.may_borrow(self, holder: Holder) -> Bool {
   not @blocks_borrower(holder.borrower) and not @blocks_production(holder.production)
 }
 
-pub fn Model.queue(self, set: Str) -> List<Wish> { @wishes.filter(wish => wish.set == set) }
+pub fn Model.queue(self, set: Str) -> List<Wish> {
+  wishes = @wishes.filter(wish => wish.set == set)
+  wishes.filter(wish => wish.is_urgent) + wishes.filter(wish => not wish.is_urgent)
+}
 
 fn Model.wish_of(self, set: Str, name: Str) -> Wish? {
   @queue(set).first_where(wish => wish.holder.borrower == name)
@@ -257,7 +260,7 @@ fn Model.may_join(self, set: Str, taker: Holder) -> Bool {
 fn is_about(reel: Reel, set: Str, action: Action) -> Bool {
   reel.set == set and match action {
     :check_out(_) => true
-    :reserve(_) | :withdraw(_) => false
+    :reserve(_) | :recall_for(_) | :withdraw(_) => false
     :renew | :recall => reel.holder is not none
     :hand_over(parts, _, _)
       | :confirm(parts, _)
@@ -275,6 +278,7 @@ pub fn Model.allows(self, set: Str, action: Action) -> Bool {
   reels = @reels.filter(reel => is_about(reel, set, action))
   match action {
     :reserve(taker) => @may_join(set, taker) and @wish_of(set, taker.borrower) is none
+    :recall_for(taker) => @may_join(set, taker) and @wish_of(set, taker.borrower)?.is_urgent != true
     :withdraw(name) => @wish_of(set, name) is not none
     :check_out(taker) if @kept_for(set) is some(name) and name != taker.borrower => false
     :renew if not @queue(set).is_empty() => false
@@ -285,7 +289,7 @@ pub fn Model.allows(self, set: Str, action: Action) -> Bool {
 fn Model.allows_for(self, reel: Reel, action: Action) -> Bool {
   holder = reel.holder else return action is :check_out(taker) and @may_borrow(taker)
   match action {
-    :check_out(_) | :reserve(_) | :withdraw(_) => false
+    :check_out(_) | :reserve(_) | :recall_for(_) | :withdraw(_) => false
     :hand_over(_, giver, recipient) => giver == holder.borrower
       and giver != recipient
       and reel.offered_to is none
@@ -306,9 +310,17 @@ pub fn Model.apply(edit self, set: Str, action: Action) {
   was_kept_for = @kept_for(set)
   @change_reels(set, action)
   match action {
-    :reserve(holder) => @wishes.push(Wish { set, holder })
+    :reserve(holder) => @wishes.push(Wish { set, holder, is_urgent: false })
+    :recall_for(holder) => {
+      @drop_wish(set, holder.borrower)
+      @wishes.push(Wish { set, holder, is_urgent: true })
+      @change_reels(set, :recall)
+    }
     :withdraw(name) => @drop_wish(set, name)
-    :check_out(taker) => @drop_wish(set, taker.borrower)
+    :check_out(taker) => {
+      @drop_wish(set, taker.borrower)
+      if @queue(set).any(wish => wish.is_urgent) { @change_reels(set, :recall) }
+    }
     else => {}
   }
 
@@ -344,7 +356,7 @@ fn Model.change_reels(edit self, set: Str, action: Action) {
       }
       :bring_back(_) => reel = Reel { set: reel.set, part: reel.part }
       :settle(_) => reel.is_settled = true
-      :reserve(_) | :withdraw(_) => {}
+      :reserve(_) | :recall_for(_) | :withdraw(_) => {}
     }
   }
 }
@@ -370,8 +382,8 @@ fn expect_agreement(ledger: Ledger, model: Model) {
 
   expect ledger.catalog.policy_on(ledger.today).pickup == model.rules.on(model.today).pickup
   for set in set_names {
-    expect ledger.queues.of(set).map(each => each.holder)
-      == model.queue(set).map(wish => wish.holder)
+    expect ledger.queues.of(set).map(each => (each.holder, each.is_urgent))
+      == model.queue(set).map(wish => (wish.holder, wish.is_urgent))
     expect ledger.queues.turns.get(set)
       == model.kept_for(set).map(borrower => Turn { borrower, until: day(model.kept_until[set]) })
   }
@@ -407,7 +419,12 @@ fn random_action(edit rng: random.Rng, set: Str) -> Action {
 
 fn random_queue_action(edit rng: random.Rng) -> Action {
   taker = pick(edit rng, [ann, ann_for_arts, bob, cat])
-  actions: List<Action> = [:reserve(taker), :withdraw(taker.borrower)]
+  actions: List<Action> = [
+    :reserve(taker),
+    :reserve(taker),
+    :recall_for(taker),
+    :withdraw(taker.borrower),
+  ]
   pick(edit rng, actions)
 }
 

@@ -2,7 +2,7 @@
 import time { Date }
 import ./catalog { Catalog, Holder }
 
-pub data Reservation { holder: Holder }
+pub data Reservation { holder: Holder, is_urgent: Bool }
 
 // A set is kept for this borrower through this day.
 pub data Turn { borrower: Text, until: Date }
@@ -30,8 +30,16 @@ pub fn Queues.reservation_of(self, set: Str, borrower: Str) -> read Reservation?
   @of(set).first_where(each => each.holder.borrower == borrower)
 }
 
+// An urgent reservation goes behind the other urgent ones, and replaces its borrower's ordinary
+// one.
 internal fn Queues.join(edit self, set: Str, reservation: Reservation) {
-  @waiting.get_or_insert(set, []).push(reservation)
+  edit queue = @waiting.get_or_insert(set, [])
+  if reservation.is_urgent {
+    queue.retain(each => each.holder.borrower != reservation.holder.borrower)
+    queue.insert(queue.partition_point(each => each.is_urgent), reservation)
+  } else {
+    queue.push(reservation)
+  }
 }
 
 internal fn Queues.leave(edit self, set: Str, borrower: Str) {

@@ -1,5 +1,5 @@
 import ./catalog_file
-import ./ledger { Ledger }
+import ./ledger { Action, Ledger }
 import ./refusal { Refusal, Unknown }
 import ./sample { ann, ann_for_arts, bob, cat, day, moon_with_ann, new_ledger }
 
@@ -21,7 +21,10 @@ test "the names in a reservation or a withdrawal have to be in the catalog" {
   expect ledger.apply("mars", each(:reserve(bob), :withdraw("bob"))) fails Unknown.set("mars")
   expect ledger.apply("moon", :withdraw("zed")) fails Unknown.borrower("zed")
   stranger = Holder { ..bob, production: "news" }
-  expect ledger.apply("moon", :reserve(stranger)) fails Unknown.production("bob", "news")
+  expect ledger.apply(
+    "moon",
+    each(:reserve(stranger), :recall_for(stranger)),
+  ) fails Unknown.production("bob", "news")
 }
 
 test "having the set comes before waiting for it, and that comes before a block" {
@@ -31,11 +34,14 @@ test "having the set comes before waiting for it, and that comes before a block"
   ledger.apply("moon", :hand_over(:only(["2"]), "ann", "bob"))
   ledger.apply("moon", :confirm(:only(["2"]), bob))
   ledger.advance_to(day(40))
-  expect ledger.apply("moon", :reserve(ann_for_arts)) fails Refusal.already_has("ann")
+  expect ledger.apply(
+    "moon",
+    each(:reserve(ann_for_arts), :recall_for(ann)),
+  ) fails Refusal.already_has("ann")
   expect ledger.apply("moon", :reserve(bob)) fails Refusal.already_has("bob")
   expect ledger.apply("moon", :reserve(cat)) fails Refusal.already_waiting("cat")
   ledger.apply("moon", :withdraw("cat"))
-  expect ledger.apply("moon", :reserve(cat)) fails Refusal.blocked(_)
+  expect ledger.apply("moon", each(:reserve(cat), :recall_for(cat))) fails Refusal.blocked(_)
   expect ledger.apply("moon", :withdraw("cat")) fails Refusal.not_waiting("cat")
   expect moon_queue(ledger) == ["bob"]
 }
@@ -135,4 +141,40 @@ test "someone who's blocked keeps their turn, and a turn is a better reason than
   expect ledger.apply("jazz", :check_out(bob)) fails Refusal.kept(_)
   ledger.apply("moon", :bring_back(:all))
   ledger.apply("jazz", :check_out(ann))
+}
+
+test "an urgent reservation replaces an ordinary one, and goes behind the urgent ones" {
+  var ledger = new_ledger()
+  for holder in [bob, ann] { ledger.apply("moon", :reserve(holder)) }
+  for holder in [cat, ann_for_arts] { ledger.apply("moon", :recall_for(holder)) }
+  expect ledger.queues.of("moon").map(each => (each.holder, each.is_urgent))
+    == [(cat, true), (ann_for_arts, true), (bob, false)]
+  again: Action = each(:reserve(cat), :recall_for(cat))
+  expect ledger.apply("moon", again) fails Refusal.already_waiting("cat")
+}
+
+test "a turn isn't stretched by making its reservation urgent" {
+  var ledger = three_waiting("", day(0))
+  ledger.advance_to(day(3))
+  ledger.apply("moon", :recall_for(bob))
+  expect moon_turn(ledger) == ("bob", day(3))
+}
+
+test "someone who's overtaken gets a whole turn later" {
+  var ledger = three_waiting("", day(0))
+  ledger.advance_to(day(3))
+  ledger.apply("moon", :recall_for(ann))
+  expect moon_turn(ledger) == ("ann", day(6))
+  ledger.advance_to(day(7))
+  expect moon_turn(ledger) == ("bob", day(10))
+}
+
+test "a new loan is recalled at once only for someone else's urgent reservation" {
+  (second, due) = each((Action.reserve(cat), 10), (Action.recall_for(cat), 2))
+  var ledger = new_ledger()
+  ledger.apply("moon", :recall_for(bob))
+  ledger.apply("moon", second)
+  ledger.apply("moon", :check_out(bob))
+  ledger.apply("moon", :withdraw("cat"))
+  expect ledger.loans["moon"].due == day(due)
 }
