@@ -1,5 +1,5 @@
-// Replays an archive's checkouts, handovers, renewals, recalls and returns, to say what's due, who
-// answers for it and who may borrow more. It reads no files and no clock.
+// Replays an archive's checkouts, handovers, renewals, recalls, returns and reservations, to say
+// what's due, who answers for it and who may borrow more. It reads no files and no clock.
 
 pub module
 
@@ -89,6 +89,7 @@ pub fn chase_report(ledger: Ledger) -> Text { reports.chase(ledger) }
 pub fn loans_report(ledger: Ledger) -> Text { reports.loans(ledger) }
 pub fn renewals_report(ledger: Ledger) -> Text { reports.renewals(ledger) }
 pub fn borrowers_report(ledger: Ledger) -> Text { reports.borrowers(ledger) }
+pub fn queue_report(ledger: Ledger) -> Text { reports.queue(ledger) }
 
 pub fn history_report(replayed: Replay) -> Text {
   reports.history(replayed.ledger, replayed.history)

@@ -18,5 +18,6 @@ test "a caller can go from the two files' text to each list and report" {
   expect loans_report(state).starts_with("Reels out on 2027-01-20\n")
   expect renewals_report(state).starts_with("Renewals if asked for on 2027-01-20\n")
   expect borrowers_report(state).starts_with("Borrowers on 2027-01-20\n")
+  expect queue_report(state) == "Queue on 2027-01-20: none\n"
   expect history_report(replayed).starts_with("History up to 2027-01-20\n")
 }

@@ -9,5 +9,6 @@
 2027-01-04 recall moon-landing
 2027-01-05 renew moon-landing
 2027-01-05 return moon-landing/1
+2027-01-06 reserve great-flood by eve for arts
 2027-01-07 checkout coronation to eve for sport
 2027-01-07 checkout election to cat for news

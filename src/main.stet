@@ -22,6 +22,7 @@ type Report =
   | loans(Files)      // list every reel that's out, with its holder and due date
   | renewals(Files)   // explain whether each loan can be renewed
   | borrowers(Files)  // say which borrowers and productions may borrow more
+  | queue(Files)      // list who is waiting for each set, and whose turn it is
   | history(Files)    // say what became of each entry in the log
 
 data Files { catalog: cli.File, log: cli.File }
@@ -51,6 +52,7 @@ fn run(options: Options) {
     :loans(files) => reports.loans(load(files, date).ledger)
     :renewals(files) => reports.renewals(load(files, date).ledger)
     :borrowers(files) => reports.borrowers(load(files, date).ledger)
+    :queue(files) => reports.queue(load(files, date).ledger)
     :history(files) => {
       replayed = load(files, date)
       reports.history(replayed.ledger, replayed.history)

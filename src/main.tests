@@ -19,6 +19,7 @@ test "each command prints its report, and says which entries had no effect" with
     ("loans", "Reels out on"),
     ("renewals", "Renewals if asked for on"),
     ("borrowers", "Borrowers on"),
+    ("queue", "Queue on"),
     ("history", "History up to"),
   )
 
@@ -96,7 +97,12 @@ test "damaged input gives reports or a bad line, and never a panic" (
   }
 
   ledger = replayed.ledger
-  for report in [reports.loans(ledger), reports.renewals(ledger), reports.borrowers(ledger)] {
+  for report in [
+    reports.loans(ledger),
+    reports.renewals(ledger),
+    reports.borrowers(ledger),
+    reports.queue(ledger),
+  ] {
     expect report.contains("{date}")
   }
 }
@@ -405,4 +411,74 @@ test "a set on the shelf can be reserved, and an urgent reservation recalls its 
     """
   stderr = "reels: 2 entries were refused; the history says why\n"
   expect_queue_run("history catalog log --on 2027-01-10", [], log, CommandResult { stdout, stderr })
+}
+
+test "several turns can lapse between entries" with scenarios {
+  log = """
+    2027-01-04 checkout moon to ann for news
+    2027-01-04 checkout flood to cat for arts
+    2027-01-05 reserve moon by bob for arts
+    2027-01-05 reserve moon by cat for news
+    2027-01-06 reserve moon by dev for sport
+    2027-01-06 reserve flood by bob for arts
+    2027-01-08 return moon
+    2027-01-09 reserve moon by ann for news
+    """
+  stdout = """
+    Queue on 2027-01-14
+    SET    PLACE  BORROWER  PRODUCTION  STATUS
+    flood  1      bob       arts        waiting, due 2027-01-18
+    moon   1      dev       sport       kept until 2027-01-15
+    moon   2      ann       news        waiting
+
+    """
+  expect_queue_run(
+    "queue catalog log --on 2027-01-14",
+    ["policy pickup 1 from 2027-01-10"],
+    log,
+    CommandResult { stdout },
+  )
+}
+
+test "the queue says who is urgent and who is blocked" with scenarios {
+  log = """
+    2026-11-20 checkout flood to dev for sport
+    2026-11-21 reserve flood by ann for news
+    2026-12-01 checkout moon to ann for news
+    2026-12-02 reserve moon by dev for sport
+    2026-12-03 reserve moon by bob for arts
+    2026-12-03 reserve moon by cat for news
+    2027-01-06 recall moon by cat for arts
+    """
+  stdout = """
+    Queue on 2027-01-08
+    SET    PLACE  BORROWER  PRODUCTION  STATUS
+    flood  1      ann       news        waiting, declared lost; blocked
+    moon   1      cat       arts        URGENT; waiting, due 2026-12-15
+    moon   2      dev       sport       waiting, due 2026-12-15; blocked
+    moon   3      bob       arts        waiting, due 2026-12-15
+
+    """
+  expect_queue_run("queue catalog log --on 2027-01-08", [], log, CommandResult { stdout })
+}
+
+test "the chase list names the first who wants a set" with scenarios {
+  log = """
+    2027-01-04 checkout moon to ann for news
+    2027-01-04 checkout flood to dev for sport
+    2027-01-05 reserve flood by bob for arts
+    2027-01-05 reserve moon by bob for arts
+    2027-01-05 handover moon/2,3 from ann to bob
+    2027-01-05 confirm moon/2 by bob for arts
+    2027-01-06 recall moon by cat for news
+    """
+  stdout = """
+    Chase list on 2027-01-09
+    REELS   HOLDER  PRODUCTION  DUE         STATUS
+    moon/1  ann     news        2027-01-08  RECALLED; overdue, 1 day late, lost in 29 days; wanted by cat
+    moon/2  bob     arts        2027-01-08  RECALLED; overdue, 1 day late, lost in 29 days; wanted by cat
+    moon/3  ann     news        2027-01-08  RECALLED; overdue, 1 day late, lost in 29 days; bob hasn't confirmed; wanted by cat
+
+    """
+  expect_queue_run("chase catalog log --on 2027-01-09", [], log, CommandResult { stdout })
 }

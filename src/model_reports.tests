@@ -32,6 +32,10 @@ fn status_of(model: Model, reel: Reel) -> Text {
 
   if reel.is_settled { remarks.push("settled") }
   if reel.offered_to is some(name) { remarks.push("{name} hasn't confirmed") }
+  if model.queue(reel.set).first() is some(wish) {
+    remarks.push("wanted by {wish.holder.borrower}")
+  }
+
   remarks.join("; ")
 }
 
@@ -146,6 +150,30 @@ fn production_row(model: Model, name: Str) -> Text {
   if causes.is_empty() { "{name} yes" } else { "{name} no: {causes.join("; ")}" }
 }
 
+fn queue_rows(model: Model, set: Str) -> List<Text> {
+  var rows = List<Text>()
+  for wish in model.queue(set) {
+    var remarks = List<Text>()
+    if wish.is_urgent { remarks.push("URGENT") }
+    remarks.push(
+      if reels_out(model).filter(each => each.set == set) is [reel, ..] {
+        if model.is_lost(reel) { "waiting, declared lost" } else { "waiting, due {day(reel.due)}" }
+      } else if model.kept_for(set) == wish.holder.borrower {
+        "kept until {day(model.kept_until[set])}"
+      } else {
+        "waiting"
+      }
+    )
+
+    holder = wish.holder
+    causes = borrower_causes(model, holder.borrower) + production_causes(model, holder.production)
+    if not causes.is_empty() { remarks.push("blocked") }
+    rows.push("{set} {rows.size + 1} {holder.borrower} {holder.production} {remarks.join("; ")}")
+  }
+
+  rows
+}
+
 // Applies an entry, and returns how the history should describe it, apart from a refusal's reason.
 fn outcome_of(edit model: Model, entry: Entry) -> Text {
   if not model.allows(entry.set, entry.action) { return "refused" }
@@ -178,6 +206,8 @@ fn expect_reports(ledger: Ledger, model: Model) {
   expect rows_of(reports.chase(ledger)) == holding_rows(model, reels_to_chase(model))
   expect rows_of(reports.renewals(ledger))
     == sets_in(reels_out(model)).map(set => renewal_row(model, set))
+  expect rows_of(reports.queue(ledger))
+    == sets_in(model.reels).flat_map(set => queue_rows(model, set))
 
   tables = reports.borrowers(ledger)
   (people, productions) = tables.cut_text("\n\n")
@@ -225,6 +255,7 @@ fn all_reports(rules: Rules, entries: List<Entry>, until: Int) -> List<Text> {
     reports.loans(ledger),
     reports.renewals(ledger),
     reports.borrowers(ledger),
+    reports.queue(ledger),
     reports.history(ledger, replayed.history),
   ]
 }

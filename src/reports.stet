@@ -31,6 +31,22 @@ pub fn borrowers(ledger: Ledger) -> Text {
     + table("Productions on {ledger.today}", ["PRODUCTION", "MAY BORROW"], productions)
 }
 
+pub fn queue(ledger: Ledger) -> Text {
+  blocked = blocked_in_queues(ledger)
+  var rows = List<List<Text>>()
+  for set in ledger.queues.waiting.keys().sorted() {
+    for ahead, reservation in ledger.queues.of(set) {
+      holder = reservation.holder
+      var text = queue_status(ledger, set, is_first: ahead == 0)
+      if reservation.is_urgent { text = "URGENT; {text}" }
+      if Party.both_of(holder).any(party => blocked.has(party)) { text += "; blocked" }
+      rows.push([set, "{ahead + 1}", holder.borrower, holder.production, text])
+    }
+  }
+
+  table("Queue on {ledger.today}", ["SET", "PLACE", "BORROWER", "PRODUCTION", "STATUS"], rows)
+}
+
 pub fn history(ledger: Ledger, steps: [Step]) -> Text {
   table("History up to {ledger.today}", ["LINE", "ENTRY", "OUTCOME"], steps.map(history_row))
 }
@@ -46,11 +62,11 @@ fn holding_row(ledger: Ledger, holding: Holding) -> List<Text> {
     holder.borrower,
     holder.production,
     "{holding.due}",
-    status(holding, ledger.loans[holding.set].policy.lost),
+    status(holding, ledger.loans[holding.set].policy.lost, ledger.queues.first_for(holding.set)),
   ]
 }
 
-fn status(holding: Holding, lost_after: Int) -> Text {
+fn status(holding: Holding, lost_after: Int, wanted_by: Text?) -> Text {
   var text = copy holding.stage.label
   if holding.days_late > 0 { text += ", {holding.days_late.with_noun("day")} late" }
   if holding.stage is :overdue | :final_notice {
@@ -60,6 +76,7 @@ fn status(holding: Holding, lost_after: Int) -> Text {
   if holding.is_recalled { text = "RECALLED; {text}" }
   if holding.custody.is_settled { text += "; settled" }
   if holding.custody.offered_to is some(recipient) { text += "; {recipient} hasn't confirmed" }
+  if wanted_by is some(borrower) { text += "; wanted by {borrower}" }
   text
 }
 
@@ -96,6 +113,29 @@ fn production_row(ledger: Ledger, name: Str) -> List<Text> {
 fn why_blocked(ledger: Ledger, party: Party) -> Text? {
   causes = ledger.blocks_on(party).map(block => "{block.cause}")
   if causes.is_empty() { none } else { "no: " + causes.join("; ") }
+}
+
+// A party may be in many queues, so its loans are only looked through once.
+fn blocked_in_queues(ledger: Ledger) -> Set<Party> {
+  var parties = Set<Party>()
+  for _, reservations in ledger.queues.waiting {
+    for reservation in reservations { parties.extend(Party.both_of(reservation.holder)) }
+  }
+
+  parties.retain(party => not ledger.blocks_on(party).is_empty())
+  parties
+}
+
+fn queue_status(ledger: Ledger, set: Str, is_first: Bool) -> Text {
+  loan = ledger.loans.get(set) else {
+    return if is_first { "kept until {ledger.queues.turns[set].until}" } else { "waiting" }
+  }
+
+  if loan.stage(ledger.today) is :lost {
+    "waiting, declared lost"
+  } else {
+    "waiting, due {loan.due}"
+  }
 }
 
 fn history_row(step: Step) -> List<Text> {

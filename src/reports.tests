@@ -19,7 +19,7 @@ test "the chase list" {
     moon-landing/2   bob     arts        2027-01-06  RECALLED; overdue, 2 days late, lost in 28 days
     moon-landing/3   ann     news        2027-01-06  RECALLED; overdue, 2 days late, lost in 28 days; bob hasn't confirmed
     cup-final/sound  dev     sport       2026-11-30  lost, 39 days late
-    great-flood      cat     news        2027-01-04  overdue, 4 days late, lost in 26 days
+    great-flood      cat     news        2027-01-04  overdue, 4 days late, lost in 26 days; wanted by eve
 
     """
   expect chase(example_on(-31).ledger) == "Chase list on 2026-11-30: none\n"
@@ -42,7 +42,7 @@ test "each loan's renewal is explained" {
     SET           DUE         RENEWABLE
     cup-final     2026-11-30  no: it's 39 days late; dev is blocked (cup-final is declared lost); production sport is blocked (cup-final is declared lost)
     election      2027-02-04  yes, until 2027-03-04
-    great-flood   2027-01-04  no: it's 4 days late
+    great-flood   2027-01-04  no: it's 4 days late; eve is waiting for it
     jazz-hour     2027-01-15  no: bob is blocked (moon-landing is recalled and late)
     moon-landing  2027-01-06  no: it was recalled on 2027-01-04; it's 2 days late; it has had its 1 renewal; bob is blocked (moon-landing is recalled and late); ann is blocked (moon-landing is recalled and late)
 
@@ -70,6 +70,16 @@ test "who may borrow more" {
   var ledger = sample.moon_with_ann()
   ledger.advance_to(day(40))
   expect borrowers(ledger).contains("cat       no: all of their productions are blocked\n")
+}
+
+test "who is waiting" {
+  expect queue(example_on(5).ledger) == "Queue on 2027-01-05: none\n"
+  expect queue(example_on(8).ledger) == """
+    Queue on 2027-01-08
+    SET          PLACE  BORROWER  PRODUCTION  STATUS
+    great-flood  1      eve       arts        waiting, due 2027-01-04
+
+    """
 }
 
 test "the history says what became of each entry" {
