@@ -81,9 +81,19 @@ pub type Ledger {
       }
     }
   }
+  // A set that's on the shelf is kept for the first in its queue, and one that's out for nobody.
+  claim every set: Text {
+    @queues.turns.get(set)?.borrower == if @loans.has(set) { none } else { @queues.first_for(set) }
+  }
+  // No turn outstays its last day.
+  claim every _, turn in @queues.turns { turn.until >= @today }
+  // Nobody waits urgently for a set that hasn't been recalled.
+  claim every set, loan in @loans {
+    every each in @queues.of(set) { not each.is_urgent or loan.recalled_on is not none }
+  }
 
 pub fn Ledger.new(take catalog: Catalog, today: Date) -> Ledger {
-  claim result.loans.is_empty()
+  claim result.loans.is_empty() and result.queues.waiting.is_empty()
 
   Ledger { catalog, today }
 }
@@ -93,6 +103,8 @@ pub fn Ledger.advance_to(edit self, date: Date) fails OutOfOrder {
   claim identical(@loans, old @loans)
   claim succeeds == (date >= old @today)
   claim @today == if succeeds { date } else { old @today }
+  claim if fails { identical(@queues, old @queues) }
+  claim every set: Text { @queues.has_lapsed(old @queues, set, @today, @catalog) }
 
   if date < @today { fail OutOfOrder { date, today: @today } }
   if date > @today { @queues.lapse_before(date, @catalog) }
@@ -286,6 +298,41 @@ pub fn Ledger.apply(edit self, set: Str, action: Action) fails Refusal | Unknown
 
   // Once a set has been logged as returned, none of it is left to be chased or declared lost.
   claim if action is :bring_back(:all) { succeeds == (old @loans).has(set) and not @loans.has(set) }
+
+  // While anyone waits for a set, it isn't renewed, and only the first of them can check it out.
+  claim if succeeds and (old @queues).of(set).first() is some(first) {
+    action is not :renew
+      and if action is :check_out(taker) { taker.borrower == first.holder.borrower }
+  }
+
+  // Nobody loses a reservation through what someone else does.
+  claim every borrower: Text {
+    if (old self).is_waiting(set, borrower) and not @is_waiting(set, borrower) {
+      action == :withdraw(borrower) or action is :check_out(taker) and taker.borrower == borrower
+    }
+  }
+
+  // An entry adds or removes just its own borrower's reservation, and the rest keep their order.
+  claim every other: Text { other == set or @queues.agrees_on(old @queues, other) }
+  claim if succeeds {
+    @queues.of(set) == match action {
+      :reserve(holder) => (old @queues).of(set) + [Reservation { holder, is_urgent: false }]
+      :recall_for(holder) =>
+        queues.with_reservation((old @queues).of(set), Reservation { holder, is_urgent: true })
+      :check_out(taker) => queues.without((old @queues).of(set), taker.borrower)
+      :withdraw(borrower) => queues.without((old @queues).of(set), borrower)
+      else => (old @queues).of(set)
+    }
+  }
+
+  // A turn goes on while the same borrower is first. Anyone else gets a whole one, from today.
+  claim if @queues.turns.get(set) is some(turn) {
+    if (old @queues).turns.get(set) is some(was) and was.borrower == turn.borrower {
+      turn.until == was.until
+    } else {
+      queues.is_whole_turn(@today, turn.until, @catalog)
+    }
+  }
 
   // An action is refused only if the rules forbid it.
   claim succeeds == (old self).allows(set, action)

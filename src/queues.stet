@@ -15,6 +15,18 @@ pub type Queues {
   pub readonly waiting: Map<Text, List<Reservation>> = Map(),  // by set, if anyone waits for it
   pub readonly turns: Map<Text, Turn> = Map(),                 // by set, if it's also on the shelf
 }
+  claim every _, queue in @waiting { not queue.is_empty() }
+  claim every _, queue in @waiting { is_in_order(queue) }
+
+// Nobody is in the queue twice, and the urgent reservations come first.
+spec fn is_in_order(queue: [Reservation]) -> Bool {
+  every later in 0..queue.size {
+    every earlier in 0..later {
+      queue[earlier].holder.borrower != queue[later].holder.borrower
+        and (queue[earlier].is_urgent or not queue[later].is_urgent)
+    }
+  }
+}
 
 pub fn Queues.new() -> Queues { Queues {} }
 
@@ -33,16 +45,29 @@ pub fn Queues.reservation_of(self, set: Str, borrower: Str) -> read Reservation?
 // An urgent reservation goes behind the other urgent ones, and replaces its borrower's ordinary
 // one.
 internal fn Queues.join(edit self, set: Str, reservation: Reservation) {
+  proved require every each in @of(set) {
+    each.holder.borrower != reservation.holder.borrower
+      or reservation.is_urgent and not each.is_urgent
+  }
+
+  claim @of(set) == with_reservation((old self).of(set), reservation)
+  claim @differs_only_in_queue(old self, set)
+
   edit queue = @waiting.get_or_insert(set, [])
   if reservation.is_urgent {
     queue.retain(each => each.holder.borrower != reservation.holder.borrower)
-    queue.insert(queue.partition_point(each => each.is_urgent), reservation)
+    place = queue.partition_point(each => each.is_urgent)
+    proof urgent_ones_end_at(queue, place)
+    queue.insert(place, reservation)
   } else {
     queue.push(reservation)
   }
 }
 
 internal fn Queues.leave(edit self, set: Str, borrower: Str) {
+  claim @of(set) == without((old self).of(set), borrower)
+  claim @differs_only_in_queue(old self, set)
+
   edit queue = @waiting.get(set) else return
   queue.retain(each => each.holder.borrower != borrower)
   if queue.is_empty() { @waiting.swap_remove(set) }
@@ -50,6 +75,17 @@ internal fn Queues.leave(edit self, set: Str, borrower: Str) {
 
 // Keeps a set that's on the shelf for the first in its queue. A turn that's theirs already goes on.
 internal fn Queues.update_turn(edit self, set: Str, is_out: Bool, today: Date, catalog: Catalog) {
+  claim identical(@waiting, old @waiting)
+  claim every other: Text { other == set or @turns.get(other) == (old @turns).get(other) }
+  claim @turns.get(set)?.borrower == if is_out { none } else { @first_for(set) }
+  claim if @turns.get(set) is some(turn) {
+    if (old @turns).get(set) is some(was) and was.borrower == turn.borrower {
+      turn == was
+    } else {
+      is_whole_turn(today, turn.until, catalog)
+    }
+  }
+
   if not is_out and @first_for(set) is some(borrower) {
     if @turns.get(set)?.borrower != borrower {
       @turns[set] = Turn { borrower, until: end_of_turn(today, catalog) }
@@ -61,14 +97,44 @@ internal fn Queues.update_turn(edit self, set: Str, is_out: Bool, today: Date, c
 
 // Drops each reservation whose whole turn is over before `date`.
 internal fn Queues.lapse_before(edit self, date: Date, catalog: Catalog) {
-  ended = @turns.filter_map((set, turn) => if turn.until < date { some(copy set) } else { none })
-  for set in ended { @pass_turn_on(set, date, catalog) }
+  proved require every set, turn in @turns { @first_for(set) == turn.borrower }
+  claim every set: Text { @has_lapsed(old self, set, date, catalog) }
+
+  var ended = Set<Text>()
+  for set, turn in @turns {
+    invariant every each: Text {
+      ended.has(each)
+        == (not _rest.has(each) and @turns.get(each) is some(its) and its.until < date)
+    }
+
+    if turn.until < date { ended.add(set) }
+  }
+
+  for set in ended {
+    invariant every each: Text {
+      if ended.has(each) and not _rest.has(each) {
+        @has_lapsed(old self, each, date, catalog)
+      } else {
+        @agrees_on(old self, each)
+      }
+    }
+
+    @pass_turn_on(set, date, catalog)
+  }
 }
 
 fn Queues.pass_turn_on(edit self, set: Str, date: Date, catalog: Catalog) {
+  proved require @turns.has(set) and @waiting.has(set)
+  claim @has_lapsed(old self, set, date, catalog)
+  claim every other: Text { other == set or @agrees_on(old self, other) }
+
   edit queue = @waiting[set]
   var lapsed = 0, until = @turns[set].until
   while lapsed < queue.size and until < date {
+    invariant 0 <= lapsed <= queue.size
+    invariant until == end_after(@turns[set].until, lapsed, catalog)
+    invariant every ahead in 0..lapsed { end_after(@turns[set].until, ahead, catalog) < date }
+
     lapsed += 1
     until = end_of_turn(until.plus_days(1) else panic("there's a later date"), catalog)
   }
@@ -86,5 +152,74 @@ const end_of_calendar = Date { year: 9999, month: 12, day: 31 }
 
 // Returns the last day of a turn that starts on `start`.
 fn end_of_turn(start: Date, catalog: Catalog) -> Date {
+  claim is_whole_turn(start, result, catalog)
+
   start.plus_days(catalog.policy_on(start).pickup) else end_of_calendar
+}
+
+pub spec fn is_whole_turn(start: Date, until: Date, catalog: Catalog) -> Bool {
+  time.days_between(start, until)
+    == min(catalog.policy_on(start).pickup, time.days_between(start, Date {
+      year: 9999,
+      month: 12,
+      day: 31,
+    }))
+}
+
+// The last day of someone's turn, if the first turn ends on `first` and none of the reservations
+// that are `ahead` of theirs is collected.
+spec fn end_after(first: Date, ahead: Int, catalog: Catalog) -> Date {
+  if ahead <= 0 { return first }
+  previous = end_after(first, ahead - 1, catalog)
+  start = previous.plus_days(1) else return previous
+  start.plus_days(catalog.policy_on(start).pickup) else Date { year: 9999, month: 12, day: 31 }
+}
+
+// Just those whose whole turn was over before `date` have gone, and it's the next one's turn.
+pub spec fn Queues.has_lapsed(
+  self,
+  before: Queues,
+  set: Str,
+  date: Date,
+  catalog: Catalog,
+) -> Bool {
+  first = before.turns.get(set) else return @agrees_on(before, set)
+  gone = before.of(set).size - @of(set).size
+  gone >= 0
+    and @of(set) == before.of(set)[gone..]
+    and (every ahead in 0..gone { end_after(first.until, ahead, catalog) < date })
+    and @turns.get(set)?.borrower == @first_for(set)
+    and if @turns.get(set) is some(turn) {
+      turn.until == end_after(first.until, gone, catalog) and turn.until >= date
+    }
+}
+
+pub spec fn with_reservation(queue: [Reservation], reservation: Reservation) -> [Reservation] {
+  if not reservation.is_urgent { return queue + [reservation] }
+  others = without(queue, reservation.holder.borrower)
+  others.filter(each => each.is_urgent) + [reservation] + others.filter(each => not each.is_urgent)
+}
+
+pub spec fn without(queue: [Reservation], borrower: Str) -> [Reservation] {
+  queue.filter(each => each.holder.borrower != borrower)
+}
+
+pub spec fn Queues.agrees_on(self, other: Queues, set: Str) -> Bool {
+  @waiting.get(set) == other.waiting.get(set) and @turns.get(set) == other.turns.get(set)
+}
+
+spec fn Queues.differs_only_in_queue(self, before: Queues, set: Str) -> Bool {
+  identical(@turns, before.turns)
+    and every other: Text { other == set or @agrees_on(before, other) }
+}
+
+proof fn urgent_ones_end_at(queue: [Reservation], place: Int) {
+  require 0 <= place <= queue.size
+  require every at, each in queue { each.is_urgent == (at < place) }
+  claim queue.filter(each => each.is_urgent) == queue[..place]
+  claim queue.filter(each => not each.is_urgent) == queue[place..]
+
+  if not queue.is_empty() {
+    urgent_ones_end_at(queue[..queue.size - 1], min(place, queue.size - 1))
+  }
 }
