@@ -1,7 +1,8 @@
 # reels
 
 A library, with a small command, that replays an archive's log of checkouts, handovers, renewals,
-recalls and returns. It says what's due, who answers for it and who may borrow more.
+recalls, returns and reservations. It says what's due, who answers for it, who is waiting for it and
+who may borrow more.
 
 ## Running it
 
@@ -14,7 +15,7 @@ REELS            HOLDER  PRODUCTION  DUE         STATUS
 moon-landing/2   bob     arts        2027-01-06  RECALLED; overdue, 2 days late, lost in 28 days
 moon-landing/3   ann     news        2027-01-06  RECALLED; overdue, 2 days late, lost in 28 days; bob hasn't confirmed
 cup-final/sound  dev     sport       2026-11-30  lost, 39 days late
-great-flood      cat     news        2027-01-04  overdue, 4 days late, lost in 26 days
+great-flood      cat     news        2027-01-04  overdue, 4 days late, lost in 26 days; wanted by eve
 ```
 
 | Report | What it lists |
@@ -23,6 +24,7 @@ great-flood      cat     news        2027-01-04  overdue, 4 days late, lost in 2
 | `loans` | Every reel that's out |
 | `renewals` | Whether each loan could be renewed, and if not, every reason |
 | `borrowers` | Which borrowers and productions may borrow more, and why the others may not |
+| `queue` | Who is waiting for each set, in order, and whose turn it is |
 | `history` | What became of each entry in the log |
 
 Without `--on`, the report is for today. An entry that the rules refuse has no effect, and standard
@@ -51,6 +53,7 @@ one twice.
 | `final-notice` | 14 | At this many days late, a reel's holder is blocked |
 | `lost` | 30 | At this many days late, a reel is declared lost, and its production is blocked too |
 | `late-sets` | 3 | A production is blocked while it has this many late sets |
+| `pickup` | 3 | A turn to collect a set lasts through this many days after the day that it starts |
 
 **To change a period or a policy, add a dated line, and don't edit the old one.** Every report
 replays the whole log, so an edited line would change what became of past entries.
@@ -63,7 +66,9 @@ replays the whole log, so an edited line would change what became of past entrie
 - Dated lines may come in any order, before or after the sets. A dated period needs the undated one
   somewhere above it.
 - A loan keeps the period, renewals, `recall-notice`, `final-notice` and `lost` from the day of its
-  checkout, until the whole set is back. `late-sets` goes by the day of the entry or the report.
+  checkout, until the whole set is back. `late-sets` goes by the day of the entry or the report, and
+  `pickup` by the day that a turn starts.
+- A `set` or `borrower` line can't have a date.
 - Two lines for the same thing from the same date are a mistake, and so is any day, past or future,
   on which `final-notice` isn't less than `lost`.
 
@@ -82,6 +87,25 @@ still out, settled or not, and `moon/2,3` just those parts. In the lists of reel
     # The lost reel is no longer chased, and no longer blocks anyone.
     2027-03-01 settle moon/2
 
+## Queues
+
+Each set has a queue, which can be joined whether the set is out, lost or on the shelf.
+
+    2027-01-05 reserve moon by cat for news
+    2027-01-06 recall moon by bob for arts
+    2027-01-07 withdraw moon by cat
+
+- `reserve` joins the back. A recall with a name is an urgent reservation, which goes behind earlier
+  urgent ones and ahead of the rest. It also recalls the set, if that's out.
+- While anyone waits, the set isn't renewed, and `chase` and `loans` say who wants it first.
+- Once every part is back, the set is kept for the first in the queue, and nobody else can check it
+  out. A turn starts that day, and afresh whenever a different borrower becomes first.
+- Their checkout, for any of their productions, ends their reservation. If an urgent one is still
+  waiting, the new loan is recalled at once.
+- A reservation that isn't collected in its turn lapses, and the next turn starts the following day,
+  with no entry in the log.
+- Handovers change no queue.
+
 ## The library
 
 Add this folder to your project with `stet add DIR local/reels`, and write `import local/reels`.
@@ -89,7 +113,9 @@ Add this folder to your project with `stet add DIR local/reels`, and write `impo
 
 Build a `Catalog`, or read one with `parse_catalog`. Then either give `replay_log` the entries from
 `parse_log`, or drive a `Ledger` yourself with `advance_to` and `apply`, and ask it for `holder_of`,
-`renewal` and `blocks_on`. `to_chase` gives the chase list as data.
+`renewal` and `blocks_on`. `to_chase` gives the chase list as data. The actions for a queue are
+`reserve`, `recall_for` and `withdraw`. `ledger.queues.of(set)` is a set's queue, and
+`ledger.queues.turns` has each set that's being kept.
 [example/demo.stet](example/demo.stet) is a short program to start from.
 
 `Catalog.add_period` takes `from: DATE`. For a dated policy, `add` each number to a `PolicySchedule`,
@@ -106,8 +132,9 @@ For every catalog, every ledger, and every action that's applied to it:
   for the day of its checkout. No action changes them, and the rules below go by them.
 - Whether an action is accepted doesn't depend on the catalog's numbers for any later day.
 - A checkout is due in one of the loan's periods. A renewal adds one period and uses up one of the
-  loan's renewals. A recall makes the set due in `recall-notice` days, unless it was due sooner. No
-  other action moves a due date, uses a renewal or marks a set as recalled.
+  loan's renewals. A recall makes the set due in `recall-notice` days, unless it was due sooner, and
+  so does a checkout that leaves an urgent reservation waiting. No other action moves a due date,
+  uses a renewal or marks a set as recalled.
 - Only a renewal makes a due date later, and no action makes a reel late. A recall lasts until the
   whole set is back, and no renewal is granted meanwhile.
 - A reel stays out until that reel is returned, and a set isn't lent while any part is out. A reel
@@ -118,8 +145,20 @@ For every catalog, every ledger, and every action that's applied to it:
   blocked exactly as the policy table says, and never without a late reel of their own.
 - An action is accepted exactly when the rules allow it, as `Ledger.allows` in src/ledger.stet
   spells out. A renewal is granted exactly when `Ledger.renewal` says, and until the date it gives.
-- A refused action changes nothing, and no action changes another set's loan.
+- A refused action changes nothing, and no action changes another set's loan, queue or turn.
 - A new ledger has nothing on loan, and none of its methods but `apply` changes a loan.
+
+For the queues, in every ledger:
+- While anyone waits for a set, it isn't renewed, and only the first in its queue can check it out.
+- A reservation joins the back, and an urgent one goes behind the other urgent ones. A checkout or a
+  withdrawal removes just that borrower's. No other action changes a queue, and nobody is in one
+  twice.
+- A set is kept for the first in its queue exactly while all of it is back.
+- A turn lasts for the `pickup` of the day that it starts, or to the end of the calendar. No action
+  shortens or stretches it while the same borrower is first.
+- As days pass, just those reservations lapse whose whole turn is over, and each next turn starts
+  the following day.
+- A set that's out has been recalled if anyone waits for it urgently.
 
 For the catalog, the lists and the replay:
 - A set that `add_set` accepts has the periods that were added for its format and rarity.
@@ -140,15 +179,18 @@ For the catalog, the lists and the replay:
 
 The proofs start from a `Catalog` and a list of entries, and stop at data. So these are only tested:
 - Reading the two files, and which sets and borrowers a catalog accepts.
-- That `policy_on` puts a day's four numbers together, with a default for each that wasn't given.
+- That `policy_on` puts a day's five numbers together, with a default for each that wasn't given.
 - That a dated line leaves the printed reports and the replay's outcomes before its date unchanged.
 - That the replay gives the ledger each entry's own set and action, records the right outcome, and
   stops only for a mistake in the log.
 - Which reasons are given for a refusal, a block or a renewal that can't be granted.
 - Turning the lists into printed reports, including "lost in N days" and the order of ties.
+- The `queue` report, and what the other reports say about a queue.
 - The command's options and exit codes, and that nothing panics.
 
 src/model.tests compares the ledger with a separate model, over random logs under random policies
 and periods, dated and undated. src/model_reports.tests replays such logs from text, and compares
-all five reports with the model, apart from the reasons in the history, which have examples.
-test/large.sh replays 670,000 entries, which takes about 3 seconds and 470 MB.
+all six reports with the model, apart from the reasons in the history, which have examples.
+test/large.sh replays 670,000 entries, which takes about 3 seconds and 470 MB. test/queues.sh
+replays 401,000 that are mostly about queues. An entry takes time in proportion to the length of its
+set's queue, so 50,000 reservations of one set take about a second.

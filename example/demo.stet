@@ -31,4 +31,8 @@ fn main() {
   Console.print("Lent again until {ledger.loans["moon"].due}")
   ledger.apply("moon", :recall)
   Console.print("Recalled for {ledger.loans["moon"].due}")
+
+  ledger.apply("moon", :reserve(Holder { borrower: "ann", production: "news" }))
+  ledger.apply("moon", :bring_back(:all))
+  Console.print("Now {ledger.queues.turns["moon"]}")
 }

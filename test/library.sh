@@ -16,4 +16,5 @@ moon/picture  ann     news        2027-01-06  RECALLED; on time
 moon/sound    ann     news        2027-01-06  RECALLED; on time; bob hasn't confirmed
 Lent again until 2027-01-12
 Recalled for 2027-01-05
+Now kept for ann until 2027-01-08
 END
