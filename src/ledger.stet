@@ -339,6 +339,14 @@ pub fn Ledger.apply(edit self, set: Str, action: Action) fails Refusal | Unknown
 
   proof unfold Ledger.loan_after
   after = @loan_after(set, action)
+
+  // This isn't needed, but without it the proof about settled reels takes a long search.
+  prove if after is some(loan) {
+    every _, custody in loan.out {
+      if custody.is_settled { time.days_between(loan.due, @today) >= loan.policy.lost }
+    }
+  }
+
   match action {
     :reserve(taker) => @queues.join(set, Reservation { holder: taker, is_urgent: false })
     :recall_for(taker) => @queues.join(set, Reservation { holder: taker, is_urgent: true })
