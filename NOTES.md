@@ -1,8 +1,7 @@
 # Notes
 
 ## Open questions
-- **Should a handover be able to pass the queue?** Handovers change no queue, so a holder can pass a set to someone who isn't waiting, though that doesn't move its due date. Someone who's waiting and is handed the set also stays in the queue, so until they withdraw, they prevent its renewal, and it's kept for them once it's back.
-- **Should `from` and an impossible date be a mistake too?** A `set` or `borrower` line is refused only if it ends with `from` and a real date. So `from 2027-02-30` there is still read as two names, as `from back` is.
+- **Should a recall move a due date that a later closure has covered?** A set can be due on a closed day, if the closure was announced after it got that date. The ticket on closures would have a recall move it to the next open day, but rule 2 says that a recall never makes a due date later. Rule 2 is kept: the set is marked as recalled and stays due on the closed day, so its holder can still be blocked while the desk is shut.
 
 ## Rules that must always hold
 1. Every reel has exactly one holder: the archive, or one borrower. Nobody is made to answer for a reel that they didn't check out or confirm.
@@ -11,16 +10,19 @@
 4. Nobody who is blocked, and no blocked production, gets another reel or more time.
 5. Nobody is blocked unless they answer for a late reel.
 6. An entry that's refused changes nothing.
-7. Adding a valid line dated D changes no report for a day before D, and no outcome of an entry before D.
+7. Adding a valid line dated D changes no report for a day before D, and no outcome of an entry before D. A closure's date is its announcement.
 8. A loan is judged to its end by the numbers that it was checked out under.
 9. While anyone waits for a set, it isn't renewed, and only the first in its queue can check it out.
 10. A reservation ends only by its borrower's checkout, a withdrawal, or a whole turn uncollected. Only an urgent one overtakes it.
 11. No turn runs while any part of the set is out.
+12. No entry gives a set a new due date on a day that's been announced as closed.
+13. A due date is never moved past an open day to avoid a closure.
 
 ## Other rules
-- Days are calendar days. A reel is on time through its due date, and late from the next day.
+- Days are calendar days, closed or not. A reel is on time through its due date, and late from the next day.
 - A set is checked out, renewed and recalled whole, so its reels share one due date. A handover doesn't change it.
-- A renewal adds one period to the due date. It's refused if the set is recalled or late, if its renewals are used up, if the holder or the production of any part is blocked, or if anyone is waiting for it. That reason comes last, and names the first in the queue.
+- A renewal adds one period to the due date as it stands, and goes on to the next open day if that one is closed. It's refused if the set is recalled or late, if its renewals are used up, if the holder or the production of any part is blocked, or if anyone is waiting for it. That reason comes last, and names the first in the queue.
+- A recall makes a set due on the first open day once its notice has run, unless it was due sooner or the year 9999 has no such day.
 - A set may be recalled again. The first recall's date is the one that's reported.
 - A reel has one waiting handover at most. It waits until it's confirmed or canceled, or the reel is returned.
 - A late or recalled reel can be handed over, and whoever confirms takes on any block that it causes. A lost reel can't be, but it can be returned, even once it's settled.
@@ -43,7 +45,7 @@
 - A block lifts as soon as its cause has gone. A borrower whose production is blocked may still borrow for another.
 - A borrower may only borrow for a production that the catalog lists them on. Every name in the log has to stay in the catalog.
 - Entries after the report's date are checked for their form and order, but not for their names.
-- A checkout or a renewal that would be due after the year 9999 is refused, even a checkout that would be recalled at once.
-- A `set` or `borrower` line that ends with `from` and a date is a mistake.
+- A checkout or a renewal that would be due after the year 9999 is refused, and so is one that has no open day left to be due on. That goes by the whole period, even for a checkout that would be recalled at once.
+- A `set` or `borrower` line that ends with `from` and digits shaped like YYYY-MM-DD is a mistake, even if there's no such day.
 - If `final-notice` isn't less than `lost`, the earliest such day is reported. The line that's named is the one of those two that starts on that day, or the later in the file if both do.
 - Any kind of space separates words, even a no-break space. A word of only invisible characters is a mistake, and so are two lines with any break between them but LF or CR LF, even after a comment.
