@@ -68,7 +68,8 @@ replays the whole log, so an edited line would change what became of past entrie
 - A loan keeps the period, renewals, `recall-notice`, `final-notice` and `lost` from the day of its
   checkout, until the whole set is back. `late-sets` goes by the day of the entry or the report, and
   `pickup` by the day that a turn starts.
-- A `set` or `borrower` line can't have a date.
+- A `set` or `borrower` line can't have a date. One that ends with `from` and digits shaped like
+  YYYY-MM-DD is a mistake, even if there's no such day.
 - Two lines for the same thing from the same date are a mistake, and so is any day, past or future,
   on which `final-notice` isn't less than `lost`.
 

@@ -35,11 +35,16 @@ fn split_date(words: [Str]) -> ([Str], Date?) {
     ["period", _, _, _, _, _, _, "from", date] | ["policy", _, _, "from", date] =>
       (words[..words.size - 2], lines.parse_date(date))
     // These would otherwise be read as two more parts or productions.
-    ["set" | "borrower", .., "from", date] if Date.parse(date) is not none => fail Malformed {
+    ["set" | "borrower", .., "from", date] if looks_like_date(date) => fail Malformed {
       problem: "only a period or a policy can start from a date",
     }
     else => (words, none)
   }
+}
+
+// The word is shaped like YYYY-MM-DD, whether or not there's such a day.
+fn looks_like_date(word: Str) -> Bool {
+  word.bytes.map(byte => if byte.is_digit() { '0' } else { byte }) == "0000-00-00".bytes
 }
 
 fn add_line(edit catalog: Catalog, edit policy: PolicySchedule, words: [Str], from: Date?) {

@@ -101,7 +101,8 @@ test "from is an ordinary name elsewhere" {
 
 test "a set or a borrower can't start from a date" {
   line = each("set moon a b parts 1 2", "set moon a b", "set moon", "borrower ann on news")
-  expect problem_in("period a b 7 days 1 renewal\n{line} from 2027-01-01")
+  date = each("2027-01-01", "2027-02-30", "0000-00-00", "9999-99-99")
+  expect problem_in("period a b 7 days 1 renewal\n{line} from {date}")
     == "line 2: only a period or a policy can start from a date"
 }
 
@@ -110,4 +111,9 @@ test "a part or a production can still be named by a date" {
   catalog = parse("period a b 7 days 1 renewal\nset s a b parts {names}\nborrower ann on {names}")
   expect catalog.sets["s"].parts.join(" ") == names
   expect catalog.productions_of["ann"].join(" ") == names
+}
+
+test "from and a word of any other shape are two names" {
+  word = each("2027-2-30", "2027-02-300", "12027-02-30", "2027-02-3x", "2027.02.30", "2027002030")
+  expect parse("borrower ann on from {word}").productions_of["ann"] == ["from", word]
 }

@@ -482,3 +482,10 @@ test "the chase list names the first who wants a set" with scenarios {
     """
   expect_queue_run("chase catalog log --on 2027-01-09", [], log, CommandResult { stdout })
 }
+
+test "a borrower's line can't end with an impossible date either" with scenarios {
+  expect_mistake(
+    ["borrower cat on news from 2027-02-30"],
+    "line 6: only a period or a policy can start from a date",
+  )
+}
