@@ -105,7 +105,9 @@ Each set has a queue, which can be joined whether the set is out, lost or on the
   waiting, the new loan is recalled at once.
 - A reservation that isn't collected in its turn lapses, and the next turn starts the following day,
   with no entry in the log.
-- Handovers change no queue.
+- Handovers change no queue, so a holder may pass a set to someone who isn't waiting for it. A
+  recipient who is waiting has to withdraw. Until they do, they prevent the set's renewal, and it's
+  kept for them in their turn once it's back.
 
 ## The library
 
