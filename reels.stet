@@ -6,6 +6,7 @@ pub module
 import time { Date }
 import ./src/catalog
 import ./src/catalog_file
+import ./src/closures
 import ./src/holdings
 import ./src/ledger
 import ./src/lines
@@ -27,6 +28,7 @@ pub type ReelSet = catalog.ReelSet
 pub type Policy = policy.Policy
 pub type PolicySchedule = policy.PolicySchedule
 pub type PolicyNumber = policy.PolicyNumber
+pub type Closure = closures.Closure
 pub type PartNames = catalog.PartNames
 pub type Count = catalog.Count
 pub type Positive = catalog.Positive

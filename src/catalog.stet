@@ -1,6 +1,7 @@
-// What the librarians supply: the borrowing periods, the sets, the borrowers, and the policy on
-// late reels.
+// What the librarians supply: the borrowing periods, the sets, the borrowers, the policy on late
+// reels, and the desk's closures.
 import time { Date }
+import ./closures { Closure }
 import ./policy { NoFinalNotice, Policy, PolicySchedule }
 import ./timeline { Timeline }
 
@@ -29,6 +30,7 @@ pub type CatalogError =
   | repeated_borrower(Text)
   | repeated_production(borrower: Text)
   | repeated_policy(from: Date?)
+  | backward_closure(first: Date, last: Date)
 
 CatalogError is Shown {
   fn text(self) -> Text {
@@ -44,6 +46,7 @@ CatalogError is Shown {
       :repeated_production(borrower) => "{borrower} is listed on a production twice"
       :repeated_policy(none) => "that policy has already been given"
       :repeated_policy(some(from)) => "that policy has already been given from {from}"
+      :backward_closure(first, last) => "the last day, {last}, is before the first, {first}"
     }
   }
 }
@@ -53,6 +56,7 @@ pub type Catalog {
   periods: Map<Kind, Timeline<Terms>> = Map(),
   pub readonly sets: Map<Text, ReelSet> = Map(),
   pub readonly productions_of: Map<Text, List<Text>> = Map(),  // by borrower
+  pub readonly closures: List<Closure> = [],                   // in order of announcement
 }
   // On every day, the final notice comes before a loss.
   claim @policy.is_valid()
@@ -139,6 +143,18 @@ pub fn Catalog.add_borrower(edit self, name: Str, take productions: List<Text>) 
   if @productions_of.has(name) { fail CatalogError.repeated_borrower(name) }
   if has_repeat(productions) { fail CatalogError.repeated_production(name) }
   @productions_of[name] = productions
+}
+
+// Closes the desk from `first` through `last`. Only the day that's `announced`, and later ones, go
+// by it. Closures may come in any order, touch, overlap or repeat.
+pub fn Catalog.add_closure(edit self, first: Date, last: Date, announced: Date) fails CatalogError {
+  if last < first { fail CatalogError.backward_closure(first, last) }
+  @closures.insert(@closures_announced_by(announced).size, Closure { first, last, announced })
+}
+
+// Returns the closures that were announced on or before a day, in order of announcement.
+pub fn Catalog.closures_announced_by(self, day: Date) -> [Closure] {
+  @closures[..@closures.partition_point(closure => closure.announced <= day)]
 }
 
 fn has_repeat(names: [Text]) -> Bool { Set.of(names).size < names.size }

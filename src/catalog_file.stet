@@ -9,6 +9,7 @@ const forms: [Str] = [
   "set NAME FORMAT RARITY [parts PART...]",
   "borrower NAME on PRODUCTION...",
   "policy recall-notice|final-notice|lost|late-sets|pickup N [from DATE]",
+  "closed DATE to DATE announced DATE",
 ]
 
 pub fn parse(text: Str) -> Catalog {
@@ -66,6 +67,11 @@ fn add_line(edit catalog: Catalog, edit policy: PolicySchedule, words: [Str], fr
     ["policy", "lost", days] => policy.add(:lost(parse_positive(days)), from)
     ["policy", "late-sets", count] => policy.add(:late_sets(parse_positive(count)), from)
     ["policy", "pickup", days] => policy.add(:pickup(parse_count(days)), from)
+    ["closed", first, "to", last, "announced", announced] => catalog.add_closure(
+      lines.parse_date(first),
+      lines.parse_date(last),
+      lines.parse_date(announced),
+    )
     else => fail lines.unexpected(words.first(), forms)
   }
 }

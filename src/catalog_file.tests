@@ -1,3 +1,4 @@
+import ./closures { Closure }
 import ./policy { Policy }
 import ./sample { day }
 
@@ -19,12 +20,14 @@ test "every kind of line is read" {
     policy recall-notice 0
     policy late-sets 9
     policy pickup 0
+    closed 2027-01-02 to 2027-01-03 announced 2027-01-01
     """)
 
   expect catalog.terms_on("moon", day(0)) == Terms { days: 7, renewals: 1 }
   expect catalog.sets["moon"].parts == ["picture", "sound"]
   expect catalog.sets["jazz"].parts == ["1"]
   expect catalog.productions_of["ann"] == ["news", "arts"]
+  expect catalog.closures == [Closure { first: day(2), last: day(3), announced: day(1) }]
   expect catalog.policy_on(day(0))
     == Policy { recall_notice: 0, final_notice: 4, lost: 5, late_sets: 9, pickup: 0 }
 }
@@ -116,4 +119,24 @@ test "a part or a production can still be named by a date" {
 test "from and a word of any other shape are two names" {
   word = each("2027-2-30", "2027-02-300", "12027-02-30", "2027-02-3x", "2027.02.30", "2027002030")
   expect parse("borrower ann on from {word}").productions_of["ann"] == ["from", word]
+}
+
+test "a closure has just one form" {
+  rest = each(
+    "",
+    "2027-01-02 announced 2027-01-01",
+    "2027-01-02 to 2027-01-03",
+    "2027-01-02 to 2027-01-03 from 2027-01-01",
+    "2027-01-02 until 2027-01-03 announced 2027-01-01",
+    "2027-01-02 to 2027-01-03 announced 2027-01-01 from 2027-01-01",
+  )
+
+  expect problem_in("closed {rest}") == "line 1: expected `closed DATE to DATE announced DATE`"
+}
+
+test "each of a closure's dates has to be real" {
+  var dates = ["2027-01-01", "2027-03-01", "2027-01-01"]
+  dates[each(0..3)] = "2027-02-29"
+  expect problem_in("closed {dates[0]} to {dates[1]} announced {dates[2]}")
+    == "line 1: expected a date such as 2027-01-31, but found 2027-02-29"
 }

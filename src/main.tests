@@ -489,3 +489,10 @@ test "a borrower's line can't end with an impossible date either" with scenarios
     "line 6: only a period or a policy can start from a date",
   )
 }
+
+test "a closure can't end before it begins" with scenarios {
+  expect_mistake(
+    ["closed 2026-12-28 to 2026-12-24 announced 2026-12-01"],
+    "line 6: the last day, 2026-12-24, is before the first, 2026-12-28",
+  )
+}
