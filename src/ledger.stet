@@ -2,6 +2,7 @@
 import time { Date }
 import ./blocks
 import ./catalog { Catalog, Holder, PartNames, ReelSet }
+import ./closures { ClosedDays }
 import ./loan { Custody, Loan, Renewal }
 import ./party { Party }
 import ./party_index { PartyIndex }
@@ -36,6 +37,7 @@ pub type Ledger {
   pub readonly loans: Map<Text, Loan> = Map(),  // by set, for the sets that are outstanding
   pub readonly queues: Queues = Queues(),
   index: PartyIndex = PartyIndex(),
+  closed: ClosedDays,  // by the closures that have been announced so far
 }
   // A set whose parts are all back isn't outstanding.
   claim every _, loan in @loans { not loan.out.is_empty() }
@@ -95,10 +97,13 @@ pub type Ledger {
 pub fn Ledger.new(take catalog: Catalog, today: Date) -> Ledger {
   claim result.loans.is_empty() and result.queues.waiting.is_empty()
 
-  Ledger { catalog, today }
+  var closed = ClosedDays()
+  for closure in catalog.closures_announced_by(today) { closed.add(closure) }
+  Ledger { catalog, today, closed }
 }
 
-// Any reservation whose turn ends before that date lapses.
+// Any reservation whose turn ends before that date lapses. A closure that's announced by then
+// applies to later entries, and moves no due date itself.
 pub fn Ledger.advance_to(edit self, date: Date) fails OutOfOrder {
   claim identical(@loans, old @loans)
   claim succeeds == (date >= old @today)
@@ -107,7 +112,11 @@ pub fn Ledger.advance_to(edit self, date: Date) fails OutOfOrder {
   claim every set: Text { @queues.has_lapsed(old @queues, set, @today, @catalog) }
 
   if date < @today { fail OutOfOrder { date, today: @today } }
-  if date > @today { @queues.lapse_before(date, @catalog) }
+  if date == @today { return }
+
+  @queues.lapse_before(date, @catalog)
+  known = @catalog.closures_announced_by(@today).size
+  for closure in @catalog.closures_announced_by(date)[known..] { @closed.add(closure) }
   @today = date
 }
 
@@ -130,7 +139,7 @@ pub fn Ledger.renewal(self, set: Str) -> Renewal? {
   }
 
   loan = try @loans.get(set)
-  loan.renewal(@today, @blocks_on_holders(loan), @queues.first_for(set))
+  loan.renewal(@today, @closed, @blocks_on_holders(loan), @queues.first_for(set))
 }
 
 // Returns every reason that a borrower or a production may not borrow more today.
@@ -380,7 +389,7 @@ fn Ledger.loan_after(self, set: Str, action: Action) -> Loan? {
     @check_not_blocked(holder)
     var lent = @new_loan(set, holder)
     if @queues.of(set).any(each => each.is_urgent and each.holder.borrower != holder.borrower) {
-      lent.recall(@today)
+      lent.recall(@today, @closed)
     }
 
     return lent
@@ -397,8 +406,8 @@ fn Ledger.loan_after(self, set: Str, action: Action) -> Loan? {
       @check_not_blocked(recipient)
     }
     :cancel_handover(parts) => loan.cancel_handover(parts.names(loan))
-    :renew => loan.renew(@today, @blocks_on_holders(loan), @queues.first_for(set))
-    :recall | :recall_for(_) => loan.recall(@today)
+    :renew => loan.renew(@today, @closed, @blocks_on_holders(loan), @queues.first_for(set))
+    :recall | :recall_for(_) => loan.recall(@today, @closed)
     :bring_back(parts) => loan.take_back(parts.names(loan))
     :settle(parts) => loan.settle(parts.names(loan))
     :reserve(_) | :withdraw(_) => {}
@@ -453,7 +462,14 @@ fn Ledger.new_loan(self, set: Str, holder: Holder) -> Loan {
   }
 
   terms = @catalog.terms_on(set, @today) else panic("the set is in the catalog")
-  Loan(@catalog.sets[set].parts, terms, @catalog.policy_on(@today).for_loan(), holder, @today)
+  Loan(
+    @catalog.sets[set].parts,
+    terms,
+    @catalog.policy_on(@today).for_loan(),
+    holder,
+    @today,
+    @closed,
+  )
 }
 
 fn Ledger.check_not_blocked(self, holder: Holder) {

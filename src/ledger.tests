@@ -167,3 +167,50 @@ test "a bare name covers a part that's settled, but not one that's back" {
   ledger.apply("moon", :bring_back(:all))
   expect ledger.loans.is_empty()
 }
+
+const end_of_calendar = Date { year: 9999, month: 12, day: 31 }
+
+// It's day 0 in the sample archive, which has one closure.
+fn ledger_closed(first: Date, last: Date, announced: Date) -> Ledger {
+  var catalog = new_ledger().catalog
+  catalog.add_closure(first, last, announced)
+  Ledger(catalog, day(0))
+}
+
+test "a recall never makes a due date later, even one that has since been closed" {
+  // The set is due on day 10. Only the first of these leaves an open day before that.
+  (recalled, due) = each((5, 7), (6, 10), (8, 10), (10, 10), (11, 10))
+  var ledger = ledger_closed(day(8), day(12), announced: day(1))
+  ledger.apply("moon", :check_out(ann))
+  ledger.advance_to(day(recalled))
+  ledger.apply("moon", each(Action.recall, Action.recall_for(bob)))
+  expect ledger.loans["moon"].due == day(due)
+  expect ledger.loans["moon"].recalled_on == day(recalled)
+}
+
+test "a second recall doesn't move a due date out of a closure that was announced since" {
+  var ledger = ledger_closed(day(2), day(4), announced: day(1))
+  ledger.apply("moon", :check_out(ann))
+  ledger.apply("moon", :recall)
+  ledger.advance_to(day(1))
+  ledger.apply("moon", :recall)
+  expect ledger.loans["moon"].due == day(2)
+}
+
+test "with no open day left, nothing is lent or renewed, and a recall keeps the due date" {
+  var ledger = ledger_closed(day(3), end_of_calendar, announced: day(1))
+  ledger.apply("moon", :check_out(ann))
+  ledger.advance_to(day(1))
+  expect ledger.apply("jazz", :check_out(bob)) fails Refusal.past_calendar
+  expect ledger.renewal("moon") == :refused([:past_calendar])
+  expect ledger.apply("moon", :renew) fails Refusal.not_renewable([:past_calendar])
+  ledger.apply("moon", :recall)
+  expect ledger.loans["moon"].due == day(10)
+}
+
+test "a checkout needs an open day after its whole period, even if it's recalled at once" {
+  var ledger = ledger_closed(day(10), end_of_calendar, announced: day(0))
+  ledger.apply("moon", :recall_for(ann))
+  ledger.apply("moon", :recall_for(bob))
+  expect ledger.apply("moon", :check_out(ann)) fails Refusal.past_calendar
+}

@@ -1,6 +1,7 @@
 // One loan of one set. Its reels share a due date, and each has its own holder.
 import time { Date }
 import ./catalog { Count, Holder, PartNames, Terms }
+import ./closures { ClosedDays }
 import ./party { Party }
 import ./policy { LoanPolicy }
 import ./refusal { Block, Obstacle, Refusal }
@@ -31,12 +32,13 @@ internal fn Loan.new(
   policy: LoanPolicy,
   holder: Holder,
   today: Date,
+  closed: ClosedDays,
 ) -> Loan {
   claim succeeds == (today.plus_days(terms.days) is not none)
   claim if succeeds { result.terms == terms and result.policy == policy }
   claim if succeeds { result.is_new(parts, holder, today) }
 
-  due = days_after(today, terms.days) else fail Refusal.past_calendar
+  due = closed.open_day_after(today, terms.days) else fail Refusal.past_calendar
   var out = Map<Text, Custody>()
   for part in parts { out[part] = Custody { holder } }
   Loan { checked_out_on: today, terms, policy, due, out }
@@ -138,21 +140,29 @@ internal fn Loan.cancel_handover(edit self, parts: [Text]) {
   @update(parts, custody => Custody { ..custody, offered_to: none })
 }
 
-internal fn Loan.recall(edit self, today: Date) {
+// A recall never makes a due date later, so a set stays due on a day that has since been closed if
+// the notice leaves no open day before it.
+internal fn Loan.recall(edit self, today: Date, closed: ClosedDays) {
   claim time.days_between(today, @due)
     == min(time.days_between(today, old @due), @policy.recall_notice)
   claim @due <= old @due and @recalled_on == ((old @recalled_on) else today)
   claim identical(self, Loan { ..old self, due: @due, recalled_on: @recalled_on })
 
   if @recalled_on is none { @recalled_on = today }
-  if days_after(today, @policy.recall_notice) is some(deadline) and deadline < @due {
+  if closed.open_day_after(today, @policy.recall_notice) is some(deadline) and deadline < @due {
     @due = deadline
   }
 }
 
 // Says what asking for a renewal today would lead to. A refusal gives every reason, including
 // the `blocks` that are on its parties, and the borrower that it's `wanted_by` first.
-internal fn Loan.renewal(self, today: Date, blocks: [Block], wanted_by: Text?) -> Renewal {
+internal fn Loan.renewal(
+  self,
+  today: Date,
+  closed: ClosedDays,
+  blocks: [Block],
+  wanted_by: Text?,
+) -> Renewal {
   claim (result is :granted(_))
     == (blocks.is_empty() and wanted_by is none and @is_renewable(today))
   claim if result is :granted(until) { time.days_between(@due, until) == @terms.days }
@@ -163,7 +173,7 @@ internal fn Loan.renewal(self, today: Date, blocks: [Block], wanted_by: Text?) -
   if @days_late(today) > 0 { obstacles.push(:overdue(@days_late(today))) }
   if @renewals >= @terms.renewals { obstacles.push(:no_renewals_left(@terms.renewals)) }
   obstacles.append(blocks.map(block => Obstacle.blocked(block)))
-  until = days_after(@due, @terms.days)
+  until = closed.open_day_after(@due, @terms.days)
   if until is none { obstacles.push(:past_calendar) }
   if wanted_by is some(borrower) { obstacles.push(:wanted_by(borrower)) }
   if obstacles.is_empty() and until is some(date) { :granted(date) } else { :refused(obstacles) }
@@ -177,7 +187,13 @@ pub spec fn Loan.is_renewable(self, today: Date) -> Bool {
     and @due.plus_days(@terms.days) is not none
 }
 
-internal fn Loan.renew(edit self, today: Date, blocks: [Block], wanted_by: Text?) {
+internal fn Loan.renew(
+  edit self,
+  today: Date,
+  closed: ClosedDays,
+  blocks: [Block],
+  wanted_by: Text?,
+) {
   claim succeeds == (blocks.is_empty() and wanted_by is none and (old self).is_renewable(today))
   claim if succeeds {
     time.days_between(old @due, @due) == @terms.days and @renewals == old @renewals + 1
@@ -185,7 +201,7 @@ internal fn Loan.renew(edit self, today: Date, blocks: [Block], wanted_by: Text?
 
   claim identical(self, Loan { ..old self, due: @due, renewals: @renewals })
 
-  match @renewal(today, blocks, wanted_by) {
+  match @renewal(today, closed, blocks, wanted_by) {
     :refused(obstacles) => fail Refusal.not_renewable(obstacles)
     :granted(until) => {
       @due = until
@@ -245,11 +261,4 @@ spec fn Loan.is_update_of(
 
 fn Loan.custody_of(self, part: Str) -> read Custody {
   @out.get(part) else fail Refusal.already_back(part)
-}
-
-// Returns none if that's past the end of the calendar.
-fn days_after(date: Date, days: Int) -> Date? {
-  claim if result is some(later) { time.days_between(date, later) == days }
-
-  date.plus_days(days)
 }

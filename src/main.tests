@@ -496,3 +496,143 @@ test "a closure can't end before it begins" with scenarios {
     "line 6: the last day, 2026-12-24, is before the first, 2026-12-28",
   )
 }
+
+// Runs a command on the small catalog, with a period of 14 days and two renewals.
+fn expect_closure_run(command: Str, closures: [Str], log: Str, stdout: Str) {
+  with_tool(() => {
+    catalog = small_catalog.replace("28 days 1 renewal", "14 days 2 renewals")
+    write_file("catalog", "{catalog}\n{closures.join("\n")}")
+    write_file("log", log)
+    expect run_command(command) == CommandResult { stdout }
+  })
+}
+
+test "a recall that would fall due in a closure is due on the next open day" with scenarios {
+  closures: [Str] = ["closed 2026-12-24 to 2026-12-28 announced 2026-12-01"]
+  log = """
+    2026-12-21 checkout moon to ann for news
+    2026-12-23 recall moon
+    2026-12-26 checkout flood to ann for news
+    2026-12-26 recall flood by bob for arts
+    2026-12-29 return moon
+    """
+  stdout = """
+    History up to 2026-12-31
+    LINE  ENTRY                                      OUTCOME
+    1     2026-12-21 checkout moon to ann for news   ok: 3 reels out, due 2027-01-04
+    2     2026-12-23 recall moon                     ok: 3 reels out, due 2026-12-29
+    3     2026-12-26 checkout flood to ann for news  ok: 1 reel out, due 2027-01-09
+    4     2026-12-26 recall flood by bob for arts    ok: 1 reel out, due 2026-12-29; 1 waiting
+    5     2026-12-29 return moon                     ok: all back
+
+    """
+  expect_closure_run("history catalog log --on 2026-12-31", closures, log, stdout)
+}
+
+test "closures may touch, overlap and repeat, and a renewal starts from the moved date"
+    with scenarios {
+  closures: [Str] = [
+    "closed 2027-01-14 to 2027-01-14 announced 2026-12-01",
+    "closed 2026-12-29 to 2026-12-30 announced 2026-12-01",
+    "closed 2026-12-24 to 2026-12-28 announced 2026-12-01",
+    "closed 2026-12-26 to 2026-12-27 announced 2026-12-01",
+    "closed 2026-12-24 to 2026-12-28 announced 2026-12-01",
+  ]
+  log = """
+    2026-12-09 checkout flood to bob for arts
+    2026-12-10 checkout moon to ann for news
+    2026-12-31 renew moon
+    2027-01-15 renew moon
+    """
+  stdout = """
+    History up to 2027-01-31
+    LINE  ENTRY                                      OUTCOME
+    1     2026-12-09 checkout flood to bob for arts  ok: 1 reel out, due 2026-12-23
+    2     2026-12-10 checkout moon to ann for news   ok: 3 reels out, due 2026-12-31
+    3     2026-12-31 renew moon                      ok: 3 reels out, due 2027-01-15
+    4     2027-01-15 renew moon                      ok: 3 reels out, due 2027-01-29
+
+    """
+  expect_closure_run("history catalog log --on 2027-01-31", closures, log, stdout)
+}
+
+test "an entry goes by the closures announced so far, and an announcement moves nothing"
+    with scenarios {
+  closures: [Str] = [
+    "closed 2027-01-18 to 2027-01-20 announced 2027-01-05",
+    "closed 2027-02-01 to 2027-02-01 announced 2027-01-10",
+  ]
+  log = """
+    2027-01-04 checkout moon to ann for news
+    2027-01-05 checkout flood to bob for arts
+    2027-01-06 return moon/1
+    2027-01-11 renew moon
+    """
+  stdout = """
+    History up to 2027-01-31
+    LINE  ENTRY                                      OUTCOME
+    1     2027-01-04 checkout moon to ann for news   ok: 3 reels out, due 2027-01-18
+    2     2027-01-05 checkout flood to bob for arts  ok: 1 reel out, due 2027-01-21
+    3     2027-01-06 return moon/1                   ok: 2 reels out, due 2027-01-18
+    4     2027-01-11 renew moon                      ok: 2 reels out, due 2027-02-02
+
+    """
+  expect_closure_run("history catalog log --on 2027-01-31", closures, log, stdout)
+}
+
+test "days late count from the moved date, closed or not" with scenarios {
+  closures: [Str] = [
+    "closed 2026-12-24 to 2026-12-28 announced 2026-12-01",
+    "closed 2027-01-01 to 2027-01-03 announced 2026-12-01",
+  ]
+  log = """
+    2026-12-11 checkout flood to bob for arts
+    2026-12-21 checkout moon to ann for news
+    2026-12-22 recall moon
+    """
+  stdout = """
+    Chase list on 2027-01-04
+    REELS  HOLDER  PRODUCTION  DUE         STATUS
+    moon   ann     news        2026-12-29  RECALLED; overdue, 6 days late, lost in 24 days
+    flood  bob     arts        2026-12-29  overdue, 6 days late, lost in 24 days
+
+    """
+  expect_closure_run("chase catalog log --on 2027-01-04", closures, log, stdout)
+}
+
+test "the renewals report shows the date that a renewal would really give" with scenarios {
+  closures: [Str] = [
+    "closed 2026-12-24 to 2026-12-28 announced 2026-12-01",
+    "closed 2026-12-22 to 2026-12-22 announced 2026-12-09",
+  ]
+  log = """
+    2026-11-24 checkout flood to bob for arts
+    2026-11-27 checkout moon to ann for news
+    """
+  stdout = """
+    Renewals if asked for on 2026-12-08
+    SET    DUE         RENEWABLE
+    flood  2026-12-08  yes, until 2026-12-22
+    moon   2026-12-11  yes, until 2026-12-29
+
+    """
+  expect_closure_run("renewals catalog log --on 2026-12-08", closures, log, stdout)
+}
+
+test "a checkout that's recalled at once avoids a closure, and a turn doesn't" with scenarios {
+  closures: [Str] = ["closed 2026-12-24 to 2026-12-28 announced 2026-12-01"]
+  log = """
+    2026-12-22 recall moon by ann for news
+    2026-12-22 recall moon by bob for arts
+    2026-12-23 checkout moon to ann for news
+    """
+  stdout = """
+    History up to 2026-12-31
+    LINE  ENTRY                                     OUTCOME
+    1     2026-12-22 recall moon by ann for news    ok: all back; kept for ann until 2026-12-25
+    2     2026-12-22 recall moon by bob for arts    ok: all back; kept for ann until 2026-12-25
+    3     2026-12-23 checkout moon to ann for news  ok: 3 reels out, due 2026-12-29; 1 waiting
+
+    """
+  expect_closure_run("history catalog log --on 2026-12-31", closures, log, stdout)
+}
