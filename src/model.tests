@@ -18,8 +18,9 @@ pub data Rules {
   lost: Int,
   late_sets: Int,
   pickup: Int,
-  periods: Map<Text, Period>,  // by set
-  changes: List<Change> = [],  // the dated lines, in any order
+  periods: Map<Text, Period>,       // by set
+  closures: List<(Int, Int)> = [],  // the first and last days of those that `on` has found
+  changes: List<Change> = [],       // the dated lines, in any order
 }
 
 pub data Change { from: Int, line: Line }
@@ -31,6 +32,7 @@ pub type Line =
   | lost(Int)
   | late_sets(Int)
   | pickup(Int)
+  | closed(first: Int, last: Int)  // its date is its announcement
 
 // Returns the numbers that are in force on a day.
 pub fn Rules.on(self, today: Int) -> Rules {
@@ -43,10 +45,18 @@ pub fn Rules.on(self, today: Int) -> Rules {
       :lost(days) => rules.lost = days
       :late_sets(count) => rules.late_sets = count
       :pickup(days) => rules.pickup = days
+      :closed(first, last) => rules.closures.push((first, last))
     }
   }
 
   rules
+}
+
+// Returns that day if it's open, or else the next one that is.
+pub fn Rules.open_from(self, number: Int) -> Int {
+  var open = number
+  while @closures.any(((first, last)) => first <= open <= last) { open += 1 }
+  open
 }
 
 const set_names: List<Text> = ["moon", "derby", "jazz", "flood"]
@@ -118,6 +128,13 @@ pub fn random_rules(edit rng: random.Rng, pace: Pace) -> Rules {
     }
   }
 
+  // A closure may be announced long before it begins, while it lasts, or once it's over.
+  for _ in 0..rng.below(12) {
+    first = rng.below(20 * (pace + 1))
+    line = Line.closed(first, first + rng.below(pick(edit rng, [2, 20])))
+    rules.changes.push(Change { from: first + 5 - rng.below(40), line })
+  }
+
   rules
 }
 
@@ -129,12 +146,14 @@ fn Line.subject(self) -> Text {
     :lost(_) => "policy lost"
     :late_sets(_) => "policy late-sets"
     :pickup(_) => "policy pickup"
+    :closed(_, _) => "closed"
   }
 }
 
 fn Line.text(self) -> Text {
   match self {
     :period(_, period) => "{@subject()} {period.days} days {period.renewals} renewals"
+    :closed(first, last) => "{@subject()} {day(first)} to {day(last)}"
     :recall_notice(number)
       | :final_notice(number)
       | :lost(number)
@@ -151,7 +170,11 @@ pub fn Rules.catalog_text(self) -> Text {
     text += if set == "moon" { "set moon {kind} parts 1 2 3\n" } else { "set {set} {kind}\n" }
   }
 
-  for change in @changes { text += "{change.line.text()} from {day(change.from)}\n" }
+  for change in @changes {
+    keyword = if change.line is :closed(_, _) { "announced" } else { "from" }
+    text += "{change.line.text()} {keyword} {day(change.from)}\n"
+  }
+
   text + """
     borrower ann on news arts
     borrower bob on arts
@@ -335,7 +358,7 @@ fn Model.change_reels(edit self, set: Str, action: Action) {
       :check_out(taker) => reel = Reel {
         ..reel,
         holder: taker,
-        due: @today + now.periods[set].days,
+        due: now.open_from(@today + now.periods[set].days),
         period: now.periods[set],
         recall_notice: now.recall_notice,
         final_notice: now.final_notice,
@@ -346,12 +369,12 @@ fn Model.change_reels(edit self, set: Str, action: Action) {
       :cancel_handover(_) => reel.offered_to = none
       :renew => reel = Reel {
         ..reel,
-        due: reel.due + reel.period.days,
+        due: now.open_from(reel.due + reel.period.days),
         renewals: reel.renewals + 1,
       }
       :recall => reel = Reel {
         ..reel,
-        due: min(reel.due, @today + reel.recall_notice),
+        due: min(reel.due, now.open_from(@today + reel.recall_notice)),
         recalled_on: reel.recalled_on else @today,
       }
       :bring_back(_) => reel = Reel { set: reel.set, part: reel.part }

@@ -104,7 +104,8 @@ fn renewal_row(model: Model, set: Str) -> Text {
   reel = reels[0]
   period = reel.period
   if model.allows(set, :renew) {
-    return "{set} {day(reel.due)} yes, until {day(reel.due + period.days)}"
+    until = model.rules.on(model.today).open_from(reel.due + period.days)
+    return "{set} {day(reel.due)} yes, until {day(until)}"
   }
 
   var reasons = List<Text>()
