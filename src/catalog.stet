@@ -56,7 +56,7 @@ pub type Catalog {
   periods: Map<Kind, Timeline<Terms>> = Map(),
   pub readonly sets: Map<Text, ReelSet> = Map(),
   pub readonly productions_of: Map<Text, List<Text>> = Map(),  // by borrower
-  pub readonly closures: List<Closure> = [],                   // in order of announcement
+  pub readonly closures: List<Closure> = [],
 }
   // On every day, the final notice comes before a loss.
   claim @policy.is_valid()
@@ -149,12 +149,7 @@ pub fn Catalog.add_borrower(edit self, name: Str, take productions: List<Text>) 
 // by it. Closures may come in any order, touch, overlap or repeat.
 pub fn Catalog.add_closure(edit self, first: Date, last: Date, announced: Date) fails CatalogError {
   if last < first { fail CatalogError.backward_closure(first, last) }
-  @closures.insert(@closures_announced_by(announced).size, Closure { first, last, announced })
-}
-
-// Returns the closures that were announced on or before a day, in order of announcement.
-pub fn Catalog.closures_announced_by(self, day: Date) -> [Closure] {
-  @closures[..@closures.partition_point(closure => closure.announced <= day)]
+  @closures.push(Closure { first, last, announced })
 }
 
 fn has_repeat(names: [Text]) -> Bool { Set.of(names).size < names.size }

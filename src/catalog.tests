@@ -51,10 +51,9 @@ test "each number of the policy has its own dates, and they're checked together"
   expect catalog.policy_on(day(20)) == Policy { ..undated, final_notice: 4, lost: 10 }
 }
 
-test "a closure is known from the day of its announcement, in whatever order they're added" {
+test "a closure may last one day, but can't end before it begins" {
   var catalog = Catalog()
-  for announced in [20, 5, 20, 10] { catalog.add_closure(day(8), day(9), day(announced)) }
-  expect [4, 5, 9, 10, 19, 20].map(number => catalog.closures_announced_by(day(number)).size)
-    == [0, 1, 1, 2, 2, 4]
+  catalog.add_closure(day(9), day(9), day(0))
   expect catalog.add_closure(day(9), day(8), day(0)) fails :backward_closure(_, _)
+  expect catalog.closures.size == 1
 }

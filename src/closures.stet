@@ -7,15 +7,28 @@ pub data Closure { first: Date, last: Date, announced: Date } where first <= las
 // Closed days in a row, by their day numbers.
 data Run { first: DayNumber, last: DayNumber } where first <= last
 
-// The days that some closures cover. Those that touch or overlap are joined, so one search finds
-// the next open day, however many there are and however long they last.
+// The days that have been announced as closed so far. Closures that touch or overlap are joined, so
+// one search finds the next open day, however many there are and however long they last.
 pub type ClosedDays {
-  runs: List<Run> = [],  // in order, with an open day between any two
+  runs: List<Run> = [],        // in order, with an open day between any two
+  unannounced: List<Closure>,  // with the next to be announced last
 }
 
-pub fn ClosedDays.new() -> ClosedDays { ClosedDays {} }
+pub fn ClosedDays.new(closures: [Closure], today: Date) -> ClosedDays {
+  var closed = ClosedDays { unannounced: closures.sorted_by(each => -each.announced.day_number()) }
+  closed.advance_to(today)
+  closed
+}
 
-pub fn ClosedDays.add(edit self, closure: Closure) {
+// Takes in the closures that are announced on or before a date.
+pub fn ClosedDays.advance_to(edit self, date: Date) {
+  while @unannounced.last() is some(next) and next.announced <= date {
+    @add(next)
+    _ = @unannounced.pop()
+  }
+}
+
+fn ClosedDays.add(edit self, closure: Closure) {
   var joined = Run { first: closure.first.day_number(), last: closure.last.day_number() }
   start = @runs.partition_point(run => run.last + 1 < joined.first)
   end = @runs.partition_point(run => run.first <= joined.last + 1)

@@ -37,7 +37,7 @@ pub type Ledger {
   pub readonly loans: Map<Text, Loan> = Map(),  // by set, for the sets that are outstanding
   pub readonly queues: Queues = Queues(),
   index: PartyIndex = PartyIndex(),
-  closed: ClosedDays,  // by the closures that have been announced so far
+  closed: ClosedDays,
 }
   // A set whose parts are all back isn't outstanding.
   claim every _, loan in @loans { not loan.out.is_empty() }
@@ -97,8 +97,7 @@ pub type Ledger {
 pub fn Ledger.new(take catalog: Catalog, today: Date) -> Ledger {
   claim result.loans.is_empty() and result.queues.waiting.is_empty()
 
-  var closed = ClosedDays()
-  for closure in catalog.closures_announced_by(today) { closed.add(closure) }
+  closed = ClosedDays(catalog.closures, today)
   Ledger { catalog, today, closed }
 }
 
@@ -112,11 +111,8 @@ pub fn Ledger.advance_to(edit self, date: Date) fails OutOfOrder {
   claim every set: Text { @queues.has_lapsed(old @queues, set, @today, @catalog) }
 
   if date < @today { fail OutOfOrder { date, today: @today } }
-  if date == @today { return }
-
-  @queues.lapse_before(date, @catalog)
-  known = @catalog.closures_announced_by(@today).size
-  for closure in @catalog.closures_announced_by(date)[known..] { @closed.add(closure) }
+  if date > @today { @queues.lapse_before(date, @catalog) }
+  @closed.advance_to(date)
   @today = date
 }
 
