@@ -148,8 +148,24 @@ pub fn Catalog.add_borrower(edit self, name: Str, take productions: List<Text>) 
 // Closes the desk from `first` through `last`. Only the day that's `announced`, and later ones, go
 // by it. Closures may come in any order, touch, overlap or repeat.
 pub fn Catalog.add_closure(edit self, first: Date, last: Date, announced: Date) fails CatalogError {
+  claim succeeds == (first <= last)
+  claim identical(self, Catalog { ..old self, closures: @closures })
+
+  // It closes just its own days, and only as of its announcement.
+  claim every day: Date {
+    every today: Date {
+      @is_closed(day, today)
+        == ((old self).is_closed(day, today) or announced <= today and first <= day <= last)
+    }
+  }
+
   if last < first { fail CatalogError.backward_closure(first, last) }
   @closures.push(Closure { first, last, announced })
+}
+
+// By `today`, it has been announced that the desk is closed on that day.
+pub spec fn Catalog.is_closed(self, day: Date, today: Date) -> Bool {
+  closures.is_closed(@closures, day, today)
 }
 
 fn has_repeat(names: [Text]) -> Bool { Set.of(names).size < names.size }

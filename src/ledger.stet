@@ -56,10 +56,16 @@ pub type Ledger {
       and loan.renewals <= loan.terms.renewals
       and every part, _ in loan.out { reels.parts.has(part) }
   }
-  // Whatever happens after a recall, the set is due within the notice.
+  // The ledger goes by just the closures that have been announced by today.
+  claim @closed.follows(@catalog.closures, @today)
+  // Whatever happens after a recall, the set is due by the first open day after the notice.
   claim every _, loan in @loans {
     if loan.recalled_on is some(date) {
-      time.days_between(date, loan.due) <= loan.policy.recall_notice
+      every day: Date {
+        if time.days_between(date, day) >= loan.policy.recall_notice and day < loan.due {
+          @catalog.is_closed(day, date)
+        }
+      }
     }
   }
   // Nobody is let off a reel that isn't lost.
@@ -131,7 +137,7 @@ pub fn Ledger.recipient_of(self, set: Str, part: Str) -> Text? {
 pub fn Ledger.renewal(self, set: Str) -> Renewal? {
   claim (result is some(:granted(_))) == @may_renew(set)
   claim if result is some(:granted(until)) {
-    time.days_between(@loans[set].due, until) == @loans[set].terms.days
+    @closed.is_first_open(@loans[set].due, @loans[set].terms.days, until)
   }
 
   loan = try @loans.get(set)
@@ -225,9 +231,9 @@ pub fn Ledger.apply(edit self, set: Str, action: Action) fails Refusal | Unknown
       and now.renewals == 0
       and if any each in @queues.of(set) { each.is_urgent } {
         now.recalled_on == @today
-          and time.days_between(@today, now.due) == min(now.terms.days, now.policy.recall_notice)
+          and @closed.is_first_open(@today, min(now.terms.days, now.policy.recall_notice), now.due)
       } else {
-        now.recalled_on is none and time.days_between(@today, now.due) == now.terms.days
+        now.recalled_on is none and @closed.is_first_open(@today, now.terms.days, now.due)
       }
   }
 
@@ -236,19 +242,33 @@ pub fn Ledger.apply(edit self, set: Str, action: Action) fails Refusal | Unknown
     now.checked_out_on == was.checked_out_on and now.terms == was.terms and now.policy == was.policy
   }
 
-  // A renewal adds a period and is counted, and a recall leaves the catalog's notice at most.
-  // Nothing else moves a due date, uses a renewal or recalls a set.
+  // A renewal adds a period and is counted, and a recall leaves the catalog's notice at most. Both
+  // go on to an open day. Nothing else moves a due date, uses a renewal or recalls a set.
   claim if succeeds and (old @loans).get(set) is some(was) and @loans.get(set) is some(now) {
     match action {
-      :renew => time.days_between(was.due, now.due) == was.terms.days
+      :renew => @closed.is_first_open(was.due, was.terms.days, now.due)
         and now.renewals == was.renewals + 1
         and now.recalled_on is none
-      :recall | :recall_for(_) => time.days_between(@today, now.due)
-          == min(time.days_between(@today, was.due), was.policy.recall_notice)
+      :recall | :recall_for(_) => now.is_due_after_recall(was.due, @today, @closed)
         and now.renewals == was.renewals
         and now.recalled_on == (was.recalled_on else @today)
       else =>
         now.due == was.due and now.renewals == was.renewals and now.recalled_on == was.recalled_on
+    }
+  }
+
+  // No entry gives a set a new due date on a day that's been announced as closed.
+  claim if @loans.get(set) is some(now) and (old @loans).get(set)?.due != now.due {
+    not @catalog.is_closed(now.due, @today)
+  }
+
+  // A due date is never moved past an open day: any before it is within the period or the notice.
+  claim if @loans.get(set) is some(now) and (old @loans).get(set)?.due != now.due {
+    every day: Date {
+      if day < now.due and not @catalog.is_closed(day, @today) {
+        time.days_between((old @loans).get(set)?.due else @today, day) < now.terms.days
+          and (now.recalled_on is none or time.days_between(@today, day) < now.policy.recall_notice)
+      }
     }
   }
 
@@ -436,25 +456,29 @@ fn Ledger.check_may_join(self, set: Str, taker: Holder, is_urgent: Bool) {
   @check_not_blocked(taker)
 }
 
-// Whether an action is accepted depends on the loans, the queues and today's numbers. So a line
-// that's dated later can't change it.
+// Whether an action is accepted depends on the loans, the queues, today's numbers and the closures
+// that have been announced. So a line that's dated later can't change it.
 pub proof fn other_days_are_ignored(a: Ledger, b: Ledger, set: Text, action: Action) {
   require a.today == b.today, identical(a.loans, b.loans), identical(a.queues, b.queues)
   require identical(a.catalog.sets, b.catalog.sets)
   require identical(a.catalog.productions_of, b.catalog.productions_of)
   require a.catalog.terms_on(set, a.today) == b.catalog.terms_on(set, b.today)
   require a.catalog.policy_on(a.today) == b.catalog.policy_on(b.today)
+  require every day: Date {
+    a.catalog.is_closed(day, a.today) == b.catalog.is_closed(day, b.today)
+  }
+
   claim a.allows(set, action) == b.allows(set, action)
 }
 
 fn Ledger.new_loan(self, set: Str, holder: Holder) -> Loan {
   proved require @catalog.sets.has(set)
   claim succeeds
-    == (@catalog.terms_on(set, @today) is some(terms) and @today.plus_days(terms.days) is not none)
+    == (@catalog.terms_on(set, @today) is some(terms) and @closed.has_open_day(@today, terms.days))
   claim if succeeds {
     @catalog.terms_on(set, @today) == result.terms
       and @catalog.policy_on(@today).for_loan() == result.policy
-      and result.is_new(@catalog.sets[set].parts, holder, @today)
+      and result.is_new(@catalog.sets[set].parts, holder, @today, @closed)
   }
 
   terms = @catalog.terms_on(set, @today) else panic("the set is in the catalog")
@@ -499,7 +523,7 @@ spec fn Ledger.allows(self, set: Str, action: Action) -> Bool {
       and (@queues.of(set).is_empty() or @queues.of(set)[0].holder.borrower == taker.borrower)
       and @may_borrow(taker)
       and @catalog.terms_on(set, @today) is some(terms)
-      and @today.plus_days(terms.days) is not none
+      and @closed.has_open_day(@today, terms.days)
     :hand_over(parts, giver, recipient) => giver != recipient
       and not @is_lost(set)
       and @are_all_out(
@@ -588,7 +612,7 @@ spec fn Ledger.may_borrow(self, holder: Holder) -> Bool {
 
 spec fn Ledger.may_renew(self, set: Str) -> Bool {
   @loans.get(set) is some(loan)
-    and loan.is_renewable(@today)
+    and loan.is_renewable(@today, @closed)
     and @queues.of(set).is_empty()
     and every _, custody in loan.out { @may_borrow(custody.holder) }
 }

@@ -34,9 +34,9 @@ internal fn Loan.new(
   today: Date,
   closed: ClosedDays,
 ) -> Loan {
-  claim succeeds == (today.plus_days(terms.days) is not none)
+  claim succeeds == closed.has_open_day(today, terms.days)
   claim if succeeds { result.terms == terms and result.policy == policy }
-  claim if succeeds { result.is_new(parts, holder, today) }
+  claim if succeeds { result.is_new(parts, holder, today, closed) }
 
   due = closed.open_day_after(today, terms.days) else fail Refusal.past_calendar
   var out = Map<Text, Custody>()
@@ -44,10 +44,17 @@ internal fn Loan.new(
   Loan { checked_out_on: today, terms, policy, due, out }
 }
 
-// These parts went out to the holder today, for one period, and nothing has happened since.
-pub spec fn Loan.is_new(self, parts: [Text], holder: Holder, today: Date) -> Bool {
+// These parts went out to the holder today, until the first open day after one period, and
+// nothing has happened since.
+internal spec fn Loan.is_new(
+  self,
+  parts: [Text],
+  holder: Holder,
+  today: Date,
+  closed: ClosedDays,
+) -> Bool {
   @checked_out_on == today
-    and time.days_between(today, @due) == @terms.days
+    and closed.is_first_open(today, @terms.days, @due)
     and @renewals == 0
     and not @out.is_empty()
     and @recalled_on is none
@@ -143,14 +150,28 @@ internal fn Loan.cancel_handover(edit self, parts: [Text]) {
 // A recall never makes a due date later, so a set stays due on a day that has since been closed if
 // the notice leaves no open day before it.
 internal fn Loan.recall(edit self, today: Date, closed: ClosedDays) {
-  claim time.days_between(today, @due)
-    == min(time.days_between(today, old @due), @policy.recall_notice)
+  claim @is_due_after_recall(old @due, today, closed)
   claim @due <= old @due and @recalled_on == ((old @recalled_on) else today)
   claim identical(self, Loan { ..old self, due: @due, recalled_on: @recalled_on })
 
   if @recalled_on is none { @recalled_on = today }
   if closed.open_day_after(today, @policy.recall_notice) is some(deadline) and deadline < @due {
     @due = deadline
+  }
+}
+
+// It's due on the first open day after the notice, or on the day that it `was_due` if that's
+// sooner.
+internal spec fn Loan.is_due_after_recall(
+  self,
+  was_due: Date,
+  today: Date,
+  closed: ClosedDays,
+) -> Bool {
+  if @due < was_due {
+    closed.is_first_open(today, @policy.recall_notice, @due)
+  } else {
+    @due == was_due and closed.skips_no_open_day(today, @policy.recall_notice, @due)
   }
 }
 
@@ -164,8 +185,8 @@ internal fn Loan.renewal(
   wanted_by: Text?,
 ) -> Renewal {
   claim (result is :granted(_))
-    == (blocks.is_empty() and wanted_by is none and @is_renewable(today))
-  claim if result is :granted(until) { time.days_between(@due, until) == @terms.days }
+    == (blocks.is_empty() and wanted_by is none and @is_renewable(today, closed))
+  claim if result is :granted(until) { closed.is_first_open(@due, @terms.days, until) }
   claim if result is :refused(reasons) { not reasons.is_empty() }
 
   var obstacles = List<Obstacle>()
@@ -180,11 +201,11 @@ internal fn Loan.renewal(
 }
 
 // Nothing about the loan itself prevents a renewal.
-pub spec fn Loan.is_renewable(self, today: Date) -> Bool {
+internal spec fn Loan.is_renewable(self, today: Date, closed: ClosedDays) -> Bool {
   @recalled_on is none
     and time.days_between(today, @due) >= 0
     and @renewals < @terms.renewals
-    and @due.plus_days(@terms.days) is not none
+    and closed.has_open_day(@due, @terms.days)
 }
 
 internal fn Loan.renew(
@@ -194,9 +215,10 @@ internal fn Loan.renew(
   blocks: [Block],
   wanted_by: Text?,
 ) {
-  claim succeeds == (blocks.is_empty() and wanted_by is none and (old self).is_renewable(today))
+  claim succeeds
+    == (blocks.is_empty() and wanted_by is none and (old self).is_renewable(today, closed))
   claim if succeeds {
-    time.days_between(old @due, @due) == @terms.days and @renewals == old @renewals + 1
+    closed.is_first_open(old @due, @terms.days, @due) and @renewals == old @renewals + 1
   }
 
   claim identical(self, Loan { ..old self, due: @due, renewals: @renewals })
