@@ -49,17 +49,9 @@ pub fn ClosedDays.advance_to(edit self, date: Date) {
   }
 
   while @unannounced.last() is some(next) and next.announced <= date {
-    invariant @unannounced.size <= (old @unannounced).size
     invariant @unannounced == (old @unannounced)[..@unannounced.size]
     invariant every at in @unannounced.size..(old @unannounced).size {
       (old @unannounced)[at].announced <= date
-    }
-
-    invariant every day: Date {
-      @has(day)
-        == ((old self).has(day) or any at in @unannounced.size..(old @unannounced).size {
-          (old @unannounced)[at].first <= day <= (old @unannounced)[at].last
-        })
     }
 
     @add(next)
