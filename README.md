@@ -37,9 +37,9 @@ closed pipe, as after `| head`, ends it quietly with 141.
 Names are single words, and case matters. A line that starts with `#` is a comment. A comment can't
 follow other words, and the name of a part or a production can't start with `#` or have a comma.
 
-The catalog has the periods, the sets, the borrowers and the policy. A period comes before the sets
-that use it, and a set with no `parts` is a single reel. No list of parts or productions may name
-one twice.
+The catalog has the periods, the sets, the borrowers, the policy and the closures. A period comes
+before the sets that use it, and a set with no `parts` is a single reel. No list of parts or
+productions may name one twice.
 
     period film rare 14 days 1 renewal
     set moon film rare parts 1 2 3
@@ -88,6 +88,23 @@ still out, settled or not, and `moon/2,3` just those parts. In the lists of reel
     # The lost reel is no longer chased, and no longer blocks anyone.
     2027-03-01 settle moon/2
 
+## Closures
+
+The catalog lists the days on which the desk is closed. Both ends are closed days, and closures may
+come in any order, touch, overlap or repeat.
+
+    closed 2026-12-24 to 2026-12-28 announced 2026-12-01
+
+- A checkout, a renewal or a recall that would make a set due on a closed day makes it due on the
+  next open day. A renewal adds its period to the due date as it stands.
+- An entry or a report goes by the closures that were announced on or before its own day.
+- An announcement moves no due date, so a set can still be due in a closure that was announced
+  after it got that date. **A recall doesn't move it to a later day,** since no recall ever does.
+- If no open day is left in the year 9999, a checkout or a renewal is refused, and a recall keeps
+  the due date.
+- Periods, notice, days late and turns count calendar days, closed or not. Turns aren't moved, and
+  entries on closed days are handled as usual.
+
 ## Queues
 
 Each set has a queue, which can be joined whether the set is out, lost or on the shelf.
@@ -124,6 +141,7 @@ Build a `Catalog`, or read one with `parse_catalog`. Then either give `replay_lo
 `Catalog.add_period` takes `from: DATE`. For a dated policy, `add` each number to a `PolicySchedule`,
 and give that to `Catalog.set_policy`, which checks it whole. `terms_on` and `policy_on` say what's
 in force on a day, and a `Loan` has the `terms` and `policy` that it keeps.
+`Catalog.add_closure` takes a closure's first day, its last day and the day of its announcement.
 
 ## What's proved
 
@@ -133,11 +151,15 @@ For every catalog, every ledger, and every action that's applied to it:
   returned.
 - A loan has the period, renewals, `recall-notice`, `final-notice` and `lost` that the catalog gives
   for the day of its checkout. No action changes them, and the rules below go by them.
-- Whether an action is accepted doesn't depend on the catalog's numbers for any later day.
+- Whether an action is accepted doesn't depend on the catalog's numbers for any later day, or on
+  a closure that's announced later.
 - A checkout is due in one of the loan's periods. A renewal adds one period and uses up one of the
-  loan's renewals. A recall makes the set due in `recall-notice` days, unless it was due sooner, and
-  so does a checkout that leaves an urgent reservation waiting. No other action moves a due date,
-  uses a renewal or marks a set as recalled.
+  loan's renewals. A recall makes the set due in `recall-notice` days, and so does a checkout that
+  leaves an urgent reservation waiting. Each of these dates goes on to the next open day if it's
+  closed, but a recall keeps the due date if that's sooner or no open day is left. No other action
+  moves a due date, uses a renewal or marks a set as recalled.
+- No action gives a set a new due date on a day that's been announced as closed, and a due date is
+  never moved past an open day.
 - Only a renewal makes a due date later, and no action makes a reel late. A recall lasts until the
   whole set is back, and no renewal is granted meanwhile.
 - A reel stays out until that reel is returned, and a set isn't lent while any part is out. A reel
@@ -170,6 +192,8 @@ For the catalog, the lists and the replay:
   the same date is refused.
 - `set_policy` accepts a schedule exactly when `final-notice` is less than `lost`, before the first
   date and on every day.
+- `add_closure` closes just the days from its first through its last, and only as of its
+  announcement. It's refused exactly when the last day is before the first.
 - No set has a part twice, and no borrower has a production twice.
 - `holdings.to_chase` has every reel that's late, recalled or waiting for a confirmation, unless
   it's settled, and no other. Each is there once, under its holder, with its true due date, days
@@ -183,7 +207,8 @@ For the catalog, the lists and the replay:
 The proofs start from a `Catalog` and a list of entries, and stop at data. So these are only tested:
 - Reading the two files, and which sets and borrowers a catalog accepts.
 - That `policy_on` puts a day's five numbers together, with a default for each that wasn't given.
-- That a dated line leaves the printed reports and the replay's outcomes before its date unchanged.
+- That a dated line or a closure leaves the printed reports and the replay's outcomes unchanged
+  before its date or its announcement.
 - That the replay gives the ledger each entry's own set and action, records the right outcome, and
   stops only for a mistake in the log.
 - Which reasons are given for a refusal, a block or a renewal that can't be granted.
@@ -191,9 +216,10 @@ The proofs start from a `Catalog` and a list of entries, and stop at data. So th
 - The `queue` report, and what the other reports say about a queue.
 - The command's options and exit codes, and that nothing panics.
 
-src/model.tests compares the ledger with a separate model, over random logs under random policies
-and periods, dated and undated. src/model_reports.tests replays such logs from text, and compares
-all six reports with the model, apart from the reasons in the history, which have examples.
+src/model.tests compares the ledger with a separate model, over random logs under random closures,
+policies and periods, dated and undated. src/model_reports.tests replays such logs from text, and
+compares all six reports with the model, apart from the reasons in the history, which have examples.
 test/large.sh replays 670,000 entries, which takes about 3 seconds and 470 MB. test/queues.sh
 replays 401,000 that are mostly about queues. An entry takes time in proportion to the length of its
-set's queue, so 50,000 reservations of one set take about a second.
+set's queue, so 50,000 reservations of one set take about a second. test/closures.sh replays 300,000
+entries against 100,000 closures, which takes under a second.

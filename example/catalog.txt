@@ -23,3 +23,5 @@ policy final-notice 14
 policy lost 30
 policy late-sets 3
 policy pickup 3
+
+closed 2026-12-24 to 2026-12-27 announced 2026-12-01

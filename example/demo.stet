@@ -17,6 +17,10 @@ fn main() {
   policy.add(:recall_notice(0), from: next_day)
   catalog.set_policy(policy)
 
+  // Only the last checkout comes after this closure is announced.
+  announced = Date { year: 2027, month: 1, day: 6 }
+  catalog.add_closure(Date { ..announced, day: 12 }, Date { ..announced, day: 14 }, announced)
+
   var ledger = Ledger(catalog, Date { year: 2027, month: 1, day: 4 })
   ledger.apply("moon", :check_out(Holder { borrower: "ann", production: "news" }))
   ledger.apply("moon", :hand_over(:only(["sound"]), "ann", "bob"))
@@ -35,4 +39,8 @@ fn main() {
   ledger.apply("moon", :reserve(Holder { borrower: "ann", production: "news" }))
   ledger.apply("moon", :bring_back(:all))
   Console.print("Now {ledger.queues.turns["moon"]}")
+
+  ledger.advance_to(announced)
+  ledger.apply("moon", :check_out(Holder { borrower: "ann", production: "news" }))
+  Console.print("Due when the desk reopens, on {ledger.loans["moon"].due}")
 }

@@ -17,4 +17,5 @@ moon/sound    ann     news        2027-01-06  RECALLED; on time; bob hasn't conf
 Lent again until 2027-01-12
 Recalled for 2027-01-05
 Now kept for ann until 2027-01-08
+Due when the desk reopens, on 2027-01-15
 END
