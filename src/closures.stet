@@ -33,7 +33,9 @@ pub type ClosedDays {
 pub fn ClosedDays.new(closures: [Closure], today: Date) -> ClosedDays {
   claim result.follows(closures, today)
 
-  var closed = ClosedDays { unannounced: closures.sorted_by(each => -each.announced.day_number()) }
+  // Those that are announced together are taken in by date, so that few runs have to move along.
+  unannounced = closures.sorted_by(each => (-each.announced.day_number(), -each.first.day_number()))
+  var closed = ClosedDays { unannounced }
   closed.advance_to(today)
   closed
 }
