@@ -1,0 +1,60 @@
+# Reviews
+
+## 2027-01-08, at 13e531f
+
+One bug, which is about speed. No wrong answer and no panic turned up.
+
+**Tried.** A throwaway model agreed with the built command on 3,000 random catalogs and logs
+(303,000 entries, with closures, dated lines, queues and the end of 9999). That covered each outcome,
+due date, holder, queue and block in the six reports, but not the reasons. By hand: malformed
+closures, the largest numbers, the years 0000 and 9999, odd characters, empty, doubled, linked and
+piped files, a full disk, time zones, a caller of the library, and large inputs of several shapes.
+
+### Bugs
+
+**1. A report takes minutes when one production does the borrowing.** This script writes five years
+of a busy desk: 200 checkouts a day, each renewed once and returned on time, with 5,000 sets out at
+once. Its argument is the number of productions.
+
+```python
+import sys, datetime as dt
+n = int(sys.argv[1])
+with open("catalog", "w") as c, open("log", "w") as log:
+    print("period film rare 14 days 1 renewal", file=c)
+    for i in range(50000): print(f"set s{i} film rare", file=c)
+    for i in range(1000): print(f"borrower b{i} on p{i % n}", file=c)
+    for i in range(365000):
+        day = dt.date(2022, 1, 1) + dt.timedelta(i // 200)
+        print(day, f"checkout s{i % 50000} to b{i % 1000} for p{i % n}", file=log)
+        if i >= 2000: print(day, f"renew s{(i - 2000) % 50000}", file=log)
+        if i >= 5000: print(day, f"return s{(i - 5000) % 50000}", file=log)
+```
+
+- Run: `tmp/main chase catalog log --on 2026-12-31`.
+- Right: "Chase list on 2026-12-31: none" in seconds, whatever the argument. The log has 1,088,000
+  entries each time, nothing is ever late, and a broadcaster's news could well do most of the borrowing.
+- Seen: that answer in 5 s with 200 productions, 37 s with 5, and **2 min 40 s with 1**. Likewise,
+  test/large.sh's log goes from 2.5 s to 32 s if every production in it is renamed `news`.
+
+### For the owner to decide
+
+Each of these follows the rules as they're written, and was seen to do something that could hurt.
+The first two use `closed 2026-12-24 to 2026-12-28 announced 2026-12-15` and a period of 14 days.
+
+1. **The ticket's own complaint can still happen.** Ann checks moon out on 12-11, and it's recalled on
+   12-23. It stays due on 12-25, and she's blocked on 12-26. The ticket would make it 12-29, but SPEC.md
+   forbids a recall to make a date later. This is NOTES.md's open question. With no recall, and the desk
+   closed from 12-20 to 01-31, moon is declared lost and news is blocked before the desk reopens.
+2. **A whole turn can pass while the desk is shut.** Ann and then Bob reserve moon on 12-20, and Ann
+   doesn't come. Bob's turn is 12-24 to 12-27, so he has lost his place before he could collect it.
+3. **A date that's slightly off becomes two reels.** `set x film rare parts 1 2 from 2027-2-1` is
+   accepted, as is `From 2027-02-01`. After a checkout and `return x/1,2`, the set stays outstanding
+   and `x/from,2027-2-1` is declared lost.
+4. **Productions that look the same have separate blocks.** With `café` spelled with U+00E9 for one
+   borrower and with e and U+0301 for another, the second borrows while the first's production is
+   blocked. `borrowers` lists café twice. `news` with a zero-width space after it does the same.
+5. **`return moon/1,1` is accepted,** with no warning. If it was a slip for `1,2`, part 2 stays out.
+6. **`set_policy` drops the numbers that a catalog already has.** After `parse_catalog("policy lost 90")`,
+   setting a new schedule with only a dated `pickup` makes `lost` 30, for past days too.
+7. **Two unlikely inputs are costly.** 416,000 closures, with the later ones announced first, take 75 s
+   (5,000 take no time). 50,000 refused checkouts for a production with 200 lost sets take 970 MB.
