@@ -145,75 +145,90 @@ in force on a day, and a `Loan` has the `terms` and `policy` that it keeps.
 
 ## What's proved
 
-For every catalog, every ledger, and every action that's applied to it:
+These rules hold for every catalog and every ledger. An action is what one entry of the log does.
+Where a rule uses a policy's number, it's the one that `policy_on` gives for the day. That this is
+the right number is only tested.
+
+Holders and returns:
 - A reel gets a new holder only by a checkout from the archive, or when the recipient confirms a
   handover that its holder began. A handover waits until it's confirmed or canceled, or the reel is
   returned.
-- A loan has the period, renewals, `recall-notice`, `final-notice` and `lost` that the catalog gives
-  for the day of its checkout. No action changes them, and the rules below go by them.
-- Whether an action is accepted doesn't depend on the catalog's numbers for any later day, or on
-  a closure that's announced later.
-- A checkout is due in one of the loan's periods. A renewal adds one period and uses up one of the
-  loan's renewals. A recall makes the set due in `recall-notice` days, and so does a checkout that
-  leaves an urgent reservation waiting. Each of these dates goes on to the next open day if it's
-  closed, but a recall keeps the due date if that's sooner or no open day is left. No other action
-  moves a due date, uses a renewal or marks a set as recalled.
-- No action gives a set a new due date on a day that's been announced as closed, and a due date is
-  never moved past an open day.
-- Only a renewal makes a due date later, and no action makes a reel late. A recall lasts until the
-  whole set is back, and no renewal is granted meanwhile.
 - A reel stays out until that reel is returned, and a set isn't lent while any part is out. A reel
   that's out can always be returned, and returning a set by its bare name always ends its loan.
 - A reel is marked as settled only by a `settle` that's about it, and only once it's lost. The mark
   stays until the reel is returned.
+
+Due dates:
+- A loan keeps the period, renewals, `recall-notice`, `final-notice` and `lost` from the day of its
+  checkout. No action changes them, and the rules below go by them.
+- A checkout is due after one period. A renewal adds a period to the due date, and uses up one of
+  the loan's renewals. If either date is closed, the set is due on the next open day.
+- A recall makes a set due in `recall-notice` days, or on the next open day if that one is closed.
+  It keeps the due date if that's sooner, or if no open day is left. A checkout that leaves an urgent
+  reservation waiting is recalled at once.
+- Nothing else moves a due date, uses a renewal or marks a set as recalled.
+- No action gives a set a new due date on a day that's been announced as closed, or skips an open
+  day to avoid a closure. A date that it already had can be closed later, and a recall may leave it.
+- Only a renewal makes a due date later, and no action makes a reel late. A recall lasts until the
+  whole set is back, and no renewal is granted meanwhile.
+
+Blocks and refusals:
 - No checkout, confirmation or renewal is accepted for a blocked borrower or production. They're
-  blocked exactly as the policy table says, and never without a late reel of their own.
+  blocked exactly as the policy table says, not counting settled reels, and never without a late
+  reel of their own.
 - An action is accepted exactly when the rules allow it, as `Ledger.allows` in src/ledger.stet
   spells out. A renewal is granted exactly when `Ledger.renewal` says, and until the date it gives.
+- Given the same loans and queues, whether an action is accepted doesn't depend on a period or a
+  policy that starts later, or on a closure that's announced later.
 - A refused action changes nothing, and no action changes another set's loan, queue or turn.
 - A new ledger has nothing on loan, and none of its methods but `apply` changes a loan.
 
-For the queues, in every ledger:
+Queues:
 - While anyone waits for a set, it isn't renewed, and only the first in its queue can check it out.
-- A reservation joins the back, and an urgent one goes behind the other urgent ones. A checkout or a
-  withdrawal removes just that borrower's. No other action changes a queue, and nobody is in one
-  twice.
+- A reservation joins the back. An urgent one goes just behind the other urgent ones, and replaces
+  its borrower's ordinary one. A checkout or a withdrawal removes just that borrower's reservation.
+  No other action changes a queue, and nobody is in one twice.
 - A set is kept for the first in its queue exactly while all of it is back.
-- A turn lasts for the `pickup` of the day that it starts, or to the end of the calendar. No action
-  shortens or stretches it while the same borrower is first.
-- As days pass, just those reservations lapse whose whole turn is over, and each next turn starts
+- A turn ends `pickup` days after it starts, going by that day's number, or on 9999-12-31 if that's
+  sooner. No action shortens or stretches it while the same borrower is first.
+- As days pass, a reservation lapses exactly when its whole turn is over, and the next turn starts
   the following day.
 - A set that's out has been recalled if anyone waits for it urgently.
 
-For the catalog, the lists and the replay:
+Building a catalog:
 - A set that `add_set` accepts has the periods that were added for its format and rarity.
-- A period or a policy's number holds from its date until the next one for the same thing, in
-  whatever order they're added. Adding one changes no number for an earlier day, and a second from
-  the same date is refused.
+- A period holds from its date until the next one for the same format and rarity, in whatever order
+  they're added. A policy's numbers are stored in the same way. Adding a dated one changes nothing
+  for an earlier day, and a second from the same date is refused.
 - `set_policy` accepts a schedule exactly when `final-notice` is less than `lost`, before the first
-  date and on every day.
+  date and on every day. It then replaces the whole policy, including any numbers already given.
 - `add_closure` closes just the days from its first through its last, and only as of its
   announcement. It's refused exactly when the last day is before the first.
 - No set has a part twice, and no borrower has a production twice.
-- `holdings.to_chase` has every reel that's late, recalled or waiting for a confirmation, unless
-  it's settled, and no other. Each is there once, under its holder, with its true due date, days
-  late and stage. Recalls come first, and the recalls and the rest are each in order of due date.
-- `holdings.all` has every reel that's out once, in the same way, in order of due date.
-- If `replay.run` succeeds, the log was in order of date, and the history has each entry up to the
+
+The lists and the replay:
+- `to_chase` has every reel that's late, recalled or waiting for a confirmation, unless it's
+  settled, and no other. Each is there once, under its holder, with its true due date, days late and
+  stage. Recalls come first, and the recalls and the rest are each in order of due date.
+- `on_loan` has every reel that's out once, with the same details, in order of due date.
+- If `replay_log` succeeds, the log was in order of date, and the history has each entry up to the
   report's date once, in the log's order. The ledger is for that date and the catalog it was given.
 
 ## What's only tested
 
 The proofs start from a `Catalog` and a list of entries, and stop at data. So these are only tested:
 - Reading the two files, and which sets and borrowers a catalog accepts.
-- That `policy_on` puts a day's five numbers together, with a default for each that wasn't given.
+- That a borrower gets the productions that were listed, and that adding a set or a borrower leaves
+  the rest of the catalog as it was.
+- That `policy_on` gives each number that's in force on a day, or its default if there's none.
 - That a dated line or a closure leaves the printed reports and the replay's outcomes unchanged
   before its date or its announcement.
-- That the replay gives the ledger each entry's own set and action, records the right outcome, and
+- That the replay applies each entry to the ledger as it's written, records the right outcome, and
   stops only for a mistake in the log.
+- That `to_chase`, `on_loan` and `replay_log` just call the proved functions in src/, which are
+  `holdings.to_chase`, `holdings.all` and `replay.run`.
 - Which reasons are given for a refusal, a block or a renewal that can't be granted.
-- Turning the lists into printed reports, including "lost in N days" and the order of ties.
-- The `queue` report, and what the other reports say about a queue.
+- All six printed reports, including "lost in N days", the order of ties and what they say of queues.
 - The command's options and exit codes, and that nothing panics.
 
 src/model.tests compares the ledger with a separate model, over random logs under random closures,
@@ -223,3 +238,6 @@ test/large.sh replays 670,000 entries, which takes about 3 seconds and 470 MB. t
 replays 401,000 that are mostly about queues. An entry takes time in proportion to the length of its
 set's queue, so 50,000 reservations of one set take about a second. test/closures.sh replays 300,000
 entries against 100,000 closures, which takes under a second.
+
+A replay is much slower if one production has thousands of sets out. test/large.sh has 200
+productions, and with just one, its log takes about 30 seconds. See [REVIEWS.md](REVIEWS.md).
