@@ -58,3 +58,58 @@ The first two use `closed 2026-12-24 to 2026-12-28 announced 2026-12-15` and a p
    setting a new schedule with only a dated `pickup` makes `lost` 30, for past days too.
 7. **Two unlikely inputs are costly.** 416,000 closures, with the later ones announced first, take 75 s
    (5,000 take no time). 50,000 refused checkouts for a production with 200 lost sets take 970 MB.
+
+## 2027-01-08, a second review, at 5670b97
+
+No new bug. The code hasn't changed, so the first review's bug and its seven points still stand.
+
+**Tried,** where the first review didn't look:
+- The reasons for refusals, blocks and renewals, the order of ties, and the count of refusals. A
+  throwaway model agreed with every byte of the six reports on 3,000 random catalogs and logs
+  (262,000 entries, 73% refused), with names such as `from` and `return`, and names shared by a
+  borrower and a production. It was written after reading the code, and took its wording from there.
+- 20,000 random edits of the example's files, and each file cut at every byte. None caused a panic.
+- A log replaced during reports, one file inside the other, a report given as the log, Latin-1,
+  UTF-16, Persian and Chinese names, and wrong options.
+- A caller that tries to change a ledger without `apply` (it doesn't compile), or changes a copy.
+- Sets of up to 10,000 parts, 50,000 turns at once and 50,000 dated policies. None took over 7 s.
+
+### For the owner to decide
+
+Each follows the rules as they're written, and was seen. They're worst first, numbered on from the
+list above. Dates are in 2027, and the catalog is:
+
+    period film rare 14 days 1 renewal
+    period film common 28 days 1 renewal
+    set moon film rare parts 1 2 3
+    set flood film common
+    borrower ann on news
+    borrower bob on arts
+
+8. **Changing a set rewrites the past, and can drop a late reel from the chase list.** Dated lines
+   cured this for periods, but a `set` line can only be edited. README.md warns against editing
+   only periods and policies. In both cases here, the only warning is the count of refusals.
+   - Ann checks out flood on 01-04, renews it on 01-25, checks out moon on 02-05 and returns flood on
+     02-10. On 03-01, moon is chased as 10 days late. Change flood to `rare`, and the list is "none":
+     the renewal and moon's checkout are now refused, though she still has moon.
+   - Ann checks out moon on 01-04, returns `moon/1` and `moon/2,3` that week, and checks out flood on
+     03-01. Add a part 4 to moon, and on 04-01 she has lost moon/4, which she never had. She and news
+     are blocked, and flood, which is 3 days late, is no longer listed.
+9. **A log that's cut short can return reels that are out.** Ann checks out moon on 01-04. If the last
+   line, `2027-01-05 return moon/1`, loses its `/1` and its line break, the chase list on 01-25 goes
+   from moon/2,3 to "none", with no warning. Also, if a log ends in a comment with no line break,
+   the next entry that's appended becomes part of the comment, and is silently ignored.
+10. **Bob can be blocked by his own recall.** Ann checks out moon on 01-04, and Bob recalls it on 01-05.
+    On 01-06 she hands it over, and he confirms and withdraws, as README.md says. On 01-08 he's
+    blocked, since "moon is recalled and late", though nobody else wants it.
+11. **Nobody can leave a production that they've borrowed for.** Change Ann's line to `on arts`, and
+    reports fail at her old checkout for news. Keep both, and she can still borrow for news, even
+    while arts is blocked. `borrower ann on news until 2027-02-01` is accepted, but ends nothing: it
+    adds productions called `until` and `2027-02-01`.
+12. **Two reports can take gigabytes.** One return that names 100 parts (`episode-1` and so on) pads
+    every row of `history`, which for 670,000 entries goes from 50 MB to 766 MB. With 500 parts it's
+    4 GB, and takes 7.9 GB of memory. `renewals`, for a day by which a production's 5,000 sets are all
+    lost (as when `--on` is forgotten with an old log), prints 1.3 GB and takes 3.7 GB.
+13. **The library doesn't check some names.** `holder_of("mooon", "1")` answers as if the archive had
+    the reel, and `blocks_on(:borrower("Ann"))` finds nothing while `ann` is blocked. `add_set` accepts
+    a set called `moon/1`, which `loans` then prints just as it does part 1 of moon.
