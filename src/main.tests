@@ -115,13 +115,17 @@ const small_catalog = """
   borrower bob on arts
   """
 
-// Runs a command on the small catalog, with `added` from line 6.
-fn expect_run(command: Str, added: [Str], log: Str, expected: CommandResult) {
+fn expect_run_on(catalog: Str, command: Str, added: [Str], log: Str, expected: CommandResult) {
   with_tool(() => {
-    write_file("catalog", "{small_catalog}\n{added.join("\n")}")
+    write_file("catalog", "{catalog}\n{added.join("\n")}")
     write_file("log", log)
     expect run_command(command) == expected
   })
+}
+
+// Runs a command on the small catalog, with `added` from line 6.
+fn expect_run(command: Str, added: [Str], log: Str, expected: CommandResult) {
+  expect_run_on(small_catalog, command, added, log, expected)
 }
 
 fn expect_mistake(added: [Str], message: Str) {
@@ -287,13 +291,9 @@ test "a borrower's line can't end with a date" with scenarios {
 
 // Runs a command on the small catalog, with two more borrowers and a period of 14 days.
 fn expect_queue_run(command: Str, added: [Str], log: Str, expected: CommandResult) {
-  with_tool(() => {
-    catalog = small_catalog.replace("28 days", "14 days")
-      + "\nborrower cat on news arts\nborrower dev on sport"
-    write_file("catalog", "{catalog}\n{added.join("\n")}")
-    write_file("log", log)
-    expect run_command(command) == expected
-  })
+  catalog = small_catalog.replace("28 days", "14 days")
+    + "\nborrower cat on news arts\nborrower dev on sport"
+  expect_run_on(catalog, command, added, log, expected)
 }
 
 test "a renewal is refused while anyone waits" with scenarios {
@@ -499,12 +499,8 @@ test "a closure can't end before it begins" with scenarios {
 
 // Runs a command on the small catalog, with a period of 14 days and two renewals.
 fn expect_closure_run(command: Str, closures: [Str], log: Str, stdout: Str) {
-  with_tool(() => {
-    catalog = small_catalog.replace("28 days 1 renewal", "14 days 2 renewals")
-    write_file("catalog", "{catalog}\n{closures.join("\n")}")
-    write_file("log", log)
-    expect run_command(command) == CommandResult { stdout }
-  })
+  catalog = small_catalog.replace("28 days 1 renewal", "14 days 2 renewals")
+  expect_run_on(catalog, command, closures, log, CommandResult { stdout })
 }
 
 test "a recall that would fall due in a closure is due on the next open day" with scenarios {
@@ -635,4 +631,97 @@ test "a checkout that's recalled at once avoids a closure, and a turn doesn't" w
 
     """
   expect_closure_run("history catalog log --on 2026-12-31", closures, log, stdout)
+}
+
+const two_period_catalog = """
+  period film rare 14 days 1 renewal
+  period film common 28 days 1 renewal
+  set moon film rare parts 1 2 3
+  set flood film common
+  borrower ann on news
+  borrower bob on arts
+  """
+
+// Runs a command on the catalog with two periods, with `added` from line 7.
+fn expect_two_period_run(command: Str, added: [Str], log: Str, expected: CommandResult) {
+  expect_run_on(two_period_catalog, command, added, log, expected)
+}
+
+test "changing a set neither loses a reel that's back nor hides one that's late" with scenarios {
+  added: [Str] = [
+    "set moon film rare parts 1 2 3 4 from 2027-04-01",
+    "set flood film rare parts a b from 2027-03-02",
+  ]
+  log = """
+    2027-01-04 checkout moon to ann for news
+    2027-01-05 return moon/1
+    2027-01-06 return moon/2,3
+    2027-03-01 checkout flood to ann for news
+    """
+  stdout = """
+    Chase list on 2027-04-01
+    REELS  HOLDER  PRODUCTION  DUE         STATUS
+    flood  ann     news        2027-03-29  overdue, 3 days late, lost in 27 days
+
+    """
+  expect_two_period_run("chase catalog log --on 2027-04-01", added, log, CommandResult { stdout })
+}
+
+test "a loan has the parts and the period of the day of its checkout" with scenarios {
+  added: [Str] = [
+    "set moon film rare parts 4 5 from 2027-03-01",
+    "set moon film common parts 1 2 4 5 from 2027-01-10",
+    "period film common 21 days 1 renewal from 2027-01-20",
+  ]
+  log = """
+    2027-01-04 checkout moon to ann for news
+    2027-01-11 renew moon
+    2027-01-12 return moon/4
+    2027-01-12 return moon/1,2
+    2027-01-13 checkout moon to bob for arts
+    2027-01-14 return moon/3
+    2027-01-20 checkout moon to bob for arts
+    2027-02-01 return moon
+    2027-03-01 checkout moon to ann for news
+    """
+  stdout = """
+    History up to 2027-03-01
+    LINE  ENTRY                                     OUTCOME
+    1     2027-01-04 checkout moon to ann for news  ok: 3 reels out, due 2027-01-18
+    2     2027-01-11 renew moon                     ok: 3 reels out, due 2027-02-01
+    3     2027-01-12 return moon/4                  refused: part 4 is already back
+    4     2027-01-12 return moon/1,2                ok: 1 reel out, due 2027-02-01
+    5     2027-01-13 checkout moon to bob for arts  refused: the set is still outstanding
+    6     2027-01-14 return moon/3                  ok: all back
+    7     2027-01-20 checkout moon to bob for arts  ok: 4 reels out, due 2027-02-10
+    8     2027-02-01 return moon                    ok: all back
+    9     2027-03-01 checkout moon to ann for news  ok: 2 reels out, due 2027-03-15
+
+    """
+  stderr = "reels: 2 entries were refused; the history says why\n"
+  expected = CommandResult { stdout, stderr }
+  expect_two_period_run("history catalog log --on 2027-03-01", added, log, expected)
+}
+
+test "an entry can't name a part that its set only gets later" with scenarios {
+  log = """
+    2027-01-04 checkout moon to ann for news
+    2027-01-05 return moon/4
+    """
+  expect_two_period_run(
+    "chase catalog log --on 2027-05-01",
+    ["set moon film rare parts 1 2 3 4 from 2027-04-01"],
+    log,
+    CommandResult { exit_code: 1, stderr: "reels: log: line 2: moon has no part called 4\n" },
+  )
+}
+
+test "a second line for a set from the same date is a mistake" with scenarios {
+  stderr = "reels: catalog: line 8: flood has already been given from 2027-04-01\n"
+  expect_two_period_run(
+    "chase catalog log --on 2027-01-04",
+    ["set flood film rare from 2027-04-01", "set flood film common from 2027-04-01"],
+    "",
+    CommandResult { exit_code: 1, stderr },
+  )
 }
