@@ -7,9 +7,13 @@ import ./holdings
 import ./ledger { Action, Ledger, Parts }
 import ./log_file { Entry }
 import ./queues { Turn }
+import ./refusal { Refusal, Unknown }
 import ./sample { ann, ann_for_arts, bob, cat, day, new_ledger }
 
 pub data Period { days: Int, renewals: Int }
+
+// What one line says of a set. Its kind is a format and a rarity.
+pub data Listing { kind: Text, parts: List<Text> }
 
 // The numbers that the librarians supply.
 pub data Rules {
@@ -18,7 +22,8 @@ pub data Rules {
   lost: Int,
   late_sets: Int,
   pickup: Int,
-  periods: Map<Text, Period>,       // by set
+  periods: Map<Text, Period>,  // by kind
+  sets: Map<Text, Listing> = undated_sets,
   closures: List<(Int, Int)> = [],  // the first and last days of those that `on` has found
   changes: List<Change> = [],       // the dated lines, in any order
 }
@@ -26,7 +31,8 @@ pub data Rules {
 pub data Change { from: Int, line: Line }
 
 pub type Line =
-  | period(set: Text, Period)
+  | period(kind: Text, Period)
+  | set(name: Text, Listing)
   | recall_notice(Int)
   | final_notice(Int)
   | lost(Int)
@@ -39,7 +45,8 @@ pub fn Rules.on(self, today: Int) -> Rules {
   var rules = Rules { ..self, changes: [] }
   for change in @changes.filter(each => each.from <= today).sorted_by(each => each.from) {
     match change.line {
-      :period(set, period) => rules.periods[set] = period
+      :period(kind, period) => rules.periods[kind] = period
+      :set(name, listing) => rules.sets[name] = listing
       :recall_notice(days) => rules.recall_notice = days
       :final_notice(days) => rules.final_notice = days
       :lost(days) => rules.lost = days
@@ -50,6 +57,18 @@ pub fn Rules.on(self, today: Int) -> Rules {
   }
 
   rules
+}
+
+// Returns every part that a set has had up to a day.
+pub fn Rules.parts_so_far(self, set: Str, today: Int) -> List<Text> {
+  var parts = @sets[set].parts
+  for change in @changes {
+    if change.from <= today and change.line is :set(name, listing) and name == set {
+      for part in listing.parts { parts.push_unique(part) }
+    }
+  }
+
+  parts
 }
 
 // Returns that day if it's open, or else the next one that is.
@@ -67,13 +86,16 @@ pub fn Rules.are_valid(self) -> Bool {
     and @changes.map(change => @on(change.from)).all(rules => rules.final_notice < rules.lost)
 }
 
+const kinds: List<Text> = ["film rare", "film common", "tape rare", "tape common"]
+const part_names: List<Text> = ["1", "2", "3", "4"]
+
 // Any two sets share a format, a rarity or neither, so a period can only be found by both.
-table kind_of(set: Str) -> Str {
-  "moon"  => "film rare"
-  "derby" => "film common"
-  "jazz"  => "tape rare"
-  else    => "tape common"
-}
+const undated_sets: Map<Text, Listing> = Map.of_pairs([
+  ("moon", Listing { kind: "film rare", parts: ["1", "2", "3"] }),
+  ("derby", Listing { kind: "film common", parts: ["1"] }),
+  ("jazz", Listing { kind: "tape rare", parts: ["1"] }),
+  ("flood", Listing { kind: "tape common", parts: ["1"] }),
+])
 
 // Those of the sample archive.
 const usual_rules = Rules {
@@ -82,7 +104,7 @@ const usual_rules = Rules {
   lost: 30,
   late_sets: 3,
   pickup: 3,
-  periods: Map.of(set_names, set => (set, Period { days: 10, renewals: 2 })),
+  periods: Map.of(kinds, kind => (kind, Period { days: 10, renewals: 2 })),
 }
 
 // Each number can be the least that the catalog allows, or more than its default.
@@ -94,7 +116,7 @@ fn random_undated_rules(edit rng: random.Rng) -> Rules {
     lost: final_notice + 1 + rng.below(pick(edit rng, [3, 40])),
     late_sets: 1 + rng.below(4),
     pickup: rng.below(pick(edit rng, [3, 15])),
-    periods: Map.of(set_names, set => (set, random_period(edit rng))),
+    periods: Map.of(kinds, kind => (kind, random_period(edit rng))),
   }
 }
 
@@ -110,16 +132,24 @@ fn random_line(edit rng: random.Rng) -> Line {
     2 => :lost(other.lost)
     3 => :late_sets(other.late_sets)
     4 | 5 => :pickup(other.pickup)
-    else => :period(pick(edit rng, set_names), random_period(edit rng))
+    else => :period(pick(edit rng, kinds), random_period(edit rng))
   }
+}
+
+// A set may gain parts, lose them, or have them in another order.
+fn random_set_line(edit rng: random.Rng) -> Line {
+  var parts = part_names
+  rng.shuffle(edit parts)
+  parts.truncate(1 + rng.below(parts.size))
+  :set(pick(edit rng, set_names), Listing { kind: pick(edit rng, kinds), parts })
 }
 
 // The dates run from just before a log at this pace until about its end.
 pub fn random_rules(edit rng: random.Rng, pace: Pace) -> Rules {
   var rules = random_undated_rules(edit rng)
-  for _ in 0..rng.below(20) {
+  for _ in 0..rng.below(27) {
     from = rng.below(20 * (pace + 1)) - 2
-    line = random_line(edit rng)
+    line = if rng.below(4) == 0 { random_set_line(edit rng) } else { random_line(edit rng) }
     if not rules.changes.any(
       other => other.from == from and other.line.subject() == line.subject()
     ) {
@@ -140,7 +170,8 @@ pub fn random_rules(edit rng: random.Rng, pace: Pace) -> Rules {
 
 fn Line.subject(self) -> Text {
   match self {
-    :period(set, _) => "period {kind_of(set)}"
+    :period(kind, _) => "period {kind}"
+    :set(name, _) => "set {name}"
     :recall_notice(_) => "policy recall-notice"
     :final_notice(_) => "policy final-notice"
     :lost(_) => "policy lost"
@@ -153,6 +184,8 @@ fn Line.subject(self) -> Text {
 fn Line.text(self) -> Text {
   match self {
     :period(_, period) => "{@subject()} {period.days} days {period.renewals} renewals"
+    :set(_, listing) if listing.parts == ["1"] => "{@subject()} {listing.kind}"
+    :set(_, listing) => "{@subject()} {listing.kind} parts {listing.parts.join(" ")}"
     :closed(first, last) => "{@subject()} {day(first)} to {day(last)}"
     :recall_notice(number)
       | :final_notice(number)
@@ -164,12 +197,8 @@ fn Line.text(self) -> Text {
 
 pub fn Rules.catalog_text(self) -> Text {
   var text = ""
-  for set in set_names {
-    kind = kind_of(set)
-    text += "{Line.period(set, @periods[set]).text()}\n"
-    text += if set == "moon" { "set moon {kind} parts 1 2 3\n" } else { "set {set} {kind}\n" }
-  }
-
+  for kind, period in @periods { text += "{Line.period(kind, period).text()}\n" }
+  for name, listing in @sets { text += "{Line.set(name, listing).text()}\n" }
   for change in @changes {
     keyword = if change.line is :closed(_, _) { "announced" } else { "from" }
     text += "{change.line.text()} {keyword} {day(change.from)}\n"
@@ -208,7 +237,7 @@ pub data Wish { set: Text, holder: Holder, is_urgent: Bool }
 pub data Model {
   rules: Rules,
   today: Int = 0,
-  reels: List<Reel>,
+  reels: List<Reel>,                   // each set's, as they were when it last went out
   wishes: List<Wish> = [],             // for every set, in the order that they were made
   kept_until: Map<Text, Int> = Map(),  // by set
 }
@@ -297,8 +326,20 @@ fn is_about(reel: Reel, set: Str, action: Action) -> Bool {
   }
 }
 
+pub fn named_parts(action: Action) -> List<Text> {
+  match action {
+    :hand_over(:only(names), _, _)
+      | :confirm(:only(names), _)
+      | :cancel_handover(:only(names))
+      | :bring_back(:only(names))
+      | :settle(:only(names)) => names
+    else => []
+  }
+}
+
 pub fn Model.allows(self, set: Str, action: Action) -> Bool {
   reels = @reels.filter(reel => is_about(reel, set, action))
+  if not named_parts(action).all(part => reels.any(reel => reel.part == part)) { return false }
   match action {
     :reserve(taker) => @may_join(set, taker) and @wish_of(set, taker.borrower) is none
     :recall_for(taker) => @may_join(set, taker) and @wish_of(set, taker.borrower)?.is_urgent != true
@@ -352,14 +393,20 @@ pub fn Model.apply(edit self, set: Str, action: Action) {
 
 fn Model.change_reels(edit self, set: Str, action: Action) {
   now = @rules.on(@today)
+  period = now.periods[now.sets[set].kind]
+  if action is :check_out(_) {
+    @reels.retain(reel => reel.set != set)
+    @reels.append(now.sets[set].parts.map(part => Reel { set, part }))
+  }
+
   for edit reel in @reels {
     if not is_about(reel, set, action) { continue }
     match action {
       :check_out(taker) => reel = Reel {
         ..reel,
         holder: taker,
-        due: now.open_from(@today + now.periods[set].days),
-        period: now.periods[set],
+        due: now.open_from(@today + period.days),
+        period,
         recall_notice: now.recall_notice,
         final_notice: now.final_notice,
         lost: now.lost,
@@ -421,11 +468,13 @@ fn expect_agreement(ledger: Ledger, model: Model) {
 
 fn pick<T: Copy>(edit rng: random.Rng, choices: [T]) -> T { choices[rng.below(choices.size)] }
 
-fn random_action(edit rng: random.Rng, set: Str) -> Action {
+fn random_action(edit rng: random.Rng, names: [Text]) -> Action {
   giver = pick(edit rng, [ann, bob, cat])
   taker = pick(edit rng, [ann, ann_for_arts, bob, cat])
-  choices: List<Parts> = [:all, :only(["1"]), :only(["2"]), :only(["3"]), :only(["3", "1"])]
-  parts = pick(edit rng, if set == "moon" { choices[..] } else { choices[..2] })
+  var choices: List<Parts> = [:all]
+  for name in names { choices.push(:only([name])) }
+  if names is [first, .., last] { choices.push(:only([last, first])) }
+  parts = pick(edit rng, choices)
   actions: List<Action> = [
     :check_out(taker),
     :hand_over(parts, giver.borrower, taker.borrower),
@@ -455,7 +504,7 @@ fn random_queue_action(edit rng: random.Rng) -> Action {
 pub type Pace = Int where 1 <= it <= 12
 
 // Returns entries in order of date, each with the number of its day. Many will be refused.
-pub fn random_log(edit rng: random.Rng, pace: Pace) -> List<(Int, Entry)> {
+pub fn random_log(edit rng: random.Rng, rules: Rules, pace: Pace) -> List<(Int, Entry)> {
   var today = 0, log = List<(Int, Entry)>()
 
   // A queue prevents renewals, so only some sets get one, and their entries come on top of the
@@ -464,7 +513,7 @@ pub fn random_log(edit rng: random.Rng, pace: Pace) -> List<(Int, Entry)> {
   for _ in 0..300 {
     if rng.below(8) == 0 { today += 1 + rng.below(pace) }
     set = pick(edit rng, ["moon", "moon", "derby", "jazz", "flood"])
-    var actions: List<Action> = [random_action(edit rng, set)]
+    var actions: List<Action> = [random_action(edit rng, rules.parts_so_far(set, today))]
     if wanted.has(set) and rng.below(3) == 0 { actions.push(random_queue_action(edit rng)) }
     for action in actions {
       log.push((today, Entry { line: log.size + 1, date: day(today), set, action }))
@@ -476,14 +525,19 @@ pub fn random_log(edit rng: random.Rng, pace: Pace) -> List<(Int, Entry)> {
 
 fn compare_over_long_log(take ledger: Ledger, rules: Rules, edit rng: random.Rng, pace: Pace) {
   var model = Model(rules)
-  for (today, entry) in random_log(edit rng, pace) {
+  for (today, entry) in random_log(edit rng, rules, pace) {
     model.advance_to(today)
     ledger.advance_to(entry.date)
     if model.allows(entry.set, entry.action) {
       model.apply(entry.set, entry.action)
       ledger.apply(entry.set, entry.action)
     } else {
-      expect ledger.apply(entry.set, entry.action) fails _
+      expect ledger.apply(entry.set, entry.action) fails Refusal(_)
+    }
+
+    known = rules.parts_so_far(entry.set, today)
+    for part in part_names.filter(each => not known.has(each)) {
+      expect ledger.apply(entry.set, :bring_back(:only([part]))) fails Unknown.part(_, _)
     }
 
     expect_agreement(ledger, model)

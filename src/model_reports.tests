@@ -4,7 +4,7 @@ import random
 import ./catalog_file
 import ./ledger { Ledger }
 import ./log_file { Entry }
-import ./model { Model, Pace, Reel, Rules, random_log, random_rules }
+import ./model { Model, Pace, Reel, Rules, named_parts, random_log, random_rules }
 import ./replay
 import ./reports
 import ./sample { day }
@@ -225,7 +225,7 @@ fn expect_reports(ledger: Ledger, model: Model) {
 test "every report agrees with the model, on any day and under any policy" (seed: u32, pace: Pace) {
   var rng = random.new(seed)
   rules = random_rules(edit rng, pace)
-  log = random_log(edit rng, pace)
+  log = random_log(edit rng, rules, pace)
   catalog = catalog_file.parse(rules.catalog_text())
   entries = log_file.parse(log.map(((_, entry)) => "{entry}").join("\n"))
 
@@ -268,15 +268,26 @@ fn steps_before(rules: Rules, entries: List<Entry>, number: Int) -> List<replay.
     .filter(step => step.entry.date < day(number))
 }
 
+// Leaves out the entries that would be mistakes, for naming a part that their set hasn't had.
+fn entries_known_to(rules: Rules, log: [(Int, Entry)]) -> List<Entry> {
+  log
+    .filter(
+      ((today, entry)) => named_parts(entry.action)
+        .all(part => rules.parts_so_far(entry.set, today).has(part))
+    )
+    .map(((_, entry)) => entry)
+}
+
 test "a dated line changes no report and no outcome before its date" (seed: u32, pace: Pace) {
   var rng = random.new(seed)
   rules = random_rules(edit rng, pace)
-  entries = random_log(edit rng, pace).map(((_, entry)) => entry)
+  log = random_log(edit rng, rules, pace)
   for index, change in rules.changes {
     var without = copy rules
     without.changes.remove(index)
     if not without.are_valid() { continue }
 
+    entries = entries_known_to(without, log)
     expect steps_before(rules, entries, change.from) == steps_before(without, entries, change.from)
     for until in [change.from - 1, change.from - 2 - rng.below(30)] {
       expect all_reports(rules, entries, until) == all_reports(without, entries, until)
