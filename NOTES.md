@@ -11,7 +11,7 @@
 5. Nobody is blocked unless they answer for a late reel.
 6. An entry that's refused changes nothing.
 7. Adding a valid line dated D changes no report for a day before D, and no outcome of an entry before D. A closure's date is its announcement.
-8. A loan is judged to its end by the numbers that it was checked out under.
+8. A loan keeps to its end the parts, the period and the other numbers that it was checked out under, whatever line is dated later.
 9. While anyone waits for a set, it isn't renewed, and only the first in its queue can check it out.
 10. A reservation ends only by its borrower's checkout, a withdrawal, or a whole turn uncollected. Only an urgent one overtakes it.
 11. No turn runs while any part of the set is out.
@@ -46,6 +46,6 @@
 - A borrower may only borrow for a production that the catalog lists them on. Every name in the log has to stay in the catalog.
 - Entries after the report's date are checked for their form and order, but not for their names.
 - A checkout or a renewal that would be due after the year 9999 is refused, and so is one that has no open day left to be due on. That goes by the whole period, even for a checkout that would be recalled at once.
-- A `set` or `borrower` line that ends with `from` and digits shaped like YYYY-MM-DD is a mistake, even if there's no such day.
+- The parts on a set's undated line can always be named, however early its first dated line is.
 - If `final-notice` isn't less than `lost`, the earliest such day is reported. The line that's named is the one of those two that starts on that day, or the later in the file if both do.
 - Any kind of space separates words, even a no-break space. A word of only invisible characters is a mistake, and so are two lines with any break between them but LF or CR LF, even after a comment.

@@ -55,27 +55,31 @@ productions may name one twice.
 | `late-sets` | 3 | A production is blocked while it has this many late sets |
 | `pickup` | 3 | A turn to collect a set lasts through this many days after the day that it starts |
 
-**To change a period or a policy, add a dated line, and don't edit the old one.** Every report
+**To change a period, a set or a policy, add a dated line, and don't edit the old one.** Every report
 replays the whole log, so an edited line would change what became of past entries.
 
     period film rare 7 days 1 renewal from 2027-02-01
+    set moon film rare parts 1 2 3 4 from 2027-04-01
     policy lost 20 from 2027-03-01
 
-- A dated line is in force from that day until the next date for the same format and rarity, or the
-  same policy. Before the first date, the undated line holds, or else the policy's default.
-- Dated lines may come in any order, before or after the sets. A dated period needs the undated one
-  somewhere above it.
-- A loan keeps the period, renewals, `recall-notice`, `final-notice` and `lost` from the day of its
-  checkout, until the whole set is back. `late-sets` goes by the day of the entry or the report, and
-  `pickup` by the day that a turn starts.
-- A `set` or `borrower` line can't have a date. One that ends with `from` and digits shaped like
-  YYYY-MM-DD is a mistake, even if there's no such day.
+- A dated line is in force from that day until the next date for the same format and rarity, set or
+  policy. Before the first date, the undated line holds, or else the policy's default.
+- Dated lines may come in any order. A dated period or set needs the undated one somewhere above it,
+  and a dated set needs its own period above it too.
+- A dated `set` line gives the format, rarity and parts anew, so with no `parts` it's a single reel.
+  The set's queue carries on.
+- A loan keeps the parts, period, renewals, `recall-notice`, `final-notice` and `lost` from the day
+  of its checkout, until all of it is back. `late-sets` goes by the day of the entry or the report,
+  and `pickup` by the day that a turn starts.
+- A `borrower` line can't have a date.
 - Two lines for the same thing from the same date are a mistake, and so is any day, past or future,
   on which `final-notice` isn't less than `lost`.
 
 The log is in order of date. A set is checked out whole. After that, `moon` means every part that's
 still out, settled or not, and `moon/2,3` just those parts. In the lists of reels that are out,
-`moon` always means the whole set.
+`moon` always means all of that loan's parts, and parts come in that loan's order. An entry may name
+any part that the set has had up to its day, and any other is a mistake. One that the loan lacks is
+refused as already back.
 
     2027-01-04 checkout moon to ann for news
     2027-01-05 handover moon/2,3 from ann to bob
@@ -138,9 +142,10 @@ Build a `Catalog`, or read one with `parse_catalog`. Then either give `replay_lo
 `ledger.queues.turns` has each set that's being kept.
 [example/demo.stet](example/demo.stet) is a short program to start from.
 
-`Catalog.add_period` takes `from: DATE`. For a dated policy, `add` each number to a `PolicySchedule`,
-and give that to `Catalog.set_policy`, which checks it whole. `terms_on` and `policy_on` say what's
-in force on a day, and a `Loan` has the `terms` and `policy` that it keeps.
+`Catalog.add_period` and `add_set` take `from: DATE`. For a dated policy, `add` each number to a
+`PolicySchedule`, and give that to `Catalog.set_policy`, which checks it whole. `set_on`, `terms_on`
+and `policy_on` say what's in force on a day. A `Loan` has the `terms` and `policy` that it keeps,
+and its parts are those that `set_on` gives for its `checked_out_on`.
 `Catalog.add_closure` takes a closure's first day, its last day and the day of its announcement.
 
 ## What's proved

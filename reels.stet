@@ -19,12 +19,14 @@ import ./src/refusal
 import ./src/replay
 import ./src/reports
 import ./src/stage
+import ./src/timeline
 
 // What the librarians supply.
 pub type Catalog = catalog.Catalog
 pub type Kind = catalog.Kind
 pub type Terms = catalog.Terms
 pub type ReelSet = catalog.ReelSet
+pub type Timeline<T> = timeline.Timeline<T>
 pub type Policy = policy.Policy
 pub type PolicySchedule = policy.PolicySchedule
 pub type PolicyNumber = policy.PolicyNumber

@@ -17,6 +17,9 @@ fn main() {
   policy.add(:recall_notice(0), from: next_day)
   catalog.set_policy(policy)
 
+  // The first loan keeps its two parts, and later ones have three.
+  catalog.add_set("moon", rare_film, ["picture", "sound", "titles"], from: next_day)
+
   // Only the last checkout comes after this closure is announced.
   announced = Date { year: 2027, month: 1, day: 6 }
   catalog.add_closure(Date { ..announced, day: 12 }, Date { ..announced, day: 14 }, announced)
@@ -33,6 +36,7 @@ fn main() {
   ledger.apply("moon", :bring_back(:all))
   ledger.apply("moon", :check_out(Holder { borrower: "bob", production: "arts" }))
   Console.print("Lent again until {ledger.loans["moon"].due}")
+  Console.print("Its parts are {ledger.loans["moon"].out.keys().join(", ")}")
   ledger.apply("moon", :recall)
   Console.print("Recalled for {ledger.loans["moon"].due}")
 

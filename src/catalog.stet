@@ -26,6 +26,8 @@ pub type CatalogError =
   | no_undated_period(Kind)
   | no_period(Kind)
   | repeated_set(Text)
+  | repeated_dated_set(Text, from: Date)
+  | no_undated_set(Text)
   | repeated_part(set: Text)
   | repeated_borrower(Text)
   | repeated_production(borrower: Text)
@@ -41,6 +43,8 @@ CatalogError is Shown {
       :no_undated_period(kind) => "{kind.rarity} {kind.format} needs a period with no date first"
       :no_period(kind) => "no period has been given for {kind.rarity} {kind.format}"
       :repeated_set(set) => "there's already a set called {set}"
+      :repeated_dated_set(set, from) => "{set} has already been given from {from}"
+      :no_undated_set(set) => "{set} needs a line with no date first"
       :repeated_part(set) => "two parts of {set} have the same name"
       :repeated_borrower(borrower) => "there's already a borrower called {borrower}"
       :repeated_production(borrower) => "{borrower} is listed on a production twice"
@@ -54,17 +58,24 @@ CatalogError is Shown {
 pub type Catalog {
   pub readonly policy: PolicySchedule,
   periods: Map<Kind, Timeline<Terms>> = Map(),
-  pub readonly sets: Map<Text, ReelSet> = Map(),
+  pub readonly sets: Map<Text, Timeline<ReelSet>> = Map(),
   pub readonly productions_of: Map<Text, List<Text>> = Map(),  // by borrower
   pub readonly closures: List<Closure> = [],
 }
   // On every day, the final notice comes before a loss.
   claim @policy.is_valid()
   // Every set has a period on every day.
-  claim every _, set in @sets { @periods.has(set.kind) }
+  claim every _, set in @sets { set.has(none) }
+  claim every _, set in @sets {
+    every day: Date { set.on(day) is some(reels) and @periods.has(reels.kind) }
+  }
   claim every _, periods in @periods { periods.has(none) }
   // No list names anything twice.
-  claim every _, set in @sets { set.parts.all_distinct(part => part) }
+  claim every _, set in @sets {
+    every day: Date {
+      set.on(day) is some(reels) and reels.parts.all_distinct(part => part)
+    }
+  }
   claim every _, productions in @productions_of { productions.all_distinct(name => name) }
 
 pub fn Catalog.new(policy: Policy = Policy {}) -> Catalog {
@@ -85,12 +96,25 @@ pub fn Catalog.set_policy(edit self, take schedule: PolicySchedule) fails NoFina
   @policy = schedule
 }
 
+// Returns a set's format, rarity and parts on that day, or none if there's no such set.
+pub fn Catalog.set_on(self, set: Str, day: Date) -> read ReelSet? {
+  from self
+  claim (result is not none) == @sets.has(set)
+
+  (try @sets.get(set)).on(day)
+}
+
+// Says whether a set has had a part at any time up to that day.
+pub fn Catalog.has_had_part(self, set: Str, part: Str, day: Date) -> Bool {
+  @sets.get(set) is some(versions) and versions.any_up_to(day, reels => reels.parts.has(part))
+}
+
 // Returns the period for a set that's checked out on that day, or none if there's no such set.
 pub fn Catalog.terms_on(self, set: Str, day: Date) -> Terms? {
   claim (result is not none) == @sets.has(set)
-  claim if @sets.get(set) is some(reels) { result == @periods[reels.kind].on(day) }
+  claim if @set_on(set, day) is some(reels) { result == @periods[reels.kind].on(day) }
 
-  @periods[(try @sets.get(set)).kind].on(day)
+  @periods[(try @set_on(set, day)).kind].on(day)
 }
 
 // A dated period holds from that day until its kind's next date. The undated one has to come first.
@@ -124,19 +148,41 @@ pub fn Catalog.add_period(edit self, kind: Kind, terms: Terms, from: Date? = non
   }
 }
 
-pub fn Catalog.add_set(edit self, name: Str, kind: Kind, take parts: PartNames) fails CatalogError {
-  // The set has the format, rarity and parts that were given, and no other set changes.
+// A dated line gives the set anew, from that day until its next date. The undated one has to come
+// first.
+pub fn Catalog.add_set(edit self, name: Str, kind: Kind, take parts: PartNames, from: Date? = none)
+    fails CatalogError {
+  // The set has the format, rarity and parts that were given, and nothing else changes.
   claim if succeeds {
-    @sets.get(name) is some(set) and set.kind == kind and set.parts == old parts
+    @sets.get(name) is some(now)
+      and now.is_with(
+        (old @sets).get(name) else Timeline(),
+        ReelSet { kind, parts: old parts },
+        from,
+      )
   }
 
-  claim identical(@periods, old @periods)
-  claim every other: Text { other == name or @sets.get(other) == (old @sets).get(other) }
+  claim every other: Text {
+    other == name or identical(@sets.get(other), (old @sets).get(other))
+  }
+
+  claim if fails { identical(self, old self) }
+  claim identical(self, Catalog { ..old self, sets: @sets })
+
+  // The past stays as it was.
+  claim every day: Date {
+    if from is some(date) and day < date {
+      @set_on(name, day) == (old self).set_on(name, day)
+        and @terms_on(name, day) == (old self).terms_on(name, day)
+    }
+  }
 
   if not @periods.has(kind) { fail CatalogError.no_period(kind) }
-  if @sets.has(name) { fail CatalogError.repeated_set(name) }
+  if from is none and @sets.has(name) { fail CatalogError.repeated_set(name) }
+  if from is not none and not @sets.has(name) { fail CatalogError.no_undated_set(name) }
   if has_repeat(parts) { fail CatalogError.repeated_part(name) }
-  @sets[name] = ReelSet { kind, parts }
+  is_new = @sets.get_or_insert(name, Timeline()).add(ReelSet { kind, parts }, from)
+  if not is_new and from is some(date) { fail CatalogError.repeated_dated_set(name, date) }
 }
 
 pub fn Catalog.add_borrower(edit self, name: Str, take productions: List<Text>) fails CatalogError {

@@ -37,6 +37,22 @@ test "a dated period holds from its day until the next, in whatever order they'r
     == [28, 7, 7, 3, 3]
 }
 
+test "a dated set holds from its day until the next, and its earlier parts stay known" {
+  var catalog = Catalog()
+  catalog.add_period(rare_film, Terms { days: 7, renewals: 1 })
+  catalog.add_period(rare_tape, Terms { days: 21, renewals: 1 })
+  catalog.add_set("moon", rare_film, ["a"])
+  catalog.add_set("moon", rare_film, ["c"], from: day(20))
+  catalog.add_set("moon", rare_tape, ["b"], from: day(10))
+  (number, part, days, known) =
+    each((9, "a", 7, "a"), (10, "b", 21, "ab"), (19, "b", 21, "ab"), (20, "c", 7, "abc"))
+  expect catalog.set_on("moon", day(number))?.parts.join("") == part
+  expect catalog.terms_on("moon", day(number))?.days == days
+  for name in ["a", "b", "c"] {
+    expect catalog.has_had_part("moon", name, day(number)) == known.contains(name)
+  }
+}
+
 test "each number of the policy has its own dates, and they're checked together" {
   undated = Policy { recall_notice: 5 }
   var catalog = Catalog(undated), schedule = catalog.policy

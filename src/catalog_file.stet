@@ -6,7 +6,7 @@ import ./policy { PolicySchedule }
 
 const forms: [Str] = [
   "period FORMAT RARITY N days N renewals [from DATE]",
-  "set NAME FORMAT RARITY [parts PART...]",
+  "set NAME FORMAT RARITY [parts PART...] [from DATE]",
   "borrower NAME on PRODUCTION...",
   "policy recall-notice|final-notice|lost|late-sets|pickup N [from DATE]",
   "closed DATE to DATE announced DATE",
@@ -35,9 +35,11 @@ fn split_date(words: [Str]) -> ([Str], Date?) {
   match words {
     ["period", _, _, _, _, _, _, "from", date] | ["policy", _, _, "from", date] =>
       (words[..words.size - 2], lines.parse_date(date))
-    // These would otherwise be read as two more parts or productions.
-    ["set" | "borrower", .., "from", date] if looks_like_date(date) => fail Malformed {
-      problem: "only a period or a policy can start from a date",
+    ["set", .., "from", date] if looks_like_date(date) =>
+      (words[..words.size - 2], lines.parse_date(date))
+    // These would otherwise be read as two more productions.
+    ["borrower", .., "from", date] if looks_like_date(date) => fail Malformed {
+      problem: "only a period, a set or a policy can start from a date",
     }
     else => (words, none)
   }
@@ -55,10 +57,10 @@ fn add_line(edit catalog: Catalog, edit policy: PolicySchedule, words: [Str], fr
       catalog.add_period(Kind { format, rarity }, terms, from)
     }
     ["set", name, format, rarity] =>
-      catalog.add_set(parse_name(name), Kind { format, rarity }, ["1"])
+      catalog.add_set(parse_name(name), Kind { format, rarity }, ["1"], from)
     ["set", name, format, rarity, "parts", _, ..] => {
       parts: PartNames = words[5..].map(word => parse_list_item(parse_name(word)))
-      catalog.add_set(parse_name(name), Kind { format, rarity }, parts)
+      catalog.add_set(parse_name(name), Kind { format, rarity }, parts, from)
     }
     ["borrower", name, "on", _, ..] =>
       catalog.add_borrower(name, words[3..].map(word => parse_list_item(word)))

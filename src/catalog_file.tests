@@ -24,8 +24,8 @@ test "every kind of line is read" {
     """)
 
   expect catalog.terms_on("moon", day(0)) == Terms { days: 7, renewals: 1 }
-  expect catalog.sets["moon"].parts == ["picture", "sound"]
-  expect catalog.sets["jazz"].parts == ["1"]
+  expect catalog.set_on("moon", day(0))?.parts == ["picture", "sound"]
+  expect catalog.set_on("jazz", day(0))?.parts == ["1"]
   expect catalog.productions_of["ann"] == ["news", "arts"]
   expect catalog.closures == [Closure { first: day(2), last: day(3), announced: day(1) }]
   expect catalog.policy_on(day(0))
@@ -99,20 +99,39 @@ test "the line that's named begins the first day with no final notice" {
 
 test "from is an ordinary name elsewhere" {
   catalog = parse("period from from 7 days 1 renewal\nset moon from from parts to from back")
-  expect catalog.sets["moon"].parts == ["to", "from", "back"]
+  expect catalog.set_on("moon", day(0))?.parts == ["to", "from", "back"]
 }
 
-test "a set or a borrower can't start from a date" {
-  line = each("set moon a b parts 1 2", "set moon a b", "set moon", "borrower ann on news")
+test "a borrower can't start from a date" {
   date = each("2027-01-01", "2027-02-30", "0000-00-00", "9999-99-99")
+  expect problem_in("borrower ann on news from {date}")
+    == "line 1: only a period, a set or a policy can start from a date"
+}
+
+test "a dated set needs a real date" {
+  line = each("set moon a b parts 1 2", "set moon a b", "set moon")
+  date = each("2027-02-30", "0000-00-00", "9999-99-99")
   expect problem_in("period a b 7 days 1 renewal\n{line} from {date}")
-    == "line 2: only a period or a policy can start from a date"
+    == "line 2: expected a date such as 2027-01-31, but found {date}"
+}
+
+test "a dated set is given whole, below its undated line and its own period" {
+  period = "period a b 7 days 1 renewal"
+  rest = each("from 2027-01-01", "parts 1 2 from 2027-01-01")
+  expect problem_in("{period}\nset moon a b {rest}\nset moon a b")
+    == "line 2: moon needs a line with no date first"
+  expect problem_in("{period}\nset moon a b\nset moon a c {rest}\nperiod a c 7 days 1 renewal")
+    == "line 3: no period has been given for c a"
+  expect problem_in("{period}\nset moon a b\nset moon a b parts 2 2 from 2027-01-01")
+    == "line 3: two parts of moon have the same name"
+  expect problem_in("{period}\nset moon a b\nset moon {each("", "a", "a b parts")} from 2027-01-01")
+    == "line 3: expected `set NAME FORMAT RARITY [parts PART...] [from DATE]`"
 }
 
 test "a part or a production can still be named by a date" {
   names = each("2027-01-01", "from 2027-01-01 on", "to 2027-01-01")
   catalog = parse("period a b 7 days 1 renewal\nset s a b parts {names}\nborrower ann on {names}")
-  expect catalog.sets["s"].parts.join(" ") == names
+  expect catalog.set_on("s", day(0))?.parts.join(" ") == names
   expect catalog.productions_of["ann"].join(" ") == names
 }
 

@@ -1,7 +1,7 @@
 // The state of the archive's loans and queues on one day. `apply` is the only way to change a loan.
 import time { Date }
 import ./blocks
-import ./catalog { Catalog, Holder, PartNames, ReelSet }
+import ./catalog { Catalog, Holder, PartNames }
 import ./closures { ClosedDays }
 import ./loan { Custody, Loan, Renewal }
 import ./party { Party }
@@ -50,9 +50,9 @@ pub type Ledger {
   claim every _, loan in @loans {
     @catalog.policy_on(loan.checked_out_on).for_loan() == loan.policy
   }
-  // Every loan is of the catalog's reels, with no more renewals than its terms allow.
+  // Every loan is of the parts that its set had that day, with no more renewals than it's allowed.
   claim every set, loan in @loans {
-    @catalog.sets.get(set) is some(reels)
+    @catalog.set_on(set, loan.checked_out_on) is some(reels)
       and loan.renewals <= loan.terms.renewals
       and every part, _ in loan.out { reels.parts.has(part) }
   }
@@ -209,10 +209,12 @@ pub fn Ledger.apply(edit self, set: Str, action: Action) fails Refusal | Unknown
   }
 
   // A checkout, a confirmation or a return that's accepted moves every reel that it's about.
-  claim if succeeds and @catalog.sets.get(set) is some(reels) {
-    every part in reels.parts {
+  // A checkout is about just the parts that the set has today.
+  claim if succeeds and @catalog.set_on(set, @today) is some(reels) {
+    every part: Text {
       match action {
-        :check_out(taker) => @holder_of(set, part) == taker
+        :check_out(taker) => @holder_of(set, part)
+          == if reels.parts.has(part) { some(taker) } else { none }
         :confirm(parts, taker) => if parts.covers(part)
             and (old self).holder_of(set, part) is not none {
           @holder_of(set, part) == taker
@@ -315,10 +317,8 @@ pub fn Ledger.apply(edit self, set: Str, action: Action) fails Refusal | Unknown
   claim if action is :renew and @catalog.sets.has(set) { succeeds == (old self).may_renew(set) }
 
   // Reels that are out can always be brought back, whoever is blocked and however late they are.
-  claim if action is :bring_back(:only(names)) and @catalog.sets.get(set) is some(reels) {
-    succeeds == every part in names {
-      reels.parts.has(part) and (old self).holder_of(set, part) is not none
-    }
+  claim if action is :bring_back(:only(names)) {
+    succeeds == every part in names { (old self).holder_of(set, part) is not none }
   }
 
   // Once a set has been logged as returned, none of it is left to be chased or declared lost.
@@ -456,11 +456,14 @@ fn Ledger.check_may_join(self, set: Str, taker: Holder, is_urgent: Bool) {
   @check_not_blocked(taker)
 }
 
-// Whether an action is accepted depends on the loans, the queues, today's numbers and the closures
-// that have been announced. So a line that's dated later can't change it.
+// Whether an action is accepted depends on the loans, the queues, today's numbers, the parts that
+// the set has had and the closures that have been announced. So a later line can't change it.
 pub proof fn other_days_are_ignored(a: Ledger, b: Ledger, set: Text, action: Action) {
   require a.today == b.today, identical(a.loans, b.loans), identical(a.queues, b.queues)
-  require identical(a.catalog.sets, b.catalog.sets)
+  require every part: Text {
+    a.catalog.has_had_part(set, part, a.today) == b.catalog.has_had_part(set, part, b.today)
+  }
+
   require identical(a.catalog.productions_of, b.catalog.productions_of)
   require a.catalog.terms_on(set, a.today) == b.catalog.terms_on(set, b.today)
   require a.catalog.policy_on(a.today) == b.catalog.policy_on(b.today)
@@ -478,18 +481,13 @@ fn Ledger.new_loan(self, set: Str, holder: Holder) -> Loan {
   claim if succeeds {
     @catalog.terms_on(set, @today) == result.terms
       and @catalog.policy_on(@today).for_loan() == result.policy
-      and result.is_new(@catalog.sets[set].parts, holder, @today, @closed)
+      and @catalog.set_on(set, @today) is some(lent)
+      and result.is_new(lent.parts, holder, @today, @closed)
   }
 
+  reels = @catalog.set_on(set, @today) else panic("the set is in the catalog")
   terms = @catalog.terms_on(set, @today) else panic("the set is in the catalog")
-  Loan(
-    @catalog.sets[set].parts,
-    terms,
-    @catalog.policy_on(@today).for_loan(),
-    holder,
-    @today,
-    @closed,
-  )
+  Loan(reels.parts, terms, @catalog.policy_on(@today).for_loan(), holder, @today, @closed)
 }
 
 fn Ledger.check_not_blocked(self, holder: Holder) {
@@ -577,15 +575,22 @@ spec fn Ledger.are_all_out(
 
 // The catalog has all that an action names, and lists each borrower on their production.
 spec fn Ledger.knows_names(self, set: Str, action: Action) -> Bool {
-  @catalog.sets.get(set) is some(reels) and match action {
+  @catalog.sets.has(set) and match action {
     :check_out(taker) | :reserve(taker) | :recall_for(taker) => @knows_holder(taker)
     :withdraw(borrower) => @catalog.productions_of.has(borrower)
-    :hand_over(parts, giver, recipient) => parts.are_in(reels)
+    :hand_over(parts, giver, recipient) => @knows_parts(set, parts)
       and @catalog.productions_of.has(giver)
       and @catalog.productions_of.has(recipient)
-    :confirm(parts, taker) => parts.are_in(reels) and @knows_holder(taker)
+    :confirm(parts, taker) => @knows_parts(set, parts) and @knows_holder(taker)
     :renew | :recall => true
-    :cancel_handover(parts) | :bring_back(parts) | :settle(parts) => parts.are_in(reels)
+    :cancel_handover(parts) | :bring_back(parts) | :settle(parts) => @knows_parts(set, parts)
+  }
+}
+
+spec fn Ledger.knows_parts(self, set: Str, parts: Parts) -> Bool {
+  match parts {
+    :all => true
+    :only(names) => every part in names { @catalog.has_had_part(set, part, @today) }
   }
 }
 
@@ -641,7 +646,7 @@ fn Ledger.check_names(self, set: Str, action: Action) {
 fn Ledger.check_parts(self, set: Str, parts: Parts) {
   :only(names) = parts else return
   for part in names {
-    if not @catalog.sets[set].parts.has(part) { fail Unknown.part(set, part) }
+    if not @catalog.has_had_part(set, part, @today) { fail Unknown.part(set, part) }
   }
 }
 
@@ -664,13 +669,6 @@ fn Parts.names(self, loan: Loan) -> List<Text> {
   match self {
     :all => loan.out.keys()
     :only(names) => names
-  }
-}
-
-spec fn Parts.are_in(self, reels: ReelSet) -> Bool {
-  match self {
-    :all => true
-    :only(names) => every part in names { reels.parts.has(part) }
   }
 }
 

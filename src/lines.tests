@@ -50,7 +50,7 @@ test "commas in a list never change its names" {
 
 test "a no-break space isn't a part" {
   catalog = catalog_file.parse(plain_catalog.replace("1 2 3", "1 2 3 \u{a0}"))
-  expect catalog.sets["moon"].parts == ["1", "2", "3"]
+  expect catalog.sets["moon"].undated?.parts == ["1", "2", "3"]
 }
 
 test "a word that can't be seen is refused" {

@@ -285,7 +285,7 @@ test "a final notice has to come before a loss, even after the report's date" wi
 test "a borrower's line can't end with a date" with scenarios {
   expect_mistake(
     ["borrower cat on news arts", "borrower dev on sport", "borrower eve on news from 2027-01-01"],
-    "line 8: only a period or a policy can start from a date",
+    "line 8: only a period, a set or a policy can start from a date",
   )
 }
 
@@ -486,7 +486,7 @@ test "the chase list names the first who wants a set" with scenarios {
 test "a borrower's line can't end with an impossible date either" with scenarios {
   expect_mistake(
     ["borrower cat on news from 2027-02-30"],
-    "line 6: only a period or a policy can start from a date",
+    "line 6: only a period, a set or a policy can start from a date",
   )
 }
 

@@ -54,7 +54,10 @@ pub fn history(ledger: Ledger, steps: [Step]) -> Text {
 const holding_columns: List<Text> = ["REELS", "HOLDER", "PRODUCTION", "DUE", "STATUS"]
 
 fn holding_row(ledger: Ledger, holding: Holding) -> List<Text> {
-  is_whole = holding.parts.size == ledger.catalog.sets[holding.set].parts.size
+  loan = ledger.loans[holding.set]
+  lent =
+    ledger.catalog.set_on(holding.set, loan.checked_out_on) else panic("the set is in the catalog")
+  is_whole = holding.parts.size == lent.parts.size
   reels = log_file.reels_text(holding.set, if is_whole { :all } else { :only(holding.parts) })
   holder = holding.custody.holder
   [
@@ -62,7 +65,7 @@ fn holding_row(ledger: Ledger, holding: Holding) -> List<Text> {
     holder.borrower,
     holder.production,
     "{holding.due}",
-    status(holding, ledger.loans[holding.set].policy.lost, ledger.queues.first_for(holding.set)),
+    status(holding, loan.policy.lost, ledger.queues.first_for(holding.set)),
   ]
 }
 

@@ -11,7 +11,7 @@ pub type Timeline<T> {
     every earlier in 0..later { @changes[earlier].from < @changes[later].from }
   }
 
-pub fn Timeline.new<T: Plain>() -> Timeline<T> {
+pub fn Timeline.new<T: Copy + Owned>() -> Timeline<T> {
   claim every from: Date? { not result.has(from) }
   claim every day: Date { result.on(day) is none }
 
@@ -19,7 +19,7 @@ pub fn Timeline.new<T: Plain>() -> Timeline<T> {
 }
 
 // Returns the value that's in force on a day.
-pub fn Timeline.on<T: Plain>(self, day: Date) -> T? {
+pub fn Timeline.on<T: Copy + Owned>(self, day: Date) -> read T? {
   claim if @is_latest(none, day) { identical(result, @undated) }
   claim every change in @changes {
     if @is_latest(change.from, day) { identical(result, some(change.value)) }
@@ -29,10 +29,24 @@ pub fn Timeline.on<T: Plain>(self, day: Date) -> T? {
   if begun == 0 { @undated } else { @changes[begun - 1].value }
 }
 
+// Says whether the undated value, or one that has come into force by that day, meets a condition.
+pub fn Timeline.any_up_to<T: Copy + Owned>(self, day: Date, condition: pure fn(T) -> Bool) -> Bool {
+  claim result
+    == (@undated is some(first) and condition(first) or any earlier: Date {
+      earlier <= day and @on(earlier) is some(value) and condition(value)
+    })
+
+  if @undated is some(value) and condition(value) { return true }
+
+  // The latest value is the likeliest to be asked about.
+  begun = @changes.partition_point(change => change.from <= day)
+  @changes[..begun].find_last_where(change => condition(change.value)) is not none
+}
+
 pub fn Timeline.dates(self) -> List<Date> { @changes.map(change => change.from) }
 
 // Adds a value from a date, or else the undated one. Returns false if there already is one.
-pub fn Timeline.add<T: Plain>(edit self, value: T, from: Date?) -> Bool {
+pub fn Timeline.add<T: Copy + Owned>(edit self, value: T, from: Date?) -> Bool {
   claim result == not (old self).has(from)
   claim if result { @is_with(old self, value, from) } else { identical(self, old self) }
 
@@ -49,7 +63,12 @@ pub fn Timeline.add<T: Plain>(edit self, value: T, from: Date?) -> Bool {
 }
 
 // The value is in force from its date until the next date, and every other day is as it was.
-pub spec fn Timeline.is_with<T: Plain>(self, before: Timeline<T>, value: T, from: Date?) -> Bool {
+pub spec fn Timeline.is_with<T: Copy + Owned>(
+  self,
+  before: Timeline<T>,
+  value: T,
+  from: Date?,
+) -> Bool {
   (every each: Date? { @has(each) == (each == from or before.has(each)) }) and every day: Date {
     identical(@on(day), if before.is_latest(from, day) { some(value) } else { before.on(day) })
   }
@@ -72,7 +91,7 @@ spec fn Timeline.is_latest(self, from: Date?, day: Date) -> Bool {
   }
 }
 
-pub proof fn holds_between_dates<T: Plain>(timeline: Timeline<T>, first: Date, last: Date) {
+pub proof fn holds_between_dates<T: Copy + Owned>(timeline: Timeline<T>, first: Date, last: Date) {
   require first <= last, every date in timeline.dates() { not (first < date <= last) }
   claim identical(timeline.on(first), timeline.on(last))
 }

@@ -15,6 +15,7 @@ REELS         HOLDER  PRODUCTION  DUE         STATUS
 moon/picture  ann     news        2027-01-06  RECALLED; on time
 moon/sound    ann     news        2027-01-06  RECALLED; on time; bob hasn't confirmed
 Lent again until 2027-01-12
+Its parts are picture, sound, titles
 Recalled for 2027-01-05
 Now kept for ann until 2027-01-08
 Due when the desk reopens, on 2027-01-15
