@@ -725,3 +725,23 @@ test "a second line for a set from the same date is a mistake" with scenarios {
     CommandResult { exit_code: 1, stderr },
   )
 }
+
+test "a mistyped date isn't read as two parts" with scenarios {
+  stderr = "reels: catalog: line 7: expected a date such as 2027-01-31, but found 2027-2-1\n"
+  expect_two_period_run(
+    "chase catalog log --on 2027-01-04",
+    ["set x film rare parts 1 2 from 2027-2-1"],
+    "",
+    CommandResult { exit_code: 1, stderr },
+  )
+}
+
+test "an end date isn't read as two productions" with scenarios {
+  stderr = "reels: catalog: line 7: a part or a production can't be called Until\n"
+  expect_two_period_run(
+    "borrowers catalog log --on 2027-01-04",
+    ["borrower cat on news Until 2027-02-01"],
+    "",
+    CommandResult { exit_code: 1, stderr },
+  )
+}
