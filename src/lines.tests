@@ -48,6 +48,23 @@ test "commas in a list never change its names" {
   }
 }
 
+// Returns the word in every mix of capitals.
+fn spellings(word: Str) -> List<Text> {
+  if word.is_empty() { return [""] }
+  spellings(word[1..]).flat_map(rest => [word[..1] + rest, word[..1].upper_ascii() + rest])
+}
+
+test "no attempt at a date adds names to a list, wherever it's put" {
+  start = each("set x film rare parts", "set moon film rare parts", "borrower bob on")
+  before = each("", "a b")
+  date = each("", "2027-2-1", "2027-02-30", "1/2/27", "1 Feb 2027", "2027-02-01 c", "soon")
+  after = each("", "from 2027-03-01")
+  for word in spellings("from") + spellings("until") {
+    text = "{plain_catalog}\n{start} {before} {word} {date} {after}"
+    expect catalog_file.parse(text) fails BadLine { number: 7, .. }
+  }
+}
+
 test "a no-break space isn't a part" {
   catalog = catalog_file.parse(plain_catalog.replace("1 2 3", "1 2 3 \u{a0}"))
   expect catalog.sets["moon"].undated?.parts == ["1", "2", "3"]
