@@ -46,6 +46,7 @@
 - A borrower may only borrow for a production that the catalog lists them on. Every name in the log has to stay in the catalog.
 - Entries after the report's date are checked for their form and order, but not for their names.
 - A checkout or a renewal that would be due after the year 9999 is refused, and so is one that has no open day left to be due on. That goes by the whole period, even for a checkout that would be recalled at once.
+- A set, a borrower, a format or a rarity may be called `from` or `until`. So may a part or a production that's added through the library.
 - The parts on a set's undated line can always be named, however early its first dated line is.
 - If `final-notice` isn't less than `lost`, the earliest such day is reported. The line that's named is the one of those two that starts on that day, or the later in the file if both do.
 - Any kind of space separates words, even a no-break space. A word of only invisible characters is a mistake, and so are two lines with any break between them but LF or CR LF, even after a comment.

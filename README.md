@@ -35,7 +35,8 @@ closed pipe, as after `| head`, ends it quietly with 141.
 ## The two files
 
 Names are single words, and case matters. A line that starts with `#` is a comment. A comment can't
-follow other words, and the name of a part or a production can't start with `#` or have a comma.
+follow other words, and the name of a part or a production can't start with `#` or have a comma. Nor
+can it be `from` or `until`, in any mix of capitals, so that a mistyped date isn't read as names.
 
 The catalog has the periods, the sets, the borrowers, the policy and the closures. A period comes
 before the sets that use it, and a set with no `parts` is a single reel. No list of parts or

@@ -35,9 +35,9 @@ fn split_date(words: [Str]) -> ([Str], Date?) {
   match words {
     ["period", _, _, _, _, _, _, "from", date] | ["policy", _, _, "from", date] =>
       (words[..words.size - 2], lines.parse_date(date))
-    ["set", .., "from", date] if looks_like_date(date) =>
+    // In a line of four words, `from` may be the format.
+    ["set", .., "from", date] if words.size > 4 or looks_like_date(date) =>
       (words[..words.size - 2], lines.parse_date(date))
-    // These would otherwise be read as two more productions.
     ["borrower", .., "from", date] if looks_like_date(date) => fail Malformed {
       problem: "only a period, a set or a policy can start from a date",
     }
@@ -87,7 +87,7 @@ fn parse_name(word: Str) -> Text {
   word
 }
 
-// A list runs to the end of its line, so a remark or a comma there would be taken for a name.
+// A list runs to the end of its line, so a remark, a comma or a date there would become a name.
 fn parse_list_item(word: Str) -> Text {
   if word.starts_with("#") {
     fail Malformed {
@@ -96,6 +96,10 @@ fn parse_list_item(word: Str) -> Text {
   }
 
   if word.has(',') { fail Malformed { problem: "{word} has a comma in it" } }
+  if word.lower_ascii() is "from" | "until" {
+    fail Malformed { problem: "a part or a production can't be called {word}" }
+  }
+
   word
 }
 

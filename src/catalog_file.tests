@@ -97,9 +97,15 @@ test "the line that's named begins the first day with no final notice" {
     == "line 2: from 2027-06-01, final-notice (10) has to be less than lost (10)"
 }
 
-test "from is an ordinary name elsewhere" {
-  catalog = parse("period from from 7 days 1 renewal\nset moon from from parts to from back")
-  expect catalog.set_on("moon", day(0))?.parts == ["to", "from", "back"]
+test "from and until are ordinary names outside a list" {
+  word = each("from", "until")
+  catalog = parse("""
+    period {word} {word} 7 days 1 renewal
+    set {word} {word} {word}
+    set {word} {word} {word} parts to back from 2027-01-01
+    borrower {word} on news
+    """)
+  expect catalog.set_on(word, day(1))?.parts == ["to", "back"]
 }
 
 test "a borrower can't start from a date" {
@@ -129,15 +135,16 @@ test "a dated set is given whole, below its undated line and its own period" {
 }
 
 test "a part or a production can still be named by a date" {
-  names = each("2027-01-01", "from 2027-01-01 on", "to 2027-01-01")
+  names = each("2027-01-01", "fromage 2027-01-01 on", "to 2027-01-01")
   catalog = parse("period a b 7 days 1 renewal\nset s a b parts {names}\nborrower ann on {names}")
   expect catalog.set_on("s", day(0))?.parts.join(" ") == names
   expect catalog.productions_of["ann"].join(" ") == names
 }
 
-test "from and a word of any other shape are two names" {
+test "from and a word of any other shape are a mistake too" {
   word = each("2027-2-30", "2027-02-300", "12027-02-30", "2027-02-3x", "2027.02.30", "2027002030")
-  expect parse("borrower ann on from {word}").productions_of["ann"] == ["from", word]
+  expect problem_in("borrower ann on from {word}")
+    == "line 1: a part or a production can't be called from"
 }
 
 test "a closure has just one form" {
