@@ -745,3 +745,14 @@ test "an end date isn't read as two productions" with scenarios {
     CommandResult { exit_code: 1, stderr },
   )
 }
+
+test "a log that's cut short gives its report, with a warning" with scenarios {
+  with_tool(() => {
+    write_file("catalog", "{two_period_catalog}\n")
+    write_file("log", "2027-01-04 checkout moon to ann for news\n2027-01-05 return moon")
+    expect run_command("chase catalog log --on 2027-01-25") == CommandResult {
+      stdout: "Chase list on 2027-01-25: none\n",
+      stderr: "reels: log: line 2: it has no line break, so the file may have been cut short\n",
+    }
+  })
+}
