@@ -756,3 +756,39 @@ test "a log that's cut short gives its report, with a warning" with scenarios {
     }
   })
 }
+
+// A file gives what it would with a line break added, after a warning if `cut_line` is given.
+fn expect_warning_for(command: Str, file: Str, text: Str, cut_line: Int?) {
+  with_tool(() => {
+    write_file(file, "{text}\n")
+    ended = run_command("{command} catalog log --on 2027-01-08")
+    expect not ended.stderr.contains("no line break")
+
+    warning = cut_line.map(
+      number => "reels: {file}: line {number}: it has no line break, so the file may have been cut short\n"
+    ) else ""
+    write_file(file, text)
+    expect run_command("{command} catalog log --on 2027-01-08")
+      == CommandResult { ..ended, stderr: warning + ended.stderr }
+  })
+}
+
+test "a cut inside any line of either file gets a warning, and changes nothing else" (
+  in_log: Bool,
+  position: u16,
+) with scenarios {
+  text = damaged(if in_log { example_log } else { example_catalog }, position, none)
+  is_between_lines = text.is_empty() or text.ends_with("\n")
+  cut_line = if is_between_lines { none } else { some(text.count("\n") + 1) }
+  expect_warning_for("chase", if in_log { "log" } else { "catalog" }, text, cut_line)
+}
+
+test "each command warns of a last comment, even one that has half of a CR LF" with scenarios {
+  command = each("chase", "loans", "renewals", "borrowers", "queue", "history")
+  expect_warning_for(command, each("catalog", "log"), each("\n#", "\u{feff}\r\n# End\r"), 2)
+}
+
+test "a blank last line needs no line break" with scenarios {
+  text = each("", "\u{feff}", "# End\n") + each("", " \t", "\r", "\u{a0}")
+  expect_warning_for("chase", each("catalog", "log"), text, none)
+}
