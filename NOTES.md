@@ -50,3 +50,4 @@
 - The parts on a set's undated line can always be named, however early its first dated line is.
 - If `final-notice` isn't less than `lost`, the earliest such day is reported. The line that's named is the one of those two that starts on that day, or the later in the file if both do.
 - Any kind of space separates words, even a no-break space. A word of only invisible characters is a mistake, and so are two lines with any break between them but LF or CR LF, even after a comment.
+- The warning of no line break comes before any mistake in either file. A CR alone isn't a line break, and a last line of only spaces is blank. A file that's cut inside a character is unreadable, and gets that error instead. The library's parsers give no warning.

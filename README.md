@@ -38,6 +38,11 @@ Names are single words, and case matters. A line that starts with `#` is a comme
 follow other words, and the name of a part or a production can't start with `#` or have a comma. Nor
 can it be `from` or `until`, in any mix of capitals, so that a mistyped date isn't read as names.
 
+End every line with a line break. If either file's last line isn't blank and has none, even a
+comment, the command warns on standard error that the file may have been cut short. It reads that
+line as it stands, and the report and the exit code are as usual. **A cut between lines can't be
+noticed.**
+
 The catalog has the periods, the sets, the borrowers, the policy and the closures. A period comes
 before the sets that use it, and a set with no `parts` is a single reel. No list of parts or
 productions may name one twice.

@@ -14,7 +14,7 @@ pub data Malformed { problem: Text }
 // Calls `handle` with the number and the words of each line that isn't blank or a comment. Only a
 // whole line can be a comment, or else "return moon #2" would bring back all of moon.
 pub fn for_each(text: Str, handle: fn(Int, [Str]) fails Malformed) {
-  for index, line in text.trim_prefix("\u{feff}").lines() {
+  for index, line in lines_of(text) {
     number = index + 1
     words = words_of(line) catch e { fail BadLine { number, problem: e.problem } }
     if words.is_empty() { continue }
@@ -22,6 +22,16 @@ pub fn for_each(text: Str, handle: fn(Int, [Str]) fails Malformed) {
     handle(number, words) catch e { fail BadLine { number, problem: e.problem } }
   }
 }
+
+// Returns the number of the last line, if it isn't blank and has no line break.
+pub fn unended_line(text: Str) -> Int? {
+  if text.ends_with("\n") { return none }
+
+  all = lines_of(text)
+  if unicode.trim(try all.last()).is_empty() { none } else { all.size }
+}
+
+fn lines_of(text: Str) -> List<Str> { text.trim_prefix("\u{feff}").lines() }
 
 // Returns the words that a reader would see. A comment has no words.
 fn words_of(line: Str) -> List<Str> {

@@ -7,6 +7,7 @@ import system
 import time { Date }
 import zone
 import ./catalog_file
+import ./lines
 import ./log_file
 import ./replay { Replay }
 import ./reports
@@ -88,7 +89,16 @@ fn load(files: Files, date: Date) -> Replay {
 }
 
 fn read_file(file: cli.File) -> Text {
-  io.read_text(file.path()) catch e { fail Failure { exit_code: cannot_start, message: "{e}" } }
+  text = io.read_text(file.path()) catch e {
+    fail Failure { exit_code: cannot_start, message: "{e}" }
+  }
+
+  if lines.unended_line(text) is some(number) {
+    warning = "it has no line break, so the file may have been cut short"
+    io.print_error("reels: {file.text()}: line {number}: {warning}")
+  }
+
+  text
 }
 
 fn warn_of_unused_entries(replayed: Replay) {

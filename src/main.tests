@@ -117,8 +117,8 @@ const small_catalog = """
 
 fn expect_run_on(catalog: Str, command: Str, added: [Str], log: Str, expected: CommandResult) {
   with_tool(() => {
-    write_file("catalog", "{catalog}\n{added.join("\n")}")
-    write_file("log", log)
+    write_file("catalog", "{catalog}\n{added.join("\n")}\n")
+    write_file("log", "{log}\n")
     expect run_command(command) == expected
   })
 }
