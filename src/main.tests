@@ -615,7 +615,7 @@ test "the renewals report shows the date that a renewal would really give" with 
   expect_closure_run("renewals catalog log --on 2026-12-08", closures, log, stdout)
 }
 
-test "a checkout that's recalled at once avoids a closure, and a turn doesn't" with scenarios {
+test "a checkout that's recalled at once avoids a closure, and so does a turn" with scenarios {
   closures: [Str] = ["closed 2026-12-24 to 2026-12-28 announced 2026-12-01"]
   log = """
     2026-12-22 recall moon by ann for news
@@ -625,8 +625,8 @@ test "a checkout that's recalled at once avoids a closure, and a turn doesn't" w
   stdout = """
     History up to 2026-12-31
     LINE  ENTRY                                     OUTCOME
-    1     2026-12-22 recall moon by ann for news    ok: all back; kept for ann until 2026-12-25
-    2     2026-12-22 recall moon by bob for arts    ok: all back; kept for ann until 2026-12-25
+    1     2026-12-22 recall moon by ann for news    ok: all back; kept for ann until 2026-12-29
+    2     2026-12-22 recall moon by bob for arts    ok: all back; kept for ann until 2026-12-29
     3     2026-12-23 checkout moon to ann for news  ok: 3 reels out, due 2026-12-29; 1 waiting
 
     """
@@ -791,4 +791,26 @@ test "each command warns of a last comment, even one that has half of a CR LF" w
 test "a blank last line needs no line break" with scenarios {
   text = each("", "\u{feff}", "# End\n") + each("", " \t", "\r", "\u{a0}")
   expect_warning_for("chase", each("catalog", "log"), text, none)
+}
+
+test "a turn that would end in a closure lasts until the desk reopens" with scenarios {
+  added: [Str] = [
+    "borrower cat on news",
+    "closed 2026-12-24 to 2026-12-28 announced 2026-12-24",
+    "closed 2027-01-01 to 2027-01-03 announced 2026-12-31",
+  ]
+  log = """
+    2026-12-20 reserve moon by ann for news
+    2026-12-20 reserve moon by bob for arts
+    2026-12-20 reserve moon by cat for news
+    2026-12-31 reserve flood by ann for news
+    """
+  stdout = """
+    Queue on 2026-12-31
+    SET    PLACE  BORROWER  PRODUCTION  STATUS
+    flood  1      ann       news        kept until 2027-01-04
+    moon   1      cat       news        kept until 2027-01-02
+
+    """
+  expect_two_period_run("queue catalog log --on 2026-12-31", added, log, CommandResult { stdout })
 }
