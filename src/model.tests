@@ -289,7 +289,10 @@ pub fn Model.kept_for(self, set: Str) -> Text? {
   @queue(set).first()?.holder.borrower
 }
 
-fn Model.start_turn(edit self, set: Str) { @kept_until[set] = @today + @rules.on(@today).pickup }
+fn Model.start_turn(edit self, set: Str) {
+  now = @rules.on(@today)
+  @kept_until[set] = now.open_from(@today + now.pickup)
+}
 
 // Each morning, a turn that ended the night before passes to the next in the queue.
 pub fn Model.advance_to(edit self, today: Int) {

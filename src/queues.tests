@@ -130,6 +130,44 @@ test "a turn ends with the calendar at the latest" {
   expect moon_turn(ledger) == ("bob", end_of_calendar)
 }
 
+// These are days of the calendar's last month, so there may be no open one left.
+type LastDays = Int where 1 <= it <= 31
+type FewDays = Int where 0 <= it <= 12
+
+fn last_december(number: Int) -> Date { end_of_calendar.with_day(number) }
+
+test "each turn ends on the first open day that it can, however many days pass at once" (
+  pickup: FewDays,
+  drawn: List<(LastDays, FewDays, LastDays)>,
+) {
+  closures = drawn.map(((first, length, announced)) => (first, min(first + length, 31), announced))
+  var lines = "policy pickup {pickup}"
+  for (first, last, announced) in closures {
+    lines += "\nclosed {last_december(first)} to {last_december(last)}"
+    lines += " announced {last_december(announced)}"
+  }
+
+  reserved = three_waiting(lines, last_december(1))
+  var waiting: List<Text> = ["bob", "cat", "ann"], start = 1
+  for today in 1..=31 {
+    var until = min(start + pickup, 31)
+    while until < 31
+        and closures.any(
+          ((first, last, announced)) => announced <= start and first <= until <= last
+        ) {
+      until += 1
+    }
+
+    var ledger = copy reserved
+    ledger.advance_to(last_december(today))
+    expect moon_turn(ledger) == waiting.first().map(name => (copy name, last_december(until)))
+    if today == until and not waiting.is_empty() {
+      waiting.remove(0)
+      start = today + 1
+    }
+  }
+}
+
 test "someone who's blocked keeps their turn, and a turn is a better reason than a block" {
   var ledger = moon_with_ann()
   ledger.apply("moon", :recall)
