@@ -17,6 +17,7 @@
 11. No turn runs while any part of the set is out.
 12. No entry gives a set a new due date on a day that's been announced as closed.
 13. A due date is never moved past an open day to avoid a closure.
+14. No turn ends on a day that was announced as closed by its start, unless no open day is left, and none is stretched past an open day.
 
 ## Other rules
 - Days are calendar days, closed or not. A reel is on time through its due date, and late from the next day.
@@ -40,6 +41,7 @@
 - Someone who becomes blocked keeps their place and their turn, which can lapse meanwhile. If only the reservation's production is blocked, they may collect the set for another.
 - Someone else's checkout of a set that's kept is refused for that alone, even if they're blocked too.
 - A turn that would end after 9999-12-31 ends on that day.
+- A turn may start on a closed day. Closed days inside it don't lengthen it, if its last day is open.
 - A refused renewal lists every reason, and a refusal for a block lists every block, however many there are.
 - Productions aren't declared, so `News` and `news` on borrowers' lines are two productions, with separate blocks.
 - A block lifts as soon as its cause has gone. A borrower whose production is blocked may still borrow for another.

@@ -59,7 +59,7 @@ productions may name one twice.
 | `final-notice` | 14 | At this many days late, a reel's holder is blocked |
 | `lost` | 30 | At this many days late, a reel is declared lost, and its production is blocked too |
 | `late-sets` | 3 | A production is blocked while it has this many late sets |
-| `pickup` | 3 | A turn to collect a set lasts through this many days after the day that it starts |
+| `pickup` | 3 | A turn to collect a set lasts through this many days after the day that it starts, and on to an open day |
 
 **To change a period, a set or a policy, add a dated line, and don't edit the old one.** Every report
 replays the whole log, so an edited line would change what became of past entries.
@@ -112,8 +112,11 @@ come in any order, touch, overlap or repeat.
   after it got that date. **A recall doesn't move it to a later day,** since no recall ever does.
 - If no open day is left in the year 9999, a checkout or a renewal is refused, and a recall keeps
   the due date.
-- Periods, notice, days late and turns count calendar days, closed or not. Turns aren't moved, and
-  entries on closed days are handled as usual.
+- A turn that would end on a closed day ends on the next open one, or on 9999-12-31 if there's none.
+  It goes by the closures announced on or before the day that it starts, so a later one doesn't
+  move it.
+- Periods, notice, days late and turns count calendar days, closed or not. Entries on closed days
+  are handled as usual.
 
 ## Queues
 

@@ -108,7 +108,7 @@ pub fn Ledger.new(take catalog: Catalog, today: Date) -> Ledger {
 }
 
 // Any reservation whose turn ends before that date lapses. A closure that's announced by then
-// applies to later entries, and moves no due date itself.
+// applies to later entries and turns, and moves no due date or turn itself.
 pub fn Ledger.advance_to(edit self, date: Date) fails OutOfOrder {
   claim identical(@loans, old @loans)
   claim succeeds == (date >= old @today)
@@ -117,8 +117,16 @@ pub fn Ledger.advance_to(edit self, date: Date) fails OutOfOrder {
   claim every set: Text { @queues.has_lapsed(old @queues, set, @today, @catalog) }
 
   if date < @today { fail OutOfOrder { date, today: @today } }
-  if date > @today { @queues.lapse_before(date, @catalog) }
-  @closed.advance_to(date)
+  if date == @today { return }
+
+  // A turn that starts before an announcement mustn't go by it.
+  while @closed.unannounced.last()?.announced is some(announced) and announced <= date {
+    eve = announced.plus_days(-1) else panic("it's announced after today")
+    @queues.lapse_before(eve, @catalog, @closed)
+    @closed.advance_to(announced)
+  }
+
+  @queues.lapse_before(date, @catalog, @closed)
   @today = date
 }
 
@@ -381,7 +389,7 @@ pub fn Ledger.apply(edit self, set: Str, action: Action) fails Refusal | Unknown
   }
 
   is_out = after is some(loan) and not loan.out.is_empty()
-  @queues.update_turn(set, is_out, @today, @catalog)
+  @queues.update_turn(set, is_out, @today, @catalog, @closed)
   loan = after else return
   if @loans.get(set) is some(before) { @index.remove(set, before.parties().keys()) }
   prove every party: Party { not @index.lists(party, set) }

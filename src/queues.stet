@@ -1,6 +1,7 @@
 // Who is waiting for each set, and whose turn it is to collect one that's on the shelf.
 import time { Date }
 import ./catalog { Catalog, Holder }
+import ./closures { ClosedDays }
 
 pub data Reservation { holder: Holder, is_urgent: Bool }
 
@@ -74,7 +75,15 @@ internal fn Queues.leave(edit self, set: Str, borrower: Str) {
 }
 
 // Keeps a set that's on the shelf for the first in its queue. A turn that's theirs already goes on.
-internal fn Queues.update_turn(edit self, set: Str, is_out: Bool, today: Date, catalog: Catalog) {
+internal fn Queues.update_turn(
+  edit self,
+  set: Str,
+  is_out: Bool,
+  today: Date,
+  catalog: Catalog,
+  closed: ClosedDays,
+) {
+  proved require closed.follows(catalog.closures, today)
   claim identical(@waiting, old @waiting)
   claim every other: Text { other == set or @turns.get(other) == (old @turns).get(other) }
   claim @turns.get(set)?.borrower == if is_out { none } else { @first_for(set) }
@@ -88,15 +97,17 @@ internal fn Queues.update_turn(edit self, set: Str, is_out: Bool, today: Date, c
 
   if not is_out and @first_for(set) is some(borrower) {
     if @turns.get(set)?.borrower != borrower {
-      @turns[set] = Turn { borrower, until: end_of_turn(today, catalog) }
+      @turns[set] = Turn { borrower, until: end_of_turn(today, catalog, closed) }
     }
   } else {
     @turns.swap_remove(set)
   }
 }
 
-// Drops each reservation whose whole turn is over before `date`.
-internal fn Queues.lapse_before(edit self, date: Date, catalog: Catalog) {
+// Drops each reservation whose whole turn is over before `date`. Every turn that starts by then has
+// to go by the same closures.
+internal fn Queues.lapse_before(edit self, date: Date, catalog: Catalog, closed: ClosedDays) {
+  proved require every _, turn in @turns { holds_after(closed, turn.until, date, catalog) }
   proved require every set, turn in @turns { @first_for(set) == turn.borrower }
   claim every set: Text { @has_lapsed(old self, set, date, catalog) }
 
@@ -119,12 +130,13 @@ internal fn Queues.lapse_before(edit self, date: Date, catalog: Catalog) {
       }
     }
 
-    @pass_turn_on(set, date, catalog)
+    @pass_turn_on(set, date, catalog, closed)
   }
 }
 
-fn Queues.pass_turn_on(edit self, set: Str, date: Date, catalog: Catalog) {
+fn Queues.pass_turn_on(edit self, set: Str, date: Date, catalog: Catalog, closed: ClosedDays) {
   proved require @turns.has(set) and @waiting.has(set)
+  proved require holds_after(closed, @turns[set].until, date, catalog)
   claim @has_lapsed(old self, set, date, catalog)
   claim every other: Text { other == set or @agrees_on(old self, other) }
 
@@ -136,7 +148,7 @@ fn Queues.pass_turn_on(edit self, set: Str, date: Date, catalog: Catalog) {
     invariant every ahead in 0..lapsed { end_after(@turns[set].until, ahead, catalog) < date }
 
     lapsed += 1
-    until = end_of_turn(until.plus_days(1) else panic("there's a later date"), catalog)
+    until = end_of_turn(until.plus_days(1) else panic("there's a later date"), catalog, closed)
   }
 
   queue.remove_range(0, lapsed)
@@ -151,19 +163,27 @@ fn Queues.pass_turn_on(edit self, set: Str, date: Date, catalog: Catalog) {
 const end_of_calendar = Date { year: 9999, month: 12, day: 31 }
 
 // Returns the last day of a turn that starts on `start`.
-fn end_of_turn(start: Date, catalog: Catalog) -> Date {
+fn end_of_turn(start: Date, catalog: Catalog, closed: ClosedDays) -> Date {
+  proved require closed.follows(catalog.closures, start)
   claim is_whole_turn(start, result, catalog)
+  claim result == last_day_of_turn(start, catalog)
 
-  start.plus_days(catalog.policy_on(start).pickup) else end_of_calendar
+  // No turn ends while the desk is known to be shut, unless it never opens again.
+  claim if catalog.is_closed(result, start) {
+    every day: Date { day < result or catalog.is_closed(day, start) }
+  }
+
+  closed.open_day_after(start, catalog.policy_on(start).pickup) else end_of_calendar
 }
 
+// The turn ends on the first open day that's at least `pickup` days after its start, or else with
+// the calendar. It goes by the closures that were announced by its start.
 pub spec fn is_whole_turn(start: Date, until: Date, catalog: Catalog) -> Bool {
-  time.days_between(start, until)
-    == min(catalog.policy_on(start).pickup, time.days_between(start, Date {
-      year: 9999,
-      month: 12,
-      day: 31,
-    }))
+  pickup = catalog.policy_on(start).pickup
+  may_end = time.days_between(start, until) >= pickup and not catalog.is_closed(until, start)
+  (may_end or until == Date { year: 9999, month: 12, day: 31 }) and every day: Date {
+    if time.days_between(start, day) >= pickup and day < until { catalog.is_closed(day, start) }
+  }
 }
 
 // The last day of someone's turn, if the first turn ends on `first` and none of the reservations
@@ -172,7 +192,37 @@ spec fn end_after(first: Date, ahead: Int, catalog: Catalog) -> Date {
   if ahead <= 0 { return first }
   previous = end_after(first, ahead - 1, catalog)
   start = previous.plus_days(1) else return previous
-  start.plus_days(catalog.policy_on(start).pickup) else Date { year: 9999, month: 12, day: 31 }
+  last_day_of_turn(start, catalog)
+}
+
+spec fn last_day_of_turn(start: Date, catalog: Catalog) -> Date {
+  opaque
+
+  claim is_whole_turn(start, result, catalog)
+
+  earliest = start.plus_days(catalog.policy_on(start).pickup)
+    else Date { year: 9999, month: 12, day: 31 }
+  open_or_last_day(earliest, start, catalog)
+}
+
+// The first day from `first` that's open as of `today`, or else the calendar's last.
+spec fn open_or_last_day(first: Date, today: Date, catalog: Catalog) -> Date {
+  decreases time.days_between(first, end_of_calendar)
+  claim result >= first and (result == end_of_calendar or not catalog.is_closed(result, today))
+  claim every day: Date {
+    if first <= day < result { catalog.is_closed(day, today) }
+  }
+
+  if not catalog.is_closed(first, today) { return first }
+  next = first.plus_days(1) else return first
+  open_or_last_day(next, today, catalog)
+}
+
+// These are the closed days as of every day after `until`, through `date`.
+spec fn holds_after(closed: ClosedDays, until: Date, date: Date, catalog: Catalog) -> Bool {
+  every start: Date {
+    if until < start <= date { closed.follows(catalog.closures, start) }
+  }
 }
 
 // Just those whose whole turn was over before `date` have gone, and it's the next one's turn.
