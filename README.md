@@ -253,5 +253,5 @@ replays 401,000 that are mostly about queues. An entry takes time in proportion 
 set's queue, so 50,000 reservations of one set take about a second. test/closures.sh replays 300,000
 entries against 100,000 closures, which takes under a second.
 
-A replay is much slower if one production has thousands of sets out. test/large.sh has 200
-productions, and with just one, its log takes about 30 seconds. See [REVIEWS.md](REVIEWS.md).
+Looking for a block only visits the loans that cause one. test/busy.sh replays 1,088,000 entries with
+5,000 sets out at once, which takes about 2 seconds with 200 productions, one, or a single borrower.

@@ -1,11 +1,10 @@
 // The state of the archive's loans and queues on one day. `apply` is the only way to change a loan.
 import time { Date }
-import ./blocks
+import ./blocks { LateLoans }
 import ./catalog { Catalog, Holder, PartNames }
 import ./closures { ClosedDays }
 import ./loan { Custody, Loan, Renewal }
 import ./party { Party }
-import ./party_index { PartyIndex }
 import ./queues { Queues, Reservation }
 import ./refusal { Block, Refusal, Unknown }
 
@@ -36,7 +35,7 @@ pub type Ledger {
   pub readonly today: Date,
   pub readonly loans: Map<Text, Loan> = Map(),  // by set, for the sets that are outstanding
   pub readonly queues: Queues = Queues(),
-  index: PartyIndex = PartyIndex(),
+  late: LateLoans = LateLoans(),
   closed: ClosedDays,
 }
   // A set whose parts are all back isn't outstanding.
@@ -74,21 +73,9 @@ pub type Ledger {
       if custody.is_settled { time.days_between(loan.due, @today) >= loan.policy.lost }
     }
   }
-  // No loan can escape a block by being left out of the index.
-  claim every set, loan in @loans {
-    every party: Party {
-      if loan.counts_against(party) { @index.lists(party, set) }
-    }
-  }
-  // The index drops what's been returned or passed on, or a long log would get ever slower.
-  claim every party: Party {
-    every set: Text {
-      if @index.lists(party, set) {
-        @loans.get(set) is some(loan)
-          and any _, custody in loan.out { party.is_one_of(custody.holder) }
-      }
-    }
-  }
+  // No loan can escape a block by being left out of the index. It has only what's late and still
+  // counts against a party, or a busy one would get ever slower.
+  claim @late.follows(@loans, @today)
   // A set that's on the shelf is kept for the first in its queue, and one that's out for nobody.
   claim every set: Text {
     @queues.turns.get(set)?.borrower == if @loans.has(set) { none } else { @queues.first_for(set) }
@@ -127,6 +114,7 @@ pub fn Ledger.advance_to(edit self, date: Date) fails OutOfOrder {
   }
 
   @queues.lapse_before(date, @catalog, @closed)
+  @late.advance(@today, date, @loans)
   @today = date
 }
 
@@ -156,7 +144,7 @@ pub fn Ledger.renewal(self, set: Str) -> Renewal? {
 pub fn Ledger.blocks_on(self, party: Party) -> List<Block> {
   claim result.is_empty() == not @is_blocked(party)
 
-  blocks.find(party, @index.sets_of(party), @loans, @today, @catalog.policy_on(@today).late_sets)
+  blocks.find(party, @late, @loans, @today, @catalog.policy_on(@today).late_sets)
 }
 
 // Records something that happened to a set today.
@@ -391,14 +379,13 @@ pub fn Ledger.apply(edit self, set: Str, action: Action) fails Refusal | Unknown
   is_out = after is some(loan) and not loan.out.is_empty()
   @queues.update_turn(set, is_out, @today, @catalog, @closed)
   loan = after else return
-  if @loans.get(set) is some(before) { @index.remove(set, before.parties().keys()) }
-  prove every party: Party { not @index.lists(party, set) }
-  @index.add(set, loan.parties().keys())
-  prove every party: Party {
-    @index.lists(party, set) == any _, custody in loan.out { party.is_one_of(custody.holder) }
+  if @loans.get(set) is some(before) { @late.remove(set, before, @today) }
+  if loan.out.is_empty() {
+    @loans.swap_remove(set)
+  } else {
+    @late.add(set, loan, @today)
+    @loans[set] = loan
   }
-
-  if loan.out.is_empty() { @loans.swap_remove(set) } else { @loans[set] = loan }
 }
 
 // Returns what an action would make of a set's loan, or none if the set would stay on the shelf.

@@ -91,10 +91,39 @@ pub fn Loan.parties(self) -> Set<Party> {
   parties
 }
 
+// Returns those that have a part which isn't settled.
+internal fn Loan.answerable_parties(self) -> Set<Party> {
+  claim every party: Party { result.has(party) == @counts_against(party) }
+
+  var parties = Set<Party>()
+  for _, custody in @out {
+    if not custody.is_settled { parties.extend(Party.both_of(custody.holder)) }
+  }
+
+  parties
+}
+
 // This is 0 on the due date, and negative before it.
 pub fn Loan.days_late(self, today: Date) -> Int { time.days_between(@due, today) }
 
 pub fn Loan.stage(self, today: Date) -> Stage { Stage.after(@days_late(today), @policy) }
+
+// Returns the day on which the loan will reach its next stage, if the calendar has one.
+internal fn Loan.next_stage_on(self, today: Date) -> Date? {
+  claim if result is some(next) { next > today }
+  claim every day: Date {
+    if day >= today {
+      (@stage(day) != @stage(today)) == (result is some(next) and next <= day)
+    }
+  }
+
+  match @stage(today) {
+    :on_time => @due.plus_days(1)
+    :overdue => @due.plus_days(@policy.final_notice)
+    :final_notice => @due.plus_days(@policy.lost)
+    :lost => none
+  }
+}
 
 internal fn Loan.hand_over(edit self, parts: [Text], giver: Str, recipient: Str) {
   claim if succeeds {

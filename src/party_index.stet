@@ -1,4 +1,4 @@
-// The sets that each party has a reel of, so that looking for a block needn't visit every loan.
+// Some sets' names for each party, so that looking for a block needn't visit every loan.
 import ./party { Party }
 
 pub type PartyIndex { sets: Map<Party, Set<Text>> }
