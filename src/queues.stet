@@ -14,8 +14,10 @@ Turn is Shown {
 
 pub type Queues {
   pub readonly waiting: Map<Text, List<Reservation>> = Map(),  // by set, if anyone waits for it
-  pub readonly turns: Map<Text, Turn> = Map(),                 // by set, if it's also on the shelf
+  pub readonly turns: Map<Text, Turn> = Map(),  // by set, if it's also on the shelf
+  none_ends_before: Date = end_of_calendar,  // spares most days a look at every turn
 }
+  claim every _, turn in @turns { turn.until >= @none_ends_before }
   claim every _, queue in @waiting { not queue.is_empty() }
   claim every _, queue in @waiting { is_in_order(queue) }
 
@@ -97,7 +99,9 @@ internal fn Queues.update_turn(
 
   if not is_out and @first_for(set) is some(borrower) {
     if @turns.get(set)?.borrower != borrower {
-      @turns[set] = Turn { borrower, until: end_of_turn(today, catalog, closed) }
+      until = end_of_turn(today, catalog, closed)
+      @turns[set] = Turn { borrower, until }
+      @none_ends_before = min(@none_ends_before, until)
     }
   } else {
     @turns.swap_remove(set)
@@ -110,6 +114,8 @@ internal fn Queues.lapse_before(edit self, date: Date, catalog: Catalog, closed:
   proved require every _, turn in @turns { holds_after(closed, turn.until, date, catalog) }
   proved require every set, turn in @turns { @first_for(set) == turn.borrower }
   claim every set: Text { @has_lapsed(old self, set, date, catalog) }
+
+  if date <= @none_ends_before { return }
 
   var ended = Set<Text>()
   for set, turn in @turns {
@@ -132,6 +138,8 @@ internal fn Queues.lapse_before(edit self, date: Date, catalog: Catalog, closed:
 
     @pass_turn_on(set, date, catalog, closed)
   }
+
+  @none_ends_before = @turns.map((_, turn) => turn.until).min() else end_of_calendar
 }
 
 fn Queues.pass_turn_on(edit self, set: Str, date: Date, catalog: Catalog, closed: ClosedDays) {
