@@ -83,11 +83,21 @@ pub fn find(
 
   blocking = index.blocking.sets_of(party).keys().sorted()
   var causes = blocking.filter_map(set => cause_from(party, set, loans[set], today))
+  prove every set: Text { blocking.has(set) == index.blocking.lists(party, set) }
+  prove every set: Text {
+    blocking.has(set)
+      == (loans.has(set)
+        and is_late_with(party, loans[set], today)
+        and is_enough_to_block(party, loans[set], today))
+  }
+
+  prove causes.is_empty() == blocking.is_empty()
+  prove causes.is_empty() == not any _, loan in loans {
+    is_late_with(party, loan, today) and is_enough_to_block(party, loan, today)
+  }
+
   late = index.late.sets_of(party)
-  proof same_names_same_size(
-    late.keys(),
-    loans.keys().filter(set => is_late_with(party, loans[set], today)),
-  )
+  proof late_sets_are_counted(party, late, loans, today)
   if party is :production(_) and late.size >= late_limit { causes.push(:late_sets(late.size)) }
 
   causes.map(cause => Block { party, cause })
@@ -161,6 +171,22 @@ spec fn LateLoans.agrees_on(self, other: LateLoans, set: Text) -> Bool {
     and every date: Date {
       @next_stages.has((date, set)) == other.next_stages.has((date, set))
     }
+}
+
+proof fn late_sets_are_counted(party: Party, late: Set<Text>, loans: Map<Text, Loan>, today: Date) {
+  require every set: Text {
+    late.has(set) == (loans.has(set) and is_late_with(party, loans[set], today))
+  }
+
+  claim late.size == loans.keys().count(set => is_late_with(party, loans[set], today))
+
+  found = loans.keys().filter(set => is_late_with(party, loans[set], today))
+  prove every set in late.keys() {
+    loans.keys().has(set) and is_late_with(party, loans[set], today)
+  }
+
+  prove every set in found { late.has(set) }
+  same_names_same_size(late.keys(), found)
 }
 
 proof fn same_names_same_size(a: [Text], b: [Text]) {

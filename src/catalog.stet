@@ -106,6 +106,10 @@ pub fn Catalog.set_on(self, set: Str, day: Date) -> read ReelSet? {
 
 // Says whether a set has had a part at any time up to that day.
 pub fn Catalog.has_had_part(self, set: Str, part: Str, day: Date) -> Bool {
+  claim every earlier: Date {
+    if earlier <= day and @set_on(set, earlier) is some(reels) and reels.parts.has(part) { result }
+  }
+
   @sets.get(set) is some(versions) and versions.any_up_to(day, reels => reels.parts.has(part))
 }
 
@@ -174,6 +178,14 @@ pub fn Catalog.add_set(edit self, name: Str, kind: Kind, take parts: PartNames, 
     if from is some(date) and day < date {
       @set_on(name, day) == (old self).set_on(name, day)
         and @terms_on(name, day) == (old self).terms_on(name, day)
+    }
+  }
+
+  claim every part: Text {
+    every day: Date {
+      if from is some(date) and day < date {
+        @has_had_part(name, part, day) == (old self).has_had_part(name, part, day)
+      }
     }
   }
 

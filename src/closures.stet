@@ -40,6 +40,15 @@ pub fn ClosedDays.new(closures: [Closure], today: Date) -> ClosedDays {
   closed
 }
 
+pub fn ClosedDays.next_announcement(self) -> Date? {
+  claim every closure in @unannounced { result is some(next) and next <= closure.announced }
+  claim if result is some(next) {
+    any closure in @unannounced { closure.announced == next }
+  }
+
+  @unannounced.last()?.announced
+}
+
 // Takes in the closures that are announced on or before a date.
 pub fn ClosedDays.advance_to(edit self, date: Date) {
   claim every day: Date {
@@ -48,6 +57,12 @@ pub fn ClosedDays.advance_to(edit self, date: Date) {
 
   claim every closure: Closure {
     @unannounced.has(closure) == ((old @unannounced).has(closure) and closure.announced > date)
+  }
+
+  claim every closures: List<Closure> {
+    every today: Date {
+      if today <= date and (old self).follows(closures, today) { @follows(closures, date) }
+    }
   }
 
   while @unannounced.last() is some(next) and next.announced <= date {
@@ -120,4 +135,21 @@ pub spec fn ClosedDays.skips_no_open_day(self, start: Date, days: Int, due: Date
 // `due` is the first open day that's at least `days` after `start`.
 pub spec fn ClosedDays.is_first_open(self, start: Date, days: Int, due: Date) -> Bool {
   time.days_between(start, due) >= days and not @has(due) and @skips_no_open_day(start, days, due)
+}
+
+internal proof fn holds_until_announcement(
+  closed: ClosedDays,
+  closures: [Closure],
+  today: Date,
+  date: Date,
+) {
+  require closed.follows(closures, today) and today <= date
+  require every closure in closed.unannounced { closure.announced > date }
+  claim closed.follows(closures, date)
+
+  prove every closure in closures {
+    (closure.announced > today) == closed.unannounced.has(closure)
+  }
+
+  prove every closure in closures { (closure.announced <= today) == (closure.announced <= date) }
 }

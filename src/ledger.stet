@@ -55,6 +55,7 @@ pub type Ledger {
       and loan.renewals <= loan.terms.renewals
       and every part, _ in loan.out { reels.parts.has(part) }
   }
+  claim every _, loan in @loans { loan.checked_out_on <= @today }
   // The ledger goes by just the closures that have been announced by today.
   claim @closed.follows(@catalog.closures, @today)
   // Whatever happens after a recall, the set is due by the first open day after the notice.
@@ -106,14 +107,7 @@ pub fn Ledger.advance_to(edit self, date: Date) fails OutOfOrder {
   if date < @today { fail OutOfOrder { date, today: @today } }
   if date == @today { return }
 
-  // A turn that starts before an announcement mustn't go by it.
-  while @closed.unannounced.last()?.announced is some(announced) and announced <= date {
-    eve = announced.plus_days(-1) else panic("it's announced after today")
-    @queues.lapse_before(eve, @catalog, @closed)
-    @closed.advance_to(announced)
-  }
-
-  @queues.lapse_before(date, @catalog, @closed)
+  @queues.advance(@today, date, @catalog, edit @closed)
   @late.advance(@today, date, @loans)
   @today = date
 }
@@ -358,6 +352,7 @@ pub fn Ledger.apply(edit self, set: Str, action: Action) fails Refusal | Unknown
   // An action is refused only if the rules forbid it.
   claim succeeds == (old self).allows(set, action)
 
+  proof reels_out_are_known(self, set)
   proof unfold Ledger.loan_after
   after = @loan_after(set, action)
 
@@ -467,6 +462,15 @@ pub proof fn other_days_are_ignored(a: Ledger, b: Ledger, set: Text, action: Act
   }
 
   claim a.allows(set, action) == b.allows(set, action)
+}
+
+// A reel that's out can still be named, even if its set has since lost that part.
+proof fn reels_out_are_known(ledger: Ledger, set: Str) {
+  claim every part: Text {
+    if ledger.holder_of(set, part) is not none {
+      ledger.catalog.has_had_part(set, part, ledger.today)
+    }
+  }
 }
 
 fn Ledger.new_loan(self, set: Str, holder: Holder) -> Loan {
@@ -639,6 +643,8 @@ fn Ledger.check_names(self, set: Str, action: Action) {
 }
 
 fn Ledger.check_parts(self, set: Str, parts: Parts) {
+  claim succeeds == @knows_parts(set, parts)
+
   :only(names) = parts else return
   for part in names {
     if not @catalog.has_had_part(set, part, @today) { fail Unknown.part(set, part) }

@@ -97,6 +97,12 @@ internal fn Loan.answerable_parties(self) -> Set<Party> {
 
   var parties = Set<Party>()
   for _, custody in @out {
+    invariant every party: Party {
+      parties.has(party) == any part, its in @out {
+        not _rest.has(part) and not its.is_settled and party.is_one_of(its.holder)
+      }
+    }
+
     if not custody.is_settled { parties.extend(Party.both_of(custody.holder)) }
   }
 

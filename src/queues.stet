@@ -108,9 +108,69 @@ internal fn Queues.update_turn(
   }
 }
 
-// Drops each reservation whose whole turn is over before `date`. Every turn that starts by then has
-// to go by the same closures.
-internal fn Queues.lapse_before(edit self, date: Date, catalog: Catalog, closed: ClosedDays) {
+// Drops each reservation whose whole turn is over before `date`. It takes in each announcement on
+// its day, so that no turn that starts earlier goes by it.
+internal fn Queues.advance(
+  edit self,
+  today: Date,
+  date: Date,
+  catalog: Catalog,
+  edit closed: ClosedDays,
+) {
+  proved require today <= date and closed.follows(catalog.closures, today)
+  proved require every set, turn in @turns {
+    @first_for(set) == turn.borrower and turn.until >= today
+  }
+
+  claim every set: Text { @has_lapsed(old self, set, date, catalog) }
+  claim closed.follows(catalog.closures, date)
+
+  spec var lapsed_by = today
+  spec var announced_by = today
+  while closed.next_announcement() is some(announced) and announced <= date {
+    invariant lapsed_by <= announced_by <= date and time.days_between(lapsed_by, announced_by) <= 1
+    invariant closed.follows(catalog.closures, announced_by)
+    invariant every set, turn in @turns {
+      @first_for(set) == turn.borrower and turn.until >= lapsed_by
+    }
+
+    invariant every set: Text { @has_lapsed(old self, set, lapsed_by, catalog) }
+
+    eve = announced.plus_days(-1) else panic("it's announced after today")
+    prove announced > announced_by
+    prove every start: Date {
+      if lapsed_by < start <= eve { closed.follows(catalog.closures, start) }
+    } by {
+      closures.holds_until_announcement(closed, catalog.closures, announced_by, start)
+    }
+
+    spec before = self
+    @lapse_before(eve, catalog, closed)
+    prove every set: Text { @has_lapsed(old self, set, eve, catalog) } by {
+      lapses_add_up(old self, before, self, set, lapsed_by, eve, catalog)
+    }
+
+    closed.advance_to(announced)
+    spec lapsed_by = eve
+    spec announced_by = announced
+  }
+
+  prove every start: Date {
+    if lapsed_by < start <= date { closed.follows(catalog.closures, start) }
+  } by {
+    closures.holds_until_announcement(closed, catalog.closures, announced_by, start)
+  }
+
+  proof closures.holds_until_announcement(closed, catalog.closures, announced_by, date)
+  spec before = self
+  @lapse_before(date, catalog, closed)
+  prove every set: Text { @has_lapsed(old self, set, date, catalog) } by {
+    lapses_add_up(old self, before, self, set, lapsed_by, date, catalog)
+  }
+}
+
+// Does that for a run of days on which nothing more is announced.
+fn Queues.lapse_before(edit self, date: Date, catalog: Catalog, closed: ClosedDays) {
   proved require every _, turn in @turns { holds_after(closed, turn.until, date, catalog) }
   proved require every set, turn in @turns { @first_for(set) == turn.borrower }
   claim every set: Text { @has_lapsed(old self, set, date, catalog) }
@@ -152,6 +212,7 @@ fn Queues.pass_turn_on(edit self, set: Str, date: Date, catalog: Catalog, closed
   var lapsed = 0, until = @turns[set].until
   while lapsed < queue.size and until < date {
     invariant 0 <= lapsed <= queue.size
+    invariant until >= @turns[set].until
     invariant until == end_after(@turns[set].until, lapsed, catalog)
     invariant every ahead in 0..lapsed { end_after(@turns[set].until, ahead, catalog) < date }
 
@@ -269,6 +330,40 @@ pub spec fn Queues.agrees_on(self, other: Queues, set: Str) -> Bool {
 spec fn Queues.differs_only_in_queue(self, before: Queues, set: Str) -> Bool {
   identical(@turns, before.turns)
     and every other: Text { other == set or @agrees_on(before, other) }
+}
+
+// Letting days pass in two steps is the same as in one.
+internal proof fn lapses_add_up(
+  first: Queues,
+  second: Queues,
+  third: Queues,
+  set: Text,
+  earlier: Date,
+  later: Date,
+  catalog: Catalog,
+) {
+  require earlier <= later
+  require second.has_lapsed(first, set, earlier, catalog)
+  require third.has_lapsed(second, set, later, catalog)
+  claim third.has_lapsed(first, set, later, catalog)
+
+  if first.turns.get(set) is some(turn) and second.turns.get(set) is some(next) {
+    gone = first.of(set).size - second.of(set).size
+    more = second.of(set).size - third.of(set).size
+    prove every ahead in gone..gone + more { end_after(turn.until, ahead, catalog) < later } by {
+      turns_add_up(turn.until, gone, ahead - gone, catalog)
+    }
+
+    turns_add_up(turn.until, gone, more, catalog)
+  }
+}
+
+proof fn turns_add_up(first: Date, gone: Int, more: Int, catalog: Catalog) {
+  require gone >= 0 and more >= 0
+  claim end_after(end_after(first, gone, catalog), more, catalog)
+    == end_after(first, gone + more, catalog)
+
+  if more > 0 { turns_add_up(first, gone, more - 1, catalog) }
 }
 
 proof fn urgent_ones_end_at(queue: [Reservation], place: Int) {

@@ -49,6 +49,7 @@ pub fn Timeline.dates(self) -> List<Date> { @changes.map(change => change.from) 
 pub fn Timeline.add<T: Copy + Owned>(edit self, value: T, from: Date?) -> Bool {
   claim result == not (old self).has(from)
   claim if result { @is_with(old self, value, from) } else { identical(self, old self) }
+  claim if from is not none { identical(@undated, old @undated) }
 
   date = from else {
     if @undated is not none { return false }
