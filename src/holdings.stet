@@ -111,9 +111,16 @@ pub fn to_chase(ledger: Ledger) -> List<Holding> {
     }
   }
 
-  all(ledger)
-    .filter(holding => holding.needs_chasing())
-    .sorted_by(holding => not holding.is_recalled)
+  holdings = all(ledger)
+
+  // Without this, whether the first claim's proof is found depends on unrelated code.
+  prove every holding in holdings {
+    every part in holding.parts {
+      holding.needs_chasing() == should_be_chased(ledger, holding.set, part)
+    }
+  }
+
+  holdings.filter(holding => holding.needs_chasing()).sorted_by(holding => not holding.is_recalled)
 }
 
 fn Holding.needs_chasing(self) -> Bool {
