@@ -146,10 +146,4 @@ internal proof fn holds_until_announcement(
   require closed.follows(closures, today) and today <= date
   require every closure in closed.unannounced { closure.announced > date }
   claim closed.follows(closures, date)
-
-  prove every closure in closures {
-    (closure.announced > today) == closed.unannounced.has(closure)
-  }
-
-  prove every closure in closures { (closure.announced <= today) == (closure.announced <= date) }
 }
