@@ -1,11 +1,11 @@
 # Notes
 
 ## Open questions
-- **Should a recall move a due date that a later closure has covered?** A set can be due on a closed day, if the closure was announced after it got that date. The ticket on closures would have a recall move it to the next open day, but rule 2 says that a recall never makes a due date later. Rule 2 is kept: the set is marked as recalled and stays due on the closed day, so its holder can still be blocked while the desk is shut.
+None.
 
 ## Rules that must always hold
 1. Every reel has exactly one holder: the archive, or one borrower. Nobody is made to answer for a reel that they didn't check out or confirm.
-2. A recall never makes a due date later, and a recalled set is never renewed.
+2. A recall never makes a due date later, even one that a later closure has covered, and a recalled set is never renewed.
 3. A set stays outstanding until all of its parts are back, and isn't lent again before then.
 4. Nobody who is blocked, and no blocked production, gets another reel or more time.
 5. Nobody is blocked unless they answer for a late reel.

@@ -169,12 +169,15 @@ Holders and returns:
   returned.
 - A reel stays out until that reel is returned, and a set isn't lent while any part is out. A reel
   that's out can always be returned, and returning a set by its bare name always ends its loan.
+- A checkout lends just the parts that the set has that day, and the loan never gains another. They
+  can be returned by name even if the set has since lost them.
 - A reel is marked as settled only by a `settle` that's about it, and only once it's lost. The mark
   stays until the reel is returned.
 
 Due dates:
 - A loan keeps the period, renewals, `recall-notice`, `final-notice` and `lost` from the day of its
-  checkout. No action changes them, and the rules below go by them.
+  checkout. The period is the one for the set's format and rarity on that day. No action changes
+  them, and the rules below go by them.
 - A checkout is due after one period. A renewal adds a period to the due date, and uses up one of
   the loan's renewals. If either date is closed, the set is due on the next open day.
 - A recall makes a set due in `recall-notice` days, or on the next open day if that one is closed.
@@ -192,8 +195,8 @@ Blocks and refusals:
   reel of their own.
 - An action is accepted exactly when the rules allow it, as `Ledger.allows` in src/ledger.stet
   spells out. A renewal is granted exactly when `Ledger.renewal` says, and until the date it gives.
-- Given the same loans and queues, whether an action is accepted doesn't depend on a period or a
-  policy that starts later, or on a closure that's announced later.
+- Given the same loans and queues, whether an action is accepted doesn't depend on a period, a set's
+  line or a policy that starts later, or on a closure that's announced later.
 - A refused action changes nothing, and no action changes another set's loan, queue or turn.
 - A new ledger has nothing on loan, and none of its methods but `apply` changes a loan.
 
@@ -203,14 +206,17 @@ Queues:
   its borrower's ordinary one. A checkout or a withdrawal removes just that borrower's reservation.
   No other action changes a queue, and nobody is in one twice.
 - A set is kept for the first in its queue exactly while all of it is back.
-- A turn ends `pickup` days after it starts, going by that day's number, or on 9999-12-31 if that's
-  sooner. No action shortens or stretches it while the same borrower is first.
+- A turn ends on the first open day that's at least `pickup` days after it starts, or on 9999-12-31
+  if there's none. It goes by its first day's number, and the closures announced by then. No action
+  or announcement shortens or stretches it while the same borrower is first.
 - As days pass, a reservation lapses exactly when its whole turn is over, and the next turn starts
   the following day.
 - A set that's out has been recalled if anyone waits for it urgently.
 
 Building a catalog:
-- A set that `add_set` accepts has the periods that were added for its format and rarity.
+- A set that `add_set` accepts has the format, rarity and parts that were given, from its date until
+  the set's next one, and the periods that were added for that format and rarity. Adding a dated one
+  changes neither those nor the parts that an entry may name, for any earlier day.
 - A period holds from its date until the next one for the same format and rarity, in whatever order
   they're added. A policy's numbers are stored in the same way. Adding a dated one changes nothing
   for an earlier day, and a second from the same date is refused.
@@ -232,7 +238,7 @@ The lists and the replay:
 
 The proofs start from a `Catalog` and a list of entries, and stop at data. So these are only tested:
 - Reading the two files, and which sets and borrowers a catalog accepts.
-- That a borrower gets the productions that were listed, and that adding a set or a borrower leaves
+- That a borrower gets the productions that were listed, and that adding a borrower leaves
   the rest of the catalog as it was.
 - That `policy_on` gives each number that's in force on a day, or its default if there's none.
 - That a dated line or a closure leaves the printed reports and the replay's outcomes unchanged
@@ -242,12 +248,13 @@ The proofs start from a `Catalog` and a list of entries, and stop at data. So th
 - That `to_chase`, `on_loan` and `replay_log` just call the proved functions in src/, which are
   `holdings.to_chase`, `holdings.all` and `replay.run`.
 - Which reasons are given for a refusal, a block or a renewal that can't be granted.
-- All six printed reports, including "lost in N days", the order of ties and what they say of queues.
-- The command's options and exit codes, and that nothing panics.
+- All six printed reports, including "lost in N days", the order of ties and of parts, when a bare
+  name is used, and what they say of queues.
+- The command's options, warnings and exit codes, its speed, and that nothing panics.
 
 src/model.tests compares the ledger with a separate model, over random logs under random closures,
-policies and periods, dated and undated. src/model_reports.tests replays such logs from text, and
-compares all six reports with the model, apart from the reasons in the history, which have examples.
+policies, periods and sets, dated and undated. src/model_reports.tests replays such logs from text,
+and compares all six reports with the model, apart from the history's reasons, which have examples.
 test/large.sh replays 670,000 entries, which takes about 3 seconds and 470 MB. test/queues.sh
 replays 401,000 that are mostly about queues. An entry takes time in proportion to the length of its
 set's queue, so 50,000 reservations of one set take about a second. test/closures.sh replays 300,000
@@ -255,3 +262,5 @@ entries against 100,000 closures, which takes under a second.
 
 Looking for a block only visits the loans that cause one. test/busy.sh replays 1,088,000 entries with
 5,000 sets out at once, which takes about 2 seconds with 200 productions, one, or a single borrower.
+
+[REVIEWS.md](REVIEWS.md) has the points that reviews have raised.

@@ -1,5 +1,9 @@
 # Reviews
 
+The first review's bug and points 2, 3, 8 and 9 have since been mended, and `until` in point 11 is now
+a mistake. Point 1 is settled: a recall never makes a due date later. The owner leaves the rest as
+they are.
+
 ## 2027-01-08, at 13e531f
 
 One bug, which is about speed. No wrong answer and no panic turned up.

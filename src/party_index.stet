@@ -1,4 +1,4 @@
-// Some sets' names for each party, so that looking for a block needn't visit every loan.
+// The names of sets, filed under the parties that they concern.
 import ./party { Party }
 
 pub type PartyIndex { sets: Map<Party, Set<Text>> }

@@ -9,7 +9,7 @@ pub data Policy {
   final_notice: Positive = 14,  // the days late at which the last warning is given
   lost: Positive = 30,          // the days late at which a reel is declared lost
   late_sets: Positive = 3,      // how many late sets block a production
-  pickup: Count = 3,            // how many days after its start a turn to collect a set ends
+  pickup: Count = 3,            // how many days after its start a turn to collect a set can end
 } where final_notice < lost
 
 // The part of the policy that a loan keeps from its checkout.
