@@ -106,9 +106,10 @@ pub fn Catalog.set_on(self, set: Str, day: Date) -> read ReelSet? {
 
 // Says whether a set has had a part at any time up to that day.
 pub fn Catalog.has_had_part(self, set: Str, part: Str, day: Date) -> Bool {
-  claim every earlier: Date {
-    if earlier <= day and @set_on(set, earlier) is some(reels) and reels.parts.has(part) { result }
-  }
+  claim result
+    == (@sets.get(set)?.undated is some(first) and first.parts.has(part) or any earlier: Date {
+      earlier <= day and @set_on(set, earlier) is some(reels) and reels.parts.has(part)
+    })
 
   @sets.get(set) is some(versions) and versions.any_up_to(day, reels => reels.parts.has(part))
 }
