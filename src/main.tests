@@ -4,6 +4,8 @@ import server/scenarios { CommandResult, run_command, start_command, write_file 
 const example_catalog: [u8] = embed "../example/catalog.txt"
 const example_log: [u8] = embed "../example/log.txt"
 
+const commands: [Str] = ["chase", "loans", "renewals", "borrowers", "queue", "history"]
+
 fn with_tool(scene: fn()) {
   scenarios.run(
     main,
@@ -107,30 +109,32 @@ test "damaged input gives reports or a bad line, and never a panic" (
   }
 }
 
-const small_catalog = """
-  period film rare 28 days 1 renewal
+// What most catalogs here have below their period.
+const sets_and_borrowers = """
   set moon film rare parts 1 2 3
   set flood film rare
   borrower ann on news
   borrower bob on arts
   """
 
-fn expect_run_on(catalog: Str, command: Str, added: [Str], log: Str, expected: CommandResult) {
+// Runs a command on files called catalog and log, which have these lines.
+fn expect_run(command: Str, catalog: Str, log: Str, expected: CommandResult) {
   with_tool(() => {
-    write_file("catalog", "{catalog}\n{added.join("\n")}\n")
+    write_file("catalog", "{catalog}\n")
     write_file("log", "{log}\n")
     expect run_command(command) == expected
   })
 }
 
-// Runs a command on the small catalog, with `added` from line 6.
-fn expect_run(command: Str, added: [Str], log: Str, expected: CommandResult) {
-  expect_run_on(small_catalog, command, added, log, expected)
-}
-
+// Every command refuses a catalog that has five sound lines, and then `added` from line 6.
 fn expect_mistake(added: [Str], message: Str) {
+  catalog = """
+    period film rare 28 days 1 renewal
+    {sets_and_borrowers}
+    {added.join("\n")}
+    """
   expected = CommandResult { exit_code: 1, stderr: "reels: catalog: {message}\n" }
-  expect_run("chase catalog log --on 2027-01-04", added, "", expected)
+  expect_run("{each(commands)} catalog log --on 2027-01-04", catalog, "", expected)
 }
 
 test "a borrower can't be listed on a production twice" with scenarios {
@@ -138,6 +142,10 @@ test "a borrower can't be listed on a production twice" with scenarios {
 }
 
 test "a set's bare name means the parts that are still out" with scenarios {
+  catalog = """
+    period film rare 28 days 1 renewal
+    {sets_and_borrowers}
+    """
   log = """
     2027-01-04 checkout moon to ann for news
     2027-01-05 return moon/1
@@ -162,11 +170,15 @@ test "a set's bare name means the parts that are still out" with scenarios {
 
     """
   stderr = "reels: 3 entries were refused; the history says why\n"
-  expect_run("history catalog log --on 2027-01-08", [], log, CommandResult { stdout, stderr })
+  expect_run("history catalog log --on 2027-01-08", catalog, log, CommandResult { stdout, stderr })
 }
 
 test "shortening a period doesn't lose a reel that's out" with scenarios {
-  added: [Str] = ["period film rare 14 days 1 renewal from 2026-12-01"]
+  catalog = """
+    period film rare 28 days 1 renewal
+    {sets_and_borrowers}
+    period film rare 14 days 1 renewal from 2026-12-01
+    """
   log = """
     2026-10-01 checkout moon to ann for news
     2026-10-25 renew moon
@@ -181,14 +193,16 @@ test "shortening a period doesn't lose a reel that's out" with scenarios {
     moon   bob     arts        2026-12-15  final notice, 20 days late, lost in 10 days
 
     """
-  expect_run("chase catalog log --on 2027-01-04", added, log, CommandResult { stdout })
+  expect_run("chase catalog log --on 2027-01-04", catalog, log, CommandResult { stdout })
 }
 
 test "a loan keeps its period and renewals through renewals and handovers" with scenarios {
-  added: [Str] = [
-    "period film rare 3 days 0 renewals from 2027-02-01",
-    "period film rare 7 days 2 renewals from 2027-01-01",
-  ]
+  catalog = """
+    period film rare 28 days 1 renewal
+    {sets_and_borrowers}
+    period film rare 3 days 0 renewals from 2027-02-01
+    period film rare 7 days 2 renewals from 2027-01-01
+    """
   log = """
     2026-12-31 checkout moon to ann for news
     2027-01-01 checkout flood to bob for arts
@@ -219,7 +233,7 @@ test "a loan keeps its period and renewals through renewals and handovers" with 
 
     """
   stderr = "reels: 2 entries were refused; the history says why\n"
-  expect_run("history catalog log --on 2027-03-01", added, log, CommandResult { stdout, stderr })
+  expect_run("history catalog log --on 2027-03-01", catalog, log, CommandResult { stdout, stderr })
 }
 
 test "a second period from the same date is a mistake, even before that date" with scenarios {
@@ -233,11 +247,13 @@ test "a second period from the same date is a mistake, even before that date" wi
 }
 
 test "a loan keeps the policy from the day of its checkout" with scenarios {
-  added: [Str] = [
-    "policy lost 10 from 2027-01-01",
-    "policy final-notice 5 from 2027-01-01",
-    "policy recall-notice 0 from 2027-01-01",
-  ]
+  catalog = """
+    period film rare 28 days 1 renewal
+    {sets_and_borrowers}
+    policy lost 10 from 2027-01-01
+    policy final-notice 5 from 2027-01-01
+    policy recall-notice 0 from 2027-01-01
+    """
   log = """
     2026-12-31 checkout moon to ann for news
     2027-01-01 checkout flood to bob for arts
@@ -251,11 +267,15 @@ test "a loan keeps the policy from the day of its checkout" with scenarios {
     moon   ann     news        2027-01-12  RECALLED; overdue, 8 days late, lost in 22 days
 
     """
-  expect_run("chase catalog log --on 2027-01-20", added, log, CommandResult { stdout })
+  expect_run("chase catalog log --on 2027-01-20", catalog, log, CommandResult { stdout })
 }
 
 test "late-sets goes by the day of the entry" with scenarios {
-  added: [Str] = ["policy late-sets 1 from 2027-02-10"]
+  catalog = """
+    period film rare 28 days 1 renewal
+    {sets_and_borrowers}
+    policy late-sets 1 from 2027-02-10
+    """
   log = """
     2027-01-04 checkout moon to ann for news
     2027-02-09 checkout flood to ann for news
@@ -272,7 +292,7 @@ test "late-sets goes by the day of the entry" with scenarios {
 
     """
   stderr = "reels: 1 entry was refused; the history says why\n"
-  expect_run("history catalog log --on 2027-02-10", added, log, CommandResult { stdout, stderr })
+  expect_run("history catalog log --on 2027-02-10", catalog, log, CommandResult { stdout, stderr })
 }
 
 test "a final notice has to come before a loss, even after the report's date" with scenarios {
@@ -289,14 +309,13 @@ test "a borrower's line can't end with a date" with scenarios {
   )
 }
 
-// Runs a command on the small catalog, with two more borrowers and a period of 14 days.
-fn expect_queue_run(command: Str, added: [Str], log: Str, expected: CommandResult) {
-  catalog = small_catalog.replace("28 days", "14 days")
-    + "\nborrower cat on news arts\nborrower dev on sport"
-  expect_run_on(catalog, command, added, log, expected)
-}
-
 test "a renewal is refused while anyone waits" with scenarios {
+  catalog = """
+    period film rare 14 days 1 renewal
+    {sets_and_borrowers}
+    borrower cat on news arts
+    borrower dev on sport
+    """
   log = """
     2027-01-04 checkout moon to ann for news
     2027-01-04 checkout flood to dev for sport
@@ -313,10 +332,16 @@ test "a renewal is refused while anyone waits" with scenarios {
     moon   2027-02-01  no: it has had its 1 renewal; bob is waiting for it
 
     """
-  expect_queue_run("renewals catalog log --on 2027-01-08", [], log, CommandResult { stdout })
+  expect_run("renewals catalog log --on 2027-01-08", catalog, log, CommandResult { stdout })
 }
 
 test "a set that's recalled for someone is kept for them once it's back" with scenarios {
+  catalog = """
+    period film rare 14 days 1 renewal
+    {sets_and_borrowers}
+    borrower cat on news arts
+    borrower dev on sport
+    """
   log = """
     2027-01-04 checkout moon to ann for news
     2027-01-05 reserve moon by cat for news
@@ -341,10 +366,16 @@ test "a set that's recalled for someone is kept for them once it's back" with sc
 
     """
   stderr = "reels: 2 entries were refused; the history says why\n"
-  expect_queue_run("history catalog log --on 2027-01-11", [], log, CommandResult { stdout, stderr })
+  expect_run("history catalog log --on 2027-01-11", catalog, log, CommandResult { stdout, stderr })
 }
 
 test "each refusal about a queue gives its reason" with scenarios {
+  catalog = """
+    period film rare 14 days 1 renewal
+    {sets_and_borrowers}
+    borrower cat on news arts
+    borrower dev on sport
+    """
   log = """
     2027-01-04 checkout flood to dev for sport
     2027-01-04 checkout moon to ann for news
@@ -379,11 +410,17 @@ test "each refusal about a queue gives its reason" with scenarios {
 
     """
   stderr = "reels: 6 entries were refused; the history says why\n"
-  expect_queue_run("history catalog log --on 2027-01-12", [], log, CommandResult { stdout, stderr })
+  expect_run("history catalog log --on 2027-01-12", catalog, log, CommandResult { stdout, stderr })
 }
 
 test "a set on the shelf can be reserved, and an urgent reservation recalls its next loan"
     with scenarios {
+  catalog = """
+    period film rare 14 days 1 renewal
+    {sets_and_borrowers}
+    borrower cat on news arts
+    borrower dev on sport
+    """
   log = """
     2027-01-04 reserve moon by ann for news
     2027-01-05 recall moon
@@ -410,10 +447,17 @@ test "a set on the shelf can be reserved, and an urgent reservation recalls its 
 
     """
   stderr = "reels: 2 entries were refused; the history says why\n"
-  expect_queue_run("history catalog log --on 2027-01-10", [], log, CommandResult { stdout, stderr })
+  expect_run("history catalog log --on 2027-01-10", catalog, log, CommandResult { stdout, stderr })
 }
 
 test "several turns can lapse between entries" with scenarios {
+  catalog = """
+    period film rare 14 days 1 renewal
+    {sets_and_borrowers}
+    borrower cat on news arts
+    borrower dev on sport
+    policy pickup 1 from 2027-01-10
+    """
   log = """
     2027-01-04 checkout moon to ann for news
     2027-01-04 checkout flood to cat for arts
@@ -432,15 +476,16 @@ test "several turns can lapse between entries" with scenarios {
     moon   2      ann       news        waiting
 
     """
-  expect_queue_run(
-    "queue catalog log --on 2027-01-14",
-    ["policy pickup 1 from 2027-01-10"],
-    log,
-    CommandResult { stdout },
-  )
+  expect_run("queue catalog log --on 2027-01-14", catalog, log, CommandResult { stdout })
 }
 
 test "the queue says who is urgent and who is blocked" with scenarios {
+  catalog = """
+    period film rare 14 days 1 renewal
+    {sets_and_borrowers}
+    borrower cat on news arts
+    borrower dev on sport
+    """
   log = """
     2026-11-20 checkout flood to dev for sport
     2026-11-21 reserve flood by ann for news
@@ -459,10 +504,16 @@ test "the queue says who is urgent and who is blocked" with scenarios {
     moon   3      bob       arts        waiting, due 2026-12-15
 
     """
-  expect_queue_run("queue catalog log --on 2027-01-08", [], log, CommandResult { stdout })
+  expect_run("queue catalog log --on 2027-01-08", catalog, log, CommandResult { stdout })
 }
 
 test "the chase list names the first who wants a set" with scenarios {
+  catalog = """
+    period film rare 14 days 1 renewal
+    {sets_and_borrowers}
+    borrower cat on news arts
+    borrower dev on sport
+    """
   log = """
     2027-01-04 checkout moon to ann for news
     2027-01-04 checkout flood to dev for sport
@@ -480,7 +531,7 @@ test "the chase list names the first who wants a set" with scenarios {
     moon/3  ann     news        2027-01-08  RECALLED; overdue, 1 day late, lost in 29 days; bob hasn't confirmed; wanted by cat
 
     """
-  expect_queue_run("chase catalog log --on 2027-01-09", [], log, CommandResult { stdout })
+  expect_run("chase catalog log --on 2027-01-09", catalog, log, CommandResult { stdout })
 }
 
 test "a borrower's line can't end with an impossible date either" with scenarios {
@@ -497,14 +548,12 @@ test "a closure can't end before it begins" with scenarios {
   )
 }
 
-// Runs a command on the small catalog, with a period of 14 days and two renewals.
-fn expect_closure_run(command: Str, closures: [Str], log: Str, stdout: Str) {
-  catalog = small_catalog.replace("28 days 1 renewal", "14 days 2 renewals")
-  expect_run_on(catalog, command, closures, log, CommandResult { stdout })
-}
-
 test "a recall that would fall due in a closure is due on the next open day" with scenarios {
-  closures: [Str] = ["closed 2026-12-24 to 2026-12-28 announced 2026-12-01"]
+  catalog = """
+    period film rare 14 days 2 renewals
+    {sets_and_borrowers}
+    closed 2026-12-24 to 2026-12-28 announced 2026-12-01
+    """
   log = """
     2026-12-21 checkout moon to ann for news
     2026-12-23 recall moon
@@ -522,18 +571,20 @@ test "a recall that would fall due in a closure is due on the next open day" wit
     5     2026-12-29 return moon                     ok: all back
 
     """
-  expect_closure_run("history catalog log --on 2026-12-31", closures, log, stdout)
+  expect_run("history catalog log --on 2026-12-31", catalog, log, CommandResult { stdout })
 }
 
 test "closures may touch, overlap and repeat, and a renewal starts from the moved date"
     with scenarios {
-  closures: [Str] = [
-    "closed 2027-01-14 to 2027-01-14 announced 2026-12-01",
-    "closed 2026-12-29 to 2026-12-30 announced 2026-12-01",
-    "closed 2026-12-24 to 2026-12-28 announced 2026-12-01",
-    "closed 2026-12-26 to 2026-12-27 announced 2026-12-01",
-    "closed 2026-12-24 to 2026-12-28 announced 2026-12-01",
-  ]
+  catalog = """
+    period film rare 14 days 2 renewals
+    {sets_and_borrowers}
+    closed 2027-01-14 to 2027-01-14 announced 2026-12-01
+    closed 2026-12-29 to 2026-12-30 announced 2026-12-01
+    closed 2026-12-24 to 2026-12-28 announced 2026-12-01
+    closed 2026-12-26 to 2026-12-27 announced 2026-12-01
+    closed 2026-12-24 to 2026-12-28 announced 2026-12-01
+    """
   log = """
     2026-12-09 checkout flood to bob for arts
     2026-12-10 checkout moon to ann for news
@@ -549,15 +600,17 @@ test "closures may touch, overlap and repeat, and a renewal starts from the move
     4     2027-01-15 renew moon                      ok: 3 reels out, due 2027-01-29
 
     """
-  expect_closure_run("history catalog log --on 2027-01-31", closures, log, stdout)
+  expect_run("history catalog log --on 2027-01-31", catalog, log, CommandResult { stdout })
 }
 
 test "an entry goes by the closures announced so far, and an announcement moves nothing"
     with scenarios {
-  closures: [Str] = [
-    "closed 2027-01-18 to 2027-01-20 announced 2027-01-05",
-    "closed 2027-02-01 to 2027-02-01 announced 2027-01-10",
-  ]
+  catalog = """
+    period film rare 14 days 2 renewals
+    {sets_and_borrowers}
+    closed 2027-01-18 to 2027-01-20 announced 2027-01-05
+    closed 2027-02-01 to 2027-02-01 announced 2027-01-10
+    """
   log = """
     2027-01-04 checkout moon to ann for news
     2027-01-05 checkout flood to bob for arts
@@ -573,14 +626,16 @@ test "an entry goes by the closures announced so far, and an announcement moves 
     4     2027-01-11 renew moon                      ok: 2 reels out, due 2027-02-02
 
     """
-  expect_closure_run("history catalog log --on 2027-01-31", closures, log, stdout)
+  expect_run("history catalog log --on 2027-01-31", catalog, log, CommandResult { stdout })
 }
 
 test "days late count from the moved date, closed or not" with scenarios {
-  closures: [Str] = [
-    "closed 2026-12-24 to 2026-12-28 announced 2026-12-01",
-    "closed 2027-01-01 to 2027-01-03 announced 2026-12-01",
-  ]
+  catalog = """
+    period film rare 14 days 2 renewals
+    {sets_and_borrowers}
+    closed 2026-12-24 to 2026-12-28 announced 2026-12-01
+    closed 2027-01-01 to 2027-01-03 announced 2026-12-01
+    """
   log = """
     2026-12-11 checkout flood to bob for arts
     2026-12-21 checkout moon to ann for news
@@ -593,14 +648,16 @@ test "days late count from the moved date, closed or not" with scenarios {
     flood  bob     arts        2026-12-29  overdue, 6 days late, lost in 24 days
 
     """
-  expect_closure_run("chase catalog log --on 2027-01-04", closures, log, stdout)
+  expect_run("chase catalog log --on 2027-01-04", catalog, log, CommandResult { stdout })
 }
 
 test "the renewals report shows the date that a renewal would really give" with scenarios {
-  closures: [Str] = [
-    "closed 2026-12-24 to 2026-12-28 announced 2026-12-01",
-    "closed 2026-12-22 to 2026-12-22 announced 2026-12-09",
-  ]
+  catalog = """
+    period film rare 14 days 2 renewals
+    {sets_and_borrowers}
+    closed 2026-12-24 to 2026-12-28 announced 2026-12-01
+    closed 2026-12-22 to 2026-12-22 announced 2026-12-09
+    """
   log = """
     2026-11-24 checkout flood to bob for arts
     2026-11-27 checkout moon to ann for news
@@ -612,11 +669,15 @@ test "the renewals report shows the date that a renewal would really give" with 
     moon   2026-12-11  yes, until 2026-12-29
 
     """
-  expect_closure_run("renewals catalog log --on 2026-12-08", closures, log, stdout)
+  expect_run("renewals catalog log --on 2026-12-08", catalog, log, CommandResult { stdout })
 }
 
 test "a checkout that's recalled at once avoids a closure, and so does a turn" with scenarios {
-  closures: [Str] = ["closed 2026-12-24 to 2026-12-28 announced 2026-12-01"]
+  catalog = """
+    period film rare 14 days 2 renewals
+    {sets_and_borrowers}
+    closed 2026-12-24 to 2026-12-28 announced 2026-12-01
+    """
   log = """
     2026-12-22 recall moon by ann for news
     2026-12-22 recall moon by bob for arts
@@ -630,28 +691,20 @@ test "a checkout that's recalled at once avoids a closure, and so does a turn" w
     3     2026-12-23 checkout moon to ann for news  ok: 3 reels out, due 2026-12-29; 1 waiting
 
     """
-  expect_closure_run("history catalog log --on 2026-12-31", closures, log, stdout)
-}
-
-const two_period_catalog = """
-  period film rare 14 days 1 renewal
-  period film common 28 days 1 renewal
-  set moon film rare parts 1 2 3
-  set flood film common
-  borrower ann on news
-  borrower bob on arts
-  """
-
-// Runs a command on the catalog with two periods, with `added` from line 7.
-fn expect_two_period_run(command: Str, added: [Str], log: Str, expected: CommandResult) {
-  expect_run_on(two_period_catalog, command, added, log, expected)
+  expect_run("history catalog log --on 2026-12-31", catalog, log, CommandResult { stdout })
 }
 
 test "changing a set neither loses a reel that's back nor hides one that's late" with scenarios {
-  added: [Str] = [
-    "set moon film rare parts 1 2 3 4 from 2027-04-01",
-    "set flood film rare parts a b from 2027-03-02",
-  ]
+  catalog = """
+    period film rare 14 days 1 renewal
+    period film common 28 days 1 renewal
+    set moon film rare parts 1 2 3
+    set flood film common
+    borrower ann on news
+    borrower bob on arts
+    set moon film rare parts 1 2 3 4 from 2027-04-01
+    set flood film rare parts a b from 2027-03-02
+    """
   log = """
     2027-01-04 checkout moon to ann for news
     2027-01-05 return moon/1
@@ -664,15 +717,21 @@ test "changing a set neither loses a reel that's back nor hides one that's late"
     flood  ann     news        2027-03-29  overdue, 3 days late, lost in 27 days
 
     """
-  expect_two_period_run("chase catalog log --on 2027-04-01", added, log, CommandResult { stdout })
+  expect_run("chase catalog log --on 2027-04-01", catalog, log, CommandResult { stdout })
 }
 
 test "a loan has the parts and the period of the day of its checkout" with scenarios {
-  added: [Str] = [
-    "set moon film rare parts 4 5 from 2027-03-01",
-    "set moon film common parts 1 2 4 5 from 2027-01-10",
-    "period film common 21 days 1 renewal from 2027-01-20",
-  ]
+  catalog = """
+    period film rare 14 days 1 renewal
+    period film common 28 days 1 renewal
+    set moon film rare parts 1 2 3
+    set flood film common
+    borrower ann on news
+    borrower bob on arts
+    set moon film rare parts 4 5 from 2027-03-01
+    set moon film common parts 1 2 4 5 from 2027-01-10
+    period film common 21 days 1 renewal from 2027-01-20
+    """
   log = """
     2027-01-04 checkout moon to ann for news
     2027-01-11 renew moon
@@ -700,55 +759,57 @@ test "a loan has the parts and the period of the day of its checkout" with scena
     """
   stderr = "reels: 2 entries were refused; the history says why\n"
   expected = CommandResult { stdout, stderr }
-  expect_two_period_run("history catalog log --on 2027-03-01", added, log, expected)
+  expect_run("history catalog log --on 2027-03-01", catalog, log, expected)
 }
 
 test "an entry can't name a part that its set only gets later" with scenarios {
+  catalog = """
+    period film rare 14 days 1 renewal
+    period film common 28 days 1 renewal
+    set moon film rare parts 1 2 3
+    set flood film common
+    borrower ann on news
+    borrower bob on arts
+    set moon film rare parts 1 2 3 4 from 2027-04-01
+    """
   log = """
     2027-01-04 checkout moon to ann for news
     2027-01-05 return moon/4
     """
-  expect_two_period_run(
-    "chase catalog log --on 2027-05-01",
-    ["set moon film rare parts 1 2 3 4 from 2027-04-01"],
-    log,
-    CommandResult { exit_code: 1, stderr: "reels: log: line 2: moon has no part called 4\n" },
-  )
+  expect_run("chase catalog log --on 2027-05-01", catalog, log, CommandResult {
+    exit_code: 1,
+    stderr: "reels: log: line 2: moon has no part called 4\n",
+  })
 }
 
 test "a second line for a set from the same date is a mistake" with scenarios {
-  stderr = "reels: catalog: line 8: flood has already been given from 2027-04-01\n"
-  expect_two_period_run(
-    "chase catalog log --on 2027-01-04",
-    ["set flood film rare from 2027-04-01", "set flood film common from 2027-04-01"],
-    "",
-    CommandResult { exit_code: 1, stderr },
+  expect_mistake(
+    [
+      "period film common 28 days 1 renewal",
+      "set flood film rare from 2027-04-01",
+      "set flood film common from 2027-04-01",
+    ],
+    "line 8: flood has already been given from 2027-04-01",
   )
 }
 
 test "a mistyped date isn't read as two parts" with scenarios {
-  stderr = "reels: catalog: line 7: expected a date such as 2027-01-31, but found 2027-2-1\n"
-  expect_two_period_run(
-    "chase catalog log --on 2027-01-04",
+  expect_mistake(
     ["set x film rare parts 1 2 from 2027-2-1"],
-    "",
-    CommandResult { exit_code: 1, stderr },
+    "line 6: expected a date such as 2027-01-31, but found 2027-2-1",
   )
 }
 
 test "an end date isn't read as two productions" with scenarios {
-  stderr = "reels: catalog: line 7: a part or a production can't be called Until\n"
-  expect_two_period_run(
-    "borrowers catalog log --on 2027-01-04",
+  expect_mistake(
     ["borrower cat on news Until 2027-02-01"],
-    "",
-    CommandResult { exit_code: 1, stderr },
+    "line 6: a part or a production can't be called Until",
   )
 }
 
 test "a log that's cut short gives its report, with a warning" with scenarios {
   with_tool(() => {
-    write_file("catalog", "{two_period_catalog}\n")
+    write_file("catalog", "period film rare 14 days 1 renewal\n{sets_and_borrowers}\n")
     write_file("log", "2027-01-04 checkout moon to ann for news\n2027-01-05 return moon")
     expect run_command("chase catalog log --on 2027-01-25") == CommandResult {
       stdout: "Chase list on 2027-01-25: none\n",
@@ -784,7 +845,7 @@ test "a cut inside any line of either file gets a warning, and changes nothing e
 }
 
 test "each command warns of a last comment, even one that has half of a CR LF" with scenarios {
-  command = each("chase", "loans", "renewals", "borrowers", "queue", "history")
+  command = each(commands)
   expect_warning_for(command, each("catalog", "log"), each("\n#", "\u{feff}\r\n# End\r"), 2)
 }
 
@@ -794,11 +855,17 @@ test "a blank last line needs no line break" with scenarios {
 }
 
 test "a turn that would end in a closure lasts until the desk reopens" with scenarios {
-  added: [Str] = [
-    "borrower cat on news",
-    "closed 2026-12-24 to 2026-12-28 announced 2026-12-24",
-    "closed 2027-01-01 to 2027-01-03 announced 2026-12-31",
-  ]
+  catalog = """
+    period film rare 14 days 1 renewal
+    period film common 28 days 1 renewal
+    set moon film rare parts 1 2 3
+    set flood film common
+    borrower ann on news
+    borrower bob on arts
+    borrower cat on news
+    closed 2026-12-24 to 2026-12-28 announced 2026-12-24
+    closed 2027-01-01 to 2027-01-03 announced 2026-12-31
+    """
   log = """
     2026-12-20 reserve moon by ann for news
     2026-12-20 reserve moon by bob for arts
@@ -812,5 +879,5 @@ test "a turn that would end in a closure lasts until the desk reopens" with scen
     moon   1      cat       news        kept until 2027-01-02
 
     """
-  expect_two_period_run("queue catalog log --on 2026-12-31", added, log, CommandResult { stdout })
+  expect_run("queue catalog log --on 2026-12-31", catalog, log, CommandResult { stdout })
 }
