@@ -100,3 +100,17 @@ test "an entry can't name a part that its set only gets later" with scenarios {
     stderr: "reels: log: line 2: moon has no part called 4\n",
   })
 }
+
+test "entries out of order are a mistake, even if one is after the report's date" with scenarios {
+  catalog = "period film rare 14 days 1 renewal\n{sets_and_borrowers}"
+  log = """
+    2027-01-04 checkout moon to ann for news
+    2072-01-05 return moon/1
+    2027-01-06 return moon/2
+    """
+  stderr = "reels: log: line 3: 2027-01-06 is before 2072-01-05, which has already been logged\n"
+  expect_run("chase catalog log --on 2027-01-19", catalog, log, CommandResult {
+    exit_code: 1,
+    stderr,
+  })
+}
