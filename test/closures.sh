@@ -1,15 +1,11 @@
 #!/bin/sh
 # Replays 300,000 entries against 100,000 closures, which are listed from the last to the first.
 set -eu
-
-# A month has 28 working days here.
-dates='function date(day) {
-  return sprintf("%d-%02d-%02d", 2019 + int(day / 336), 1 + int(day / 28) % 12, 1 + day % 28)
-}'
+. "$(dirname "$0")/helpers.sh"
 
 # Each closure touches or overlaps the next, and fifty are announced each day. The last one of all
 # shuts the desk for good, and is announced once the log is over.
-awk "$dates"' BEGIN {
+awk_with_dates 'BEGIN {
   print "period film rare 35 days 1 renewal"
   print "borrower ann on news"
   for (i = 0; i < 100000; i++) print "set s" i " film rare"
@@ -20,20 +16,13 @@ awk "$dates"' BEGIN {
 }' > catalog
 
 # Fifty sets go out each day, and are recalled and returned, apart from the last day's.
-awk "$dates"' BEGIN {
+awk_with_dates 'BEGIN {
   for (i = 0; i < 100000; i++) {
     today = date(int(i / 50))
     print today " checkout s" i " to ann for news"
     if (i < 99950) print today " recall s" i "\n" today " return s" i
   }
 }' > log
-
-# Checks how many lines of a report contain some text, and that no entry was refused.
-expect_count() {
-  "$PROGRAM" "$1" catalog log --on "$2" > out 2> err
-  test ! -s err
-  test "$(grep -c "$3" out)" = "$4"
-}
 
 # The first day's closures end on 2019-02-23, and the last day's on 2316-08-13.
 expect_count history 2024-12-12 'due 2019-02-24$' 100

@@ -1,6 +1,7 @@
 #!/bin/sh
 # Replays 401,000 entries that are mostly about queues, through each report that shows them.
 set -eu
+. "$(dirname "$0")/helpers.sh"
 
 awk 'BEGIN {
   print "period film rare 35 days 1 renewal"
@@ -11,25 +12,17 @@ awk 'BEGIN {
 
 # Everyone reserves moon, and nobody collects it. Fifty other sets are reserved each day, and then
 # recalled for someone who collects them. The last 1,000 stay out, and the other queues lapse.
-awk 'BEGIN {
+awk_with_dates 'BEGIN {
   for (i = 0; i < 2000; i++) print "2019-01-01 reserve moon by b" i " for p" i % 200
   for (i = 0; i < 100000; i++) {
-    day = int(i / 50)
-    date = sprintf("%d-%02d-%02d", 2019 + int(day / 336), 1 + int(day / 28) % 12, 1 + day % 28)
+    today = date(int(i / 50))
     urgent = "b" (i + 1) % 2000 " for p" (i + 1) % 200
-    print date " reserve s" i " by b" i % 2000 " for p" i % 200
-    print date " recall s" i " by " urgent
-    print date " checkout s" i " to " urgent
-    if (i < 99000) print date " return s" i
+    print today " reserve s" i " by b" i % 2000 " for p" i % 200
+    print today " recall s" i " by " urgent
+    print today " checkout s" i " to " urgent
+    if (i < 99000) print today " return s" i
   }
 }' > log
-
-# Checks how many lines of a report contain some text, and that no entry was refused.
-expect_count() {
-  "$PROGRAM" "$1" catalog log --on "$2" > out 2> err
-  test ! -s err
-  test "$(grep -c "$3" out)" = "$4"
-}
 
 expect_count loans 2024-12-12 'wanted by' 1000
 expect_count renewals 2024-12-12 'is waiting for it$' 1000
