@@ -252,7 +252,7 @@ The proofs start from a `Catalog` and a list of entries, and stop at data. So th
   name is used, and what they say of queues.
 - The command's options, warnings and exit codes, its speed, and that nothing panics.
 
-src/model.tests compares the ledger with a separate model, over random logs under random closures,
+src/model_ledger.tests compares the ledger with a separate model, over random logs under random closures,
 policies, periods and sets, dated and undated. src/model_reports.tests replays such logs from text,
 and compares all six reports with the model, apart from the history's reasons, which have examples.
 test/large.sh replays 670,000 entries, which takes about 3 seconds and 470 MB. test/queues.sh

@@ -1,14 +1,8 @@
-// Compares the ledger with a slow, flat model that's written from the rules' words. The model has
-// one row for each reel, counts days as plain numbers, and calls nothing of the library's.
-import random
+// A slow, flat model of the archive, written from the rules' words. It has one row for each reel,
+// counts days as plain numbers, and calls nothing of the library's. model_ledger.tests and
+// model_reports.tests compare the library with it.
 import ./catalog { Holder }
-import ./catalog_file
-import ./holdings
-import ./ledger { Action, Ledger, Parts }
-import ./log_file { Entry }
-import ./queues { Turn }
-import ./refusal { Refusal, Unknown }
-import ./sample { ann, ann_for_arts, bob, cat, day, new_ledger }
+import ./ledger { Action }
 
 pub data Period { days: Int, renewals: Int }
 
@@ -22,8 +16,8 @@ pub data Rules {
   lost: Int,
   late_sets: Int,
   pickup: Int,
-  periods: Map<Text, Period>,  // by kind
-  sets: Map<Text, Listing> = undated_sets,
+  periods: Map<Text, Period>,       // by kind
+  sets: Map<Text, Listing>,         // by name
   closures: List<(Int, Int)> = [],  // the first and last days of those that `on` has found
   changes: List<Change> = [],       // the dated lines, in any order
 }
@@ -39,6 +33,20 @@ pub type Line =
   | late_sets(Int)
   | pickup(Int)
   | closed(first: Int, last: Int)  // its date is its announcement
+
+// Returns the words that begin the line, and say what it's about.
+pub fn Line.subject(self) -> Text {
+  match self {
+    :period(kind, _) => "period {kind}"
+    :set(name, _) => "set {name}"
+    :recall_notice(_) => "policy recall-notice"
+    :final_notice(_) => "policy final-notice"
+    :lost(_) => "policy lost"
+    :late_sets(_) => "policy late-sets"
+    :pickup(_) => "policy pickup"
+    :closed(_, _) => "closed"
+  }
+}
 
 // Returns the numbers that are in force on a day.
 pub fn Rules.on(self, today: Int) -> Rules {
@@ -78,142 +86,10 @@ pub fn Rules.open_from(self, number: Int) -> Int {
   open
 }
 
-const set_names: List<Text> = ["moon", "derby", "jazz", "flood"]
-
 // The numbers only change on the lines' dates, so no other day needs checking.
 pub fn Rules.are_valid(self) -> Bool {
   @final_notice < @lost
     and @changes.map(change => @on(change.from)).all(rules => rules.final_notice < rules.lost)
-}
-
-const kinds: List<Text> = ["film rare", "film common", "tape rare", "tape common"]
-const part_names: List<Text> = ["1", "2", "3", "4"]
-
-// Any two sets share a format, a rarity or neither, so a period can only be found by both.
-const undated_sets: Map<Text, Listing> = Map.of_pairs([
-  ("moon", Listing { kind: "film rare", parts: ["1", "2", "3"] }),
-  ("derby", Listing { kind: "film common", parts: ["1"] }),
-  ("jazz", Listing { kind: "tape rare", parts: ["1"] }),
-  ("flood", Listing { kind: "tape common", parts: ["1"] }),
-])
-
-// Those of the sample archive.
-const usual_rules = Rules {
-  recall_notice: 2,
-  final_notice: 14,
-  lost: 30,
-  late_sets: 3,
-  pickup: 3,
-  periods: Map.of(kinds, kind => (kind, Period { days: 10, renewals: 2 })),
-}
-
-// Each number can be the least that the catalog allows, or more than its default.
-fn random_undated_rules(edit rng: random.Rng) -> Rules {
-  final_notice = 1 + rng.below(pick(edit rng, [3, 20]))
-  Rules {
-    recall_notice: rng.below(7),
-    final_notice,
-    lost: final_notice + 1 + rng.below(pick(edit rng, [3, 40])),
-    late_sets: 1 + rng.below(4),
-    pickup: rng.below(pick(edit rng, [3, 15])),
-    periods: Map.of(kinds, kind => (kind, random_period(edit rng))),
-  }
-}
-
-fn random_period(edit rng: random.Rng) -> Period {
-  Period { days: 1 + rng.below(20), renewals: rng.below(4) }
-}
-
-fn random_line(edit rng: random.Rng) -> Line {
-  other = random_undated_rules(edit rng)
-  match rng.below(10) {
-    0 => :recall_notice(other.recall_notice)
-    1 => :final_notice(other.final_notice)
-    2 => :lost(other.lost)
-    3 => :late_sets(other.late_sets)
-    4 | 5 => :pickup(other.pickup)
-    else => :period(pick(edit rng, kinds), random_period(edit rng))
-  }
-}
-
-// A set may gain parts, lose them, or have them in another order.
-fn random_set_line(edit rng: random.Rng) -> Line {
-  var parts = part_names
-  rng.shuffle(edit parts)
-  parts.truncate(1 + rng.below(parts.size))
-  :set(pick(edit rng, set_names), Listing { kind: pick(edit rng, kinds), parts })
-}
-
-// The dates run from just before a log at this pace until about its end.
-pub fn random_rules(edit rng: random.Rng, pace: Pace) -> Rules {
-  var rules = random_undated_rules(edit rng)
-  for _ in 0..rng.below(27) {
-    from = rng.below(20 * (pace + 1)) - 2
-    line = if rng.below(4) == 0 { random_set_line(edit rng) } else { random_line(edit rng) }
-    if not rules.changes.any(
-      other => other.from == from and other.line.subject() == line.subject()
-    ) {
-      rules.changes.push(Change { from, line })
-      if not rules.are_valid() { _ = rules.changes.pop() }
-    }
-  }
-
-  // A closure may be announced long before it begins, while it lasts, or once it's over.
-  for _ in 0..rng.below(12) {
-    first = rng.below(20 * (pace + 1))
-    line = Line.closed(first, first + rng.below(pick(edit rng, [2, 20])))
-    rules.changes.push(Change { from: first + 5 - rng.below(40), line })
-  }
-
-  rules
-}
-
-fn Line.subject(self) -> Text {
-  match self {
-    :period(kind, _) => "period {kind}"
-    :set(name, _) => "set {name}"
-    :recall_notice(_) => "policy recall-notice"
-    :final_notice(_) => "policy final-notice"
-    :lost(_) => "policy lost"
-    :late_sets(_) => "policy late-sets"
-    :pickup(_) => "policy pickup"
-    :closed(_, _) => "closed"
-  }
-}
-
-fn Line.text(self) -> Text {
-  match self {
-    :period(_, period) => "{@subject()} {period.days} days {period.renewals} renewals"
-    :set(_, listing) if listing.parts == ["1"] => "{@subject()} {listing.kind}"
-    :set(_, listing) => "{@subject()} {listing.kind} parts {listing.parts.join(" ")}"
-    :closed(first, last) => "{@subject()} {day(first)} to {day(last)}"
-    :recall_notice(number)
-      | :final_notice(number)
-      | :lost(number)
-      | :late_sets(number)
-      | :pickup(number) => "{@subject()} {number}"
-  }
-}
-
-pub fn Rules.catalog_text(self) -> Text {
-  var text = ""
-  for kind, period in @periods { text += "{Line.period(kind, period).text()}\n" }
-  for name, listing in @sets { text += "{Line.set(name, listing).text()}\n" }
-  for change in @changes {
-    keyword = if change.line is :closed(_, _) { "announced" } else { "from" }
-    text += "{change.line.text()} {keyword} {day(change.from)}\n"
-  }
-
-  text + """
-    borrower ann on news arts
-    borrower bob on arts
-    borrower cat on news
-    policy recall-notice {@recall_notice}
-    policy final-notice {@final_notice}
-    policy lost {@lost}
-    policy late-sets {@late_sets}
-    policy pickup {@pickup}
-    """
 }
 
 pub data Reel {
@@ -243,22 +119,23 @@ pub data Model {
 }
 
 pub fn Model.new(rules: Rules) -> Model {
-  moon = ["1", "2", "3"].map(part => Reel { set: "moon", part })
-  Model { rules, reels: moon + ["derby", "jazz", "flood"].map(set => Reel { set, part: "1" }) }
+  var reels = List<Reel>()
+  for set, listing in rules.sets { reels.append(listing.parts.map(part => Reel { set, part })) }
+  Model { rules, reels }
 }
 
 pub fn Model.late_reels(self) -> List<Reel> {
   @reels.filter(reel => reel.holder is not none and not reel.is_settled and @today > reel.due)
 }
 
-fn Model.blocks_borrower(self, name: Str) -> Bool {
+pub fn Model.blocks_borrower(self, name: Str) -> Bool {
   @late_reels().any(
     reel => reel.holder?.borrower == name
       and (reel.recalled_on is not none or @today >= reel.due + reel.final_notice)
   )
 }
 
-fn Model.blocks_production(self, name: Str) -> Bool {
+pub fn Model.blocks_production(self, name: Str) -> Bool {
   late = @late_reels().filter(reel => reel.holder?.production == name)
   late.any(reel => @is_lost(reel))
     or Set.of(late.map(reel => reel.set)).size >= @rules.on(@today).late_sets
@@ -298,7 +175,7 @@ fn Model.start_turn(edit self, set: Str) {
 pub fn Model.advance_to(edit self, today: Int) {
   while @today < today {
     @today += 1
-    for set in set_names {
+    for set in @rules.sets.keys() {
       if @kept_for(set) is some(name) and @kept_until[set] == @today - 1 {
         @drop_wish(set, name)
         @start_turn(set)
@@ -430,156 +307,6 @@ fn Model.change_reels(edit self, set: Str, action: Action) {
       :bring_back(_) => reel = Reel { set: reel.set, part: reel.part }
       :settle(_) => reel.is_settled = true
       :reserve(_) | :recall_for(_) | :withdraw(_) => {}
-    }
-  }
-}
-
-fn expect_agreement(ledger: Ledger, model: Model) {
-  chased = holdings.to_chase(ledger)
-  for reel in model.reels {
-    expect ledger.holder_of(reel.set, reel.part) == reel.holder
-    expect ledger.recipient_of(reel.set, reel.part) == reel.offered_to
-    expect (ledger.renewal(reel.set) is some(:granted(_))) == model.allows(reel.set, :renew)
-    if reel.holder is not none { expect ledger.loans[reel.set].due == day(reel.due) }
-
-    rows = chased.filter(row => row.set == reel.set and row.parts.has(reel.part))
-    is_wanted =
-      reel.recalled_on is not none or model.today > reel.due or reel.offered_to is not none
-    if reel.holder is some(holder) and is_wanted and not reel.is_settled {
-      expect rows.map(row => (row.custody.holder, row.days_late))
-        == [(holder, model.today - reel.due)]
-    } else {
-      expect rows.is_empty()
-    }
-  }
-
-  expect ledger.catalog.policy_on(ledger.today).pickup == model.rules.on(model.today).pickup
-  for set in set_names {
-    expect ledger.queues.of(set).map(each => (each.holder, each.is_urgent))
-      == model.queue(set).map(wish => (wish.holder, wish.is_urgent))
-    expect ledger.queues.turns.get(set)
-      == model.kept_for(set).map(borrower => Turn { borrower, until: day(model.kept_until[set]) })
-  }
-
-  for holder in [ann, bob, cat] {
-    expect ledger.blocks_on(:borrower(holder.borrower)).is_empty()
-      != model.blocks_borrower(holder.borrower)
-    expect ledger.blocks_on(:production(holder.production)).is_empty()
-      != model.blocks_production(holder.production)
-  }
-}
-
-fn pick<T: Copy>(edit rng: random.Rng, choices: [T]) -> T { choices[rng.below(choices.size)] }
-
-fn random_action(edit rng: random.Rng, names: [Text]) -> Action {
-  giver = pick(edit rng, [ann, bob, cat])
-  taker = pick(edit rng, [ann, ann_for_arts, bob, cat])
-  var choices: List<Parts> = [:all]
-  for name in names { choices.push(:only([name])) }
-  if names is [first, .., last] { choices.push(:only([last, first])) }
-  parts = pick(edit rng, choices)
-  actions: List<Action> = [
-    :check_out(taker),
-    :hand_over(parts, giver.borrower, taker.borrower),
-    :confirm(parts, taker),
-    :cancel_handover(parts),
-    :renew,
-    :recall,
-    :bring_back(parts),
-    :settle(parts),
-  ]
-
-  pick(edit rng, actions)
-}
-
-fn random_queue_action(edit rng: random.Rng) -> Action {
-  taker = pick(edit rng, [ann, ann_for_arts, bob, cat])
-  actions: List<Action> = [
-    :reserve(taker),
-    :reserve(taker),
-    :recall_for(taker),
-    :withdraw(taker.borrower),
-  ]
-  pick(edit rng, actions)
-}
-
-// At a slow pace loans are renewed and passed around, and at a fast one they're lost.
-pub type Pace = Int where 1 <= it <= 12
-
-// Returns entries in order of date, each with the number of its day. Many will be refused.
-pub fn random_log(edit rng: random.Rng, rules: Rules, pace: Pace) -> List<(Int, Entry)> {
-  var today = 0, log = List<(Int, Entry)>()
-
-  // A queue prevents renewals, so only some sets get one, and their entries come on top of the
-  // rest.
-  wanted = set_names.filter(_ => rng.below(2) == 0)
-  for _ in 0..300 {
-    if rng.below(8) == 0 { today += 1 + rng.below(pace) }
-    set = pick(edit rng, ["moon", "moon", "derby", "jazz", "flood"])
-    var actions: List<Action> = [random_action(edit rng, rules.parts_so_far(set, today))]
-    if wanted.has(set) and rng.below(3) == 0 { actions.push(random_queue_action(edit rng)) }
-    for action in actions {
-      log.push((today, Entry { line: log.size + 1, date: day(today), set, action }))
-    }
-  }
-
-  log
-}
-
-fn compare_over_long_log(take ledger: Ledger, rules: Rules, edit rng: random.Rng, pace: Pace) {
-  var model = Model(rules)
-  for (today, entry) in random_log(edit rng, rules, pace) {
-    model.advance_to(today)
-    ledger.advance_to(entry.date)
-    if model.allows(entry.set, entry.action) {
-      model.apply(entry.set, entry.action)
-      ledger.apply(entry.set, entry.action)
-    } else {
-      expect ledger.apply(entry.set, entry.action) fails Refusal(_)
-    }
-
-    known = rules.parts_so_far(entry.set, today)
-    for part in part_names.filter(each => not known.has(each)) {
-      expect ledger.apply(entry.set, :bring_back(:only([part]))) fails Unknown.part(_, _)
-    }
-
-    expect_agreement(ledger, model)
-  }
-}
-
-test "the ledger agrees with the model over a long log" (seed: u32, pace: Pace) {
-  var rng = random.new(seed)
-  compare_over_long_log(new_ledger(), usual_rules, edit rng, pace)
-}
-
-test "it agrees under any policy, and with a period for each set" (seed: u32, pace: Pace) {
-  var rng = random.new(seed)
-  rules = random_rules(edit rng, pace)
-  ledger = Ledger(catalog_file.parse(rules.catalog_text()), day(0))
-  compare_over_long_log(ledger, rules, edit rng, pace)
-}
-
-// With so few dates and numbers, lines often clash or mend each other.
-type Small = Int where 1 <= it <= 4
-
-test "a catalog is refused just for a repeated date, or a day with no final notice" (
-  final_notice: Small,
-  lost: Small,
-  lines: List<(Bool, Small, Small)>,
-) {
-  var rules = Rules { ..usual_rules, final_notice, lost }
-  for (is_lost, days, from) in lines {
-    rules.changes.push(Change {
-      from,
-      line: if is_lost { :lost(days) } else { :final_notice(days) },
-    })
-
-    subjects = Set.of(rules.changes.map(change => (change.from, change.line.subject())))
-    each_day = List.filled_by(6, today => rules.on(today))
-    if subjects.size == rules.changes.size and each_day.all(now => now.final_notice < now.lost) {
-      expect catalog_file.parse(rules.catalog_text()) succeeds
-    } else {
-      expect catalog_file.parse(rules.catalog_text()) fails _
     }
   }
 }

@@ -4,7 +4,9 @@ import random
 import ./catalog_file
 import ./ledger { Ledger }
 import ./log_file { Entry }
-import ./model { Model, Pace, Reel, Rules, named_parts, random_log, random_rules }
+import ./model { Model, Reel, Rules, named_parts }
+import ./model_catalog { catalog_text }
+import ./model_inputs { Pace, random_log, random_rules }
 import ./replay
 import ./reports
 import ./sample { day }
@@ -226,7 +228,7 @@ test "every report agrees with the model, on any day and under any policy" (seed
   var rng = random.new(seed)
   rules = random_rules(edit rng, pace)
   log = random_log(edit rng, rules, pace)
-  catalog = catalog_file.parse(rules.catalog_text())
+  catalog = catalog_file.parse(catalog_text(rules))
   entries = log_file.parse(log.map(((_, entry)) => "{entry}").join("\n"))
 
   // The days run from before the first entry until every reel that's still out has been lost.
@@ -249,7 +251,7 @@ test "every report agrees with the model, on any day and under any policy" (seed
 }
 
 fn all_reports(rules: Rules, entries: List<Entry>, until: Int) -> List<Text> {
-  replayed = replay.run(catalog_file.parse(rules.catalog_text()), entries, day(until))
+  replayed = replay.run(catalog_file.parse(catalog_text(rules)), entries, day(until))
   ledger = replayed.ledger
   [
     reports.chase(ledger),
@@ -264,7 +266,7 @@ fn all_reports(rules: Rules, entries: List<Entry>, until: Int) -> List<Text> {
 // Replays the whole log, and returns what became of the entries before a day.
 fn steps_before(rules: Rules, entries: List<Entry>, number: Int) -> List<replay.Step> {
   last = entries[entries.size - 1].date
-  replay.run(catalog_file.parse(rules.catalog_text()), entries, last).history
+  replay.run(catalog_file.parse(catalog_text(rules)), entries, last).history
     .filter(step => step.entry.date < day(number))
 }
 
