@@ -5,6 +5,7 @@ pub module
 
 import time { Date }
 import ./src/catalog
+import ./src/catalog_error
 import ./src/catalog_file
 import ./src/closures
 import ./src/holdings
@@ -12,9 +13,11 @@ import ./src/ledger
 import ./src/lines
 import ./src/loan
 import ./src/log_file
+import ./src/numbers
 import ./src/party
 import ./src/policy
 import ./src/queues
+import ./src/reel_set
 import ./src/refusal
 import ./src/replay
 import ./src/reports
@@ -23,17 +26,17 @@ import ./src/timeline
 
 // What the librarians supply.
 pub type Catalog = catalog.Catalog
-pub type Kind = catalog.Kind
+pub type Kind = reel_set.Kind
 pub type Terms = catalog.Terms
-pub type ReelSet = catalog.ReelSet
+pub type ReelSet = reel_set.ReelSet
 pub type Timeline<T> = timeline.Timeline<T>
 pub type Policy = policy.Policy
 pub type PolicySchedule = policy.PolicySchedule
 pub type PolicyNumber = policy.PolicyNumber
 pub type Closure = closures.Closure
-pub type PartNames = catalog.PartNames
-pub type Count = catalog.Count
-pub type Positive = catalog.Positive
+pub type PartNames = reel_set.PartNames
+pub type Count = numbers.Count
+pub type Positive = numbers.Positive
 
 // What they log, and what became of it.
 pub type Entry = log_file.Entry
@@ -66,7 +69,7 @@ pub type Obstacle = refusal.Obstacle
 
 // What a call can fail with.
 pub type BadLine = lines.BadLine
-pub type CatalogError = catalog.CatalogError
+pub type CatalogError = catalog_error.CatalogError
 pub type NoFinalNotice = policy.NoFinalNotice
 pub type OutOfOrder = ledger.OutOfOrder
 pub type Refusal = refusal.Refusal

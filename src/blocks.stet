@@ -2,8 +2,8 @@
 // has gone.
 import sorted { SortedMap }
 import time { Date }
-import ./catalog { Positive }
 import ./loan { Loan }
+import ./numbers { Positive }
 import ./party { Party }
 import ./party_index { PartyIndex }
 import ./refusal { Block, Cause }

@@ -1,59 +1,18 @@
 // What the librarians supply: the borrowing periods, the sets, the borrowers, the policy on late
 // reels, and the desk's closures.
 import time { Date }
+import ./catalog_error { CatalogError }
 import ./closures { Closure }
+import ./numbers { Count, Positive }
 import ./policy { NoFinalNotice, Policy, PolicySchedule }
+import ./reel_set { Kind, PartNames, ReelSet }
 import ./timeline { Timeline }
-
-pub type Count = Int where it >= 0
-pub type Positive = Int where it >= 1
 
 // A borrowing period, and how many times it may be repeated.
 pub data Terms { days: Positive, renewals: Count }
 
-pub data Kind { format: Text, rarity: Text }
-
-// A set has one reel for each of its parts. A lone reel or tape is a set with one part.
-pub data ReelSet { kind: Kind, parts: PartNames }
-pub type PartNames = List<Text> where it.size > 0
-
 // Who answers for a reel, and the production that they have it for.
 pub data Holder { borrower: Text, production: Text }
-
-pub type CatalogError =
-  | repeated_period(Kind)
-  | repeated_dated_period(Kind, from: Date)
-  | no_undated_period(Kind)
-  | no_period(Kind)
-  | repeated_set(Text)
-  | repeated_dated_set(Text, from: Date)
-  | no_undated_set(Text)
-  | repeated_part(set: Text)
-  | repeated_borrower(Text)
-  | repeated_production(borrower: Text)
-  | repeated_policy(from: Date?)
-  | backward_closure(first: Date, last: Date)
-
-CatalogError is Shown {
-  fn text(self) -> Text {
-    match self {
-      :repeated_period(kind) => "{kind.rarity} {kind.format} already has a period"
-      :repeated_dated_period(kind, from) =>
-        "{kind.rarity} {kind.format} already has a period from {from}"
-      :no_undated_period(kind) => "{kind.rarity} {kind.format} needs a period with no date first"
-      :no_period(kind) => "no period has been given for {kind.rarity} {kind.format}"
-      :repeated_set(set) => "there's already a set called {set}"
-      :repeated_dated_set(set, from) => "{set} has already been given from {from}"
-      :no_undated_set(set) => "{set} needs a line with no date first"
-      :repeated_part(set) => "two parts of {set} have the same name"
-      :repeated_borrower(borrower) => "there's already a borrower called {borrower}"
-      :repeated_production(borrower) => "{borrower} is listed on a production twice"
-      :repeated_policy(none) => "that policy has already been given"
-      :repeated_policy(some(from)) => "that policy has already been given from {from}"
-      :backward_closure(first, last) => "the last day, {last}, is before the first, {first}"
-    }
-  }
-}
 
 pub type Catalog {
   pub readonly policy: PolicySchedule,

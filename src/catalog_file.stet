@@ -1,8 +1,11 @@
 // Reads a catalog from text.
 import time { Date }
-import ./catalog { Catalog, CatalogError, Count, Kind, PartNames, Positive, Terms }
+import ./catalog { Catalog, Terms }
+import ./catalog_error { CatalogError }
 import ./lines { BadLine, Malformed }
+import ./numbers { Count, Positive }
 import ./policy { PolicySchedule }
+import ./reel_set { Kind, PartNames }
 
 const forms: [Str] = [
   "period FORMAT RARITY N days N renewals [from DATE]",

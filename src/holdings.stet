@@ -1,8 +1,8 @@
 // Who has which reels, and which of them the librarians should chase.
 import time { Date }
-import ./catalog { PartNames }
 import ./ledger { Ledger }
 import ./loan { Custody, Loan }
+import ./reel_set { PartNames }
 import ./stage { Stage }
 
 // Reels of one set that have the same holder and are in the same state.

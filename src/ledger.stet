@@ -1,11 +1,12 @@
 // The state of the archive's loans and queues on one day. `apply` is the only way to change a loan.
 import time { Date }
 import ./blocks { LateLoans }
-import ./catalog { Catalog, Holder, PartNames }
+import ./catalog { Catalog, Holder }
 import ./closures { ClosedDays }
 import ./loan { Custody, Loan, Renewal }
 import ./party { Party }
 import ./queues { Queues, Reservation }
+import ./reel_set { PartNames }
 import ./refusal { Block, Refusal, Unknown }
 
 // Which reels of a set an action is about. `all` means every part that's still out, settled or not.

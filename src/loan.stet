@@ -1,9 +1,11 @@
 // One loan of one set. Its reels share a due date, and each has its own holder.
 import time { Date }
-import ./catalog { Count, Holder, PartNames, Terms }
+import ./catalog { Holder, Terms }
 import ./closures { ClosedDays }
+import ./numbers { Count }
 import ./party { Party }
 import ./policy { LoanPolicy }
+import ./reel_set { PartNames }
 import ./refusal { Block, Obstacle, Refusal }
 import ./stage { Stage }
 

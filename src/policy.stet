@@ -1,6 +1,7 @@
 // The policy on late reels and turns, and how it changes over time.
 import time { Date }
-import ./catalog { CatalogError, Count, Positive }
+import ./catalog_error { CatalogError }
+import ./numbers { Count, Positive }
 import ./timeline { Timeline }
 
 // The numbers that are in force on one day.

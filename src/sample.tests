@@ -1,7 +1,8 @@
 // A small archive that the tests share.
 import time { Date }
-import ./catalog { Catalog, Holder, Kind, Terms }
+import ./catalog { Catalog, Holder, Terms }
 import ./ledger { Ledger }
+import ./reel_set { Kind }
 
 pub const ann = Holder { borrower: "ann", production: "news" }
 pub const ann_for_arts = Holder { borrower: "ann", production: "arts" }
