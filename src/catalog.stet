@@ -105,10 +105,11 @@ pub fn Catalog.add_period(edit self, kind: Kind, terms: Terms, from: Date? = non
     }
   }
 
-  if from is not none and not @periods.has(kind) { fail CatalogError.no_undated_period(kind) }
-  if not @periods.get_or_insert(kind, Timeline()).add(terms, from) {
-    date = from else fail CatalogError.repeated_period(kind)
-    fail CatalogError.repeated_dated_period(kind, date)
+  match fit(@periods.get(kind), from) {
+    :needs_undated => fail CatalogError.no_undated_period(kind)
+    :repeats_undated => fail CatalogError.repeated_period(kind)
+    :repeats_date(date) => fail CatalogError.repeated_dated_period(kind, date)
+    :fits => _ = @periods.get_or_insert(kind, Timeline()).add(terms, from)
   }
 }
 
@@ -150,11 +151,13 @@ pub fn Catalog.add_set(edit self, name: Str, kind: Kind, take parts: PartNames, 
   }
 
   if not @periods.has(kind) { fail CatalogError.no_period(kind) }
-  if from is none and @sets.has(name) { fail CatalogError.repeated_set(name) }
-  if from is not none and not @sets.has(name) { fail CatalogError.no_undated_set(name) }
-  if has_repeat(parts) { fail CatalogError.repeated_part(name) }
-  is_new = @sets.get_or_insert(name, Timeline()).add(ReelSet { kind, parts }, from)
-  if not is_new and from is some(date) { fail CatalogError.repeated_dated_set(name, date) }
+  match fit(@sets.get(name), from) {
+    :needs_undated => fail CatalogError.no_undated_set(name)
+    :repeats_undated => fail CatalogError.repeated_set(name)
+    _ if has_repeat(parts) => fail CatalogError.repeated_part(name)
+    :repeats_date(date) => fail CatalogError.repeated_dated_set(name, date)
+    :fits => _ = @sets.get_or_insert(name, Timeline()).add(ReelSet { kind, parts }, from)
+  }
 }
 
 pub fn Catalog.add_borrower(edit self, name: Str, take productions: List<Text>) fails CatalogError {
@@ -184,6 +187,16 @@ pub fn Catalog.add_closure(edit self, first: Date, last: Date, announced: Date) 
 // By `today`, it has been announced that the desk is closed on that day.
 pub spec fn Catalog.is_closed(self, day: Date, today: Date) -> Bool {
   closures.is_closed(@closures, day, today)
+}
+
+type Fit = fits | needs_undated | repeats_undated | repeats_date(Date)
+
+// Says whether a period's or a set's line can join its `earlier` ones. The undated line comes
+// first, and no date comes twice.
+fn fit<T: Copy + Owned>(earlier: read Timeline<T>?, from: Date?) -> Fit {
+  lines = earlier else return if from is none { :fits } else { :needs_undated }
+  date = from else return :repeats_undated
+  if lines.changes_on(date) { :repeats_date(date) } else { :fits }
 }
 
 fn has_repeat(names: [Text]) -> Bool { Set.of(names).size < names.size }

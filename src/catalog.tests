@@ -27,6 +27,17 @@ test "nothing can be declared twice" {
   expect catalog.add_borrower("cat", ["arts", "news", "arts"]) fails :repeated_production("cat")
 }
 
+test "a repeated part is reported after a set's other mistakes, apart from a repeated date" {
+  var catalog = Catalog()
+  catalog.add_period(rare_film, Terms { days: 7, renewals: 1 })
+  catalog.add_set("moon", rare_film, ["1"])
+  catalog.add_set("moon", rare_film, ["1"], from: day(1))
+  expect catalog.add_set("moon", rare_tape, ["1", "1"]) fails :no_period(_)
+  expect catalog.add_set("moon", rare_film, ["1", "1"]) fails :repeated_set(_)
+  expect catalog.add_set("mars", rare_film, ["1", "1"], from: day(1)) fails :no_undated_set(_)
+  expect catalog.add_set("moon", rare_film, ["1", "1"], from: day(1)) fails :repeated_part(_)
+}
+
 test "a dated period holds from its day until the next, in whatever order they're added" {
   var catalog = Catalog()
   catalog.add_period(rare_film, Terms { days: 28, renewals: 1 })

@@ -45,6 +45,12 @@ pub fn Timeline.any_up_to<T: Copy + Owned>(self, day: Date, condition: pure fn(T
 
 pub fn Timeline.dates(self) -> List<Date> { @changes.map(change => change.from) }
 
+internal fn Timeline.changes_on<T: Copy + Owned>(self, date: Date) -> Bool {
+  claim result == @has(date)
+
+  @changes.get(@changes.partition_point(change => change.from < date))?.from == date
+}
+
 // Adds a value from a date, or else the undated one. Returns false if there already is one.
 pub fn Timeline.add<T: Copy + Owned>(edit self, value: T, from: Date?) -> Bool {
   claim result == not (old self).has(from)
