@@ -2,6 +2,7 @@
 import time { Date }
 import ./catalog { Catalog, Terms }
 import ./catalog_error { CatalogError }
+import ./line_dates
 import ./lines { BadLine, Malformed }
 import ./numbers { Count, Positive }
 import ./policy { PolicySchedule }
@@ -17,40 +18,24 @@ const forms: [Str] = [
 
 pub fn parse(text: Str) -> Catalog {
   var catalog = Catalog(), policy = PolicySchedule()
-  var last_stage_line = Map<Date?, Int>()  // by the date that it's from
+
+  // A later line can mend a clash of `final-notice` and `lost`, so they're only compared at the
+  // end. A clash is then blamed on the last line that gave either of them from the date that it
+  // starts.
+  var line_to_blame = Map<Date?, Int>()
   lines.for_each(text, (number, line) => {
-    (words, from) = split_date(line)
-    if words is ["policy", "final-notice" | "lost", _] { last_stage_line[from] = number }
+    (words, from) = line_dates.split(line)
+    if words is ["policy", "final-notice" | "lost", _] { line_to_blame[from] = number }
     add_line(edit catalog, edit policy, words, from) catch CatalogError(e) {
       fail Malformed { problem: "{e}" }
     }
   })
 
   catalog.set_policy(policy) catch e {
-    fail BadLine { number: last_stage_line[e.from], problem: "{e}" }
+    fail BadLine { number: line_to_blame[e.from], problem: "{e}" }
   }
 
   catalog
-}
-
-// Takes `from DATE` off the end of a line that may have it.
-fn split_date(words: [Str]) -> ([Str], Date?) {
-  match words {
-    ["period", _, _, _, _, _, _, "from", date] | ["policy", _, _, "from", date] =>
-      (words[..words.size - 2], lines.parse_date(date))
-    // In a line of four words, `from` may be the format.
-    ["set", .., "from", date] if words.size > 4 or looks_like_date(date) =>
-      (words[..words.size - 2], lines.parse_date(date))
-    ["borrower", .., "from", date] if looks_like_date(date) => fail Malformed {
-      problem: "only a period, a set or a policy can start from a date",
-    }
-    else => (words, none)
-  }
-}
-
-// The word is shaped like YYYY-MM-DD, whether or not there's such a day.
-fn looks_like_date(word: Str) -> Bool {
-  word.bytes.map(byte => if byte.is_digit() { '0' } else { byte }) == "0000-00-00".bytes
 }
 
 fn add_line(edit catalog: Catalog, edit policy: PolicySchedule, words: [Str], from: Date?) {
@@ -99,10 +84,7 @@ fn parse_list_item(word: Str) -> Text {
   }
 
   if word.has(',') { fail Malformed { problem: "{word} has a comma in it" } }
-  if word.lower_ascii() is "from" | "until" {
-    fail Malformed { problem: "a part or a production can't be called {word}" }
-  }
-
+  line_dates.check_list_item(word)
   word
 }
 
