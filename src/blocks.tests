@@ -1,5 +1,5 @@
 import ./ledger { Ledger }
-import ./refusal { Refusal }
+import ./refusal { Block, Refusal }
 import ./sample { ann, ann_for_arts, bob, cat, day, moon_with_ann }
 
 fn causes(ledger: Ledger, party: Party) -> List<Cause> {

@@ -1,8 +1,9 @@
 // The state of the archive's loans and queues on one day. `apply` is the only way to change a loan.
 import time { Date }
-import ./blocks { LateLoans }
+import ./blocks
 import ./catalog { Catalog, Holder }
 import ./closures { ClosedDays }
+import ./late_loans { LateLoans }
 import ./loan { Custody, Loan, Renewal }
 import ./party { Party }
 import ./queues { Queues, Reservation }
@@ -36,7 +37,7 @@ pub type Ledger {
   pub readonly today: Date,
   pub readonly loans: Map<Text, Loan> = Map(),  // by set, for the sets that are outstanding
   pub readonly queues: Queues = Queues(),
-  late: LateLoans = LateLoans(),
+  late_loans: LateLoans = LateLoans(),
   closed: ClosedDays,
 }
   // A set whose parts are all back isn't outstanding.
@@ -77,7 +78,7 @@ pub type Ledger {
   }
   // No loan can escape a block by being left out of the index. It has only what's late and still
   // counts against a party, or a busy one would get ever slower.
-  claim @late.follows(@loans, @today)
+  claim @late_loans.follows(@loans, @today)
   // A set that's on the shelf is kept for the first in its queue, and one that's out for nobody.
   claim every set: Text {
     @queues.turns.get(set)?.borrower == if @loans.has(set) { none } else { @queues.first_for(set) }
@@ -109,7 +110,7 @@ pub fn Ledger.advance_to(edit self, date: Date) fails OutOfOrder {
   if date == @today { return }
 
   @queues.advance(@today, date, @catalog, edit @closed)
-  @late.advance(@today, date, @loans)
+  @late_loans.advance(@today, date, @loans)
   @today = date
 }
 
@@ -139,7 +140,7 @@ pub fn Ledger.renewal(self, set: Str) -> Renewal? {
 pub fn Ledger.blocks_on(self, party: Party) -> List<Block> {
   claim result.is_empty() == not @is_blocked(party)
 
-  blocks.find(party, @late, @loans, @today, @catalog.policy_on(@today).late_sets)
+  @late_loans.blocks_on(party, @loans, @today, @catalog.policy_on(@today).late_sets)
 }
 
 // Records something that happened to a set today.
@@ -375,11 +376,11 @@ pub fn Ledger.apply(edit self, set: Str, action: Action) fails Refusal | Unknown
   is_out = after is some(loan) and not loan.out.is_empty()
   @queues.update_turn(set, is_out, @today, @catalog, @closed)
   loan = after else return
-  if @loans.get(set) is some(before) { @late.remove(set, before, @today) }
+  if @loans.get(set) is some(before) { @late_loans.remove(set, before, @today) }
   if loan.out.is_empty() {
     @loans.swap_remove(set)
   } else {
-    @late.add(set, loan, @today)
+    @late_loans.add(set, loan, @today)
     @loans[set] = loan
   }
 }

@@ -82,7 +82,8 @@ pub fn Loan.counts_against(self, party: Party) -> Bool {
   @out.any((_, custody) => not custody.is_settled and party.is_one_of(custody.holder))
 }
 
-// Returns the borrowers and productions that have a part.
+// Returns the borrowers and productions that have a part, settled or not. A renewal goes by these,
+// since it would give every part more time, and its refusal lists the blocks on all of them.
 pub fn Loan.parties(self) -> Set<Party> {
   claim every party: Party {
     result.has(party) == any _, custody in @out { party.is_one_of(custody.holder) }
@@ -93,7 +94,8 @@ pub fn Loan.parties(self) -> Set<Party> {
   parties
 }
 
-// Returns those that have a part which isn't settled.
+// Returns those that have a part which isn't settled. The index of late loans goes by these, since
+// a settled part blocks nobody.
 internal fn Loan.answerable_parties(self) -> Set<Party> {
   claim every party: Party { result.has(party) == @counts_against(party) }
 
