@@ -23,6 +23,7 @@ import ./src/replay
 import ./src/reports
 import ./src/stage
 import ./src/timeline
+import ./src/turns
 
 // What the librarians supply.
 pub type Catalog = catalog.Catalog
@@ -58,7 +59,7 @@ pub type Stage = stage.Stage
 // Who is waiting for each set.
 pub type Queues = queues.Queues
 pub type Reservation = queues.Reservation
-pub type Turn = queues.Turn
+pub type Turn = turns.Turn
 
 // Who may have more reels or more time.
 pub type Party = party.Party

@@ -46,6 +46,19 @@ pub fn ClosedDays.next_announcement(self) -> Date? {
     any closure in @unannounced { closure.announced == next }
   }
 
+  // The closed days stay the same until then.
+  claim every closures: List<Closure> {
+    every today: Date {
+      every later: Date {
+        if @follows(closures, today)
+            and today <= later
+            and not (result is some(next) and next <= later) {
+          @follows(closures, later)
+        }
+      }
+    }
+  }
+
   @unannounced.last()?.announced
 }
 
@@ -135,15 +148,4 @@ pub spec fn ClosedDays.skips_no_open_day(self, start: Date, days: Int, due: Date
 // `due` is the first open day that's at least `days` after `start`.
 pub spec fn ClosedDays.is_first_open(self, start: Date, days: Int, due: Date) -> Bool {
   time.days_between(start, due) >= days and not @has(due) and @skips_no_open_day(start, days, due)
-}
-
-internal proof fn holds_until_announcement(
-  closed: ClosedDays,
-  closures: [Closure],
-  today: Date,
-  date: Date,
-) {
-  require closed.follows(closures, today) and today <= date
-  require every closure in closed.unannounced { closure.announced > date }
-  claim closed.follows(closures, date)
 }

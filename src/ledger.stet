@@ -9,6 +9,7 @@ import ./party { Party }
 import ./queues { Queues, Reservation }
 import ./reel_set { PartNames }
 import ./refusal { Block, Refusal, Unknown }
+import ./turns
 
 // Which reels of a set an action is about. `all` means every part that's still out, settled or not.
 pub type Parts = all | only(PartNames)
@@ -109,7 +110,7 @@ pub fn Ledger.advance_to(edit self, date: Date) fails OutOfOrder {
   if date < @today { fail OutOfOrder { date, today: @today } }
   if date == @today { return }
 
-  @queues.advance(@today, date, @catalog, edit @closed)
+  @queues.lapse_and_announce(@today, date, @catalog, edit @closed)
   @late_loans.advance(@today, date, @loans)
   @today = date
 }
@@ -347,7 +348,7 @@ pub fn Ledger.apply(edit self, set: Str, action: Action) fails Refusal | Unknown
     if (old @queues).turns.get(set) is some(was) and was.borrower == turn.borrower {
       turn.until == was.until
     } else {
-      queues.is_whole_turn(@today, turn.until, @catalog)
+      turns.is_whole_turn(@today, turn.until, @catalog)
     }
   }
 

@@ -6,9 +6,9 @@ import ./ledger { Ledger }
 import ./model { Model, Rules }
 import ./model_catalog { catalog_text }
 import ./model_inputs { Pace, part_names, random_log, random_rules, usual_rules }
-import ./queues { Turn }
 import ./refusal { Refusal, Unknown }
 import ./sample { ann, bob, cat, day, new_ledger }
+import ./turns { Turn }
 
 fn expect_agreement(ledger: Ledger, model: Model) {
   chased = holdings.to_chase(ledger)

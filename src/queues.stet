@@ -1,16 +1,12 @@
 // Who is waiting for each set, and whose turn it is to collect one that's on the shelf.
+part proofs/queues
+
 import time { Date }
 import ./catalog { Catalog, Holder }
 import ./closures { ClosedDays }
+import ./turns { Turn, end_of_calendar, is_whole_turn, kept_until_after }
 
 pub data Reservation { holder: Holder, is_urgent: Bool }
-
-// A set is kept for this borrower through this day.
-pub data Turn { borrower: Text, until: Date }
-
-Turn is Shown {
-  fn text(self) -> Text { "kept for {@borrower} until {@until}" }
-}
 
 pub type Queues {
   pub readonly waiting: Map<Text, List<Reservation>> = Map(),  // by set, if anyone waits for it
@@ -20,16 +16,6 @@ pub type Queues {
   claim every _, turn in @turns { turn.until >= @none_ends_before }
   claim every _, queue in @waiting { not queue.is_empty() }
   claim every _, queue in @waiting { is_in_order(queue) }
-
-// Nobody is in the queue twice, and the urgent reservations come first.
-spec fn is_in_order(queue: [Reservation]) -> Bool {
-  every later in 0..queue.size {
-    every earlier in 0..later {
-      queue[earlier].holder.borrower != queue[later].holder.borrower
-        and (queue[earlier].is_urgent or not queue[later].is_urgent)
-    }
-  }
-}
 
 pub fn Queues.new() -> Queues { Queues {} }
 
@@ -99,7 +85,7 @@ internal fn Queues.update_turn(
 
   if not is_out and @first_for(set) is some(borrower) {
     if @turns.get(set)?.borrower != borrower {
-      until = end_of_turn(today, catalog, closed)
+      until = turns.last_day(today, catalog, closed)
       @turns[set] = Turn { borrower, until }
       @none_ends_before = min(@none_ends_before, until)
     }
@@ -108,9 +94,9 @@ internal fn Queues.update_turn(
   }
 }
 
-// Drops each reservation whose whole turn is over before `date`. It takes in each announcement on
-// its day, so that no turn that starts earlier goes by it.
-internal fn Queues.advance(
+// Moves both the queues and the `closed` days on from `today` to `date`. They have to move in step,
+// since a turn that starts on the way goes by just the closures announced by its first day.
+internal fn Queues.lapse_and_announce(
   edit self,
   today: Date,
   date: Date,
@@ -137,43 +123,35 @@ internal fn Queues.advance(
     invariant every set: Text { @has_lapsed(old self, set, lapsed_by, catalog) }
 
     eve = announced.plus_days(-1) else panic("it's announced after today")
-    prove announced > announced_by
-    prove every start: Date {
-      if lapsed_by < start <= eve { closed.follows(catalog.closures, start) }
-    } by {
-      closures.holds_until_announcement(closed, catalog.closures, announced_by, start)
-    }
-
-    spec before = self
     @lapse_before(eve, catalog, closed)
-    prove every set: Text { @has_lapsed(old self, set, eve, catalog) } by {
-      lapses_add_up(old self, before, self, set, lapsed_by, eve, catalog)
-    }
-
     closed.advance_to(announced)
+
     spec lapsed_by = eve
     spec announced_by = announced
   }
 
-  prove every start: Date {
-    if lapsed_by < start <= date { closed.follows(catalog.closures, start) }
-  } by {
-    closures.holds_until_announcement(closed, catalog.closures, announced_by, start)
-  }
-
-  proof closures.holds_until_announcement(closed, catalog.closures, announced_by, date)
-  spec before = self
   @lapse_before(date, catalog, closed)
-  prove every set: Text { @has_lapsed(old self, set, date, catalog) } by {
-    lapses_add_up(old self, before, self, set, lapsed_by, date, catalog)
-  }
 }
 
-// Does that for a run of days on which nothing more is announced.
+// Drops each reservation whose whole turn is over before `date`, and starts the next one's turn.
+// All those turns go by `closed`, so nothing more may be announced by `date`.
 fn Queues.lapse_before(edit self, date: Date, catalog: Catalog, closed: ClosedDays) {
   proved require every _, turn in @turns { holds_after(closed, turn.until, date, catalog) }
   proved require every set, turn in @turns { @first_for(set) == turn.borrower }
   claim every set: Text { @has_lapsed(old self, set, date, catalog) }
+
+  // It carries on from any earlier lapses.
+  claim every first: Queues {
+    every earlier: Date {
+      every set: Text {
+        if earlier <= date and (old self).has_lapsed(first, set, earlier, catalog) {
+          @has_lapsed(first, set, date, catalog)
+        }
+      }
+    }
+  } by {
+    lapses_add_up(first, old self, self, set, earlier, date, catalog)
+  }
 
   if date <= @none_ends_before { return }
 
@@ -202,6 +180,7 @@ fn Queues.lapse_before(edit self, date: Date, catalog: Catalog, closed: ClosedDa
   @none_ends_before = @turns.map((_, turn) => turn.until).min() else end_of_calendar
 }
 
+// Passes one set's turn down its queue, until it reaches `date` or nobody is left.
 fn Queues.pass_turn_on(edit self, set: Str, date: Date, catalog: Catalog, closed: ClosedDays) {
   proved require @turns.has(set) and @waiting.has(set)
   proved require holds_after(closed, @turns[set].until, date, catalog)
@@ -213,11 +192,13 @@ fn Queues.pass_turn_on(edit self, set: Str, date: Date, catalog: Catalog, closed
   while lapsed < queue.size and until < date {
     invariant 0 <= lapsed <= queue.size
     invariant until >= @turns[set].until
-    invariant until == end_after(@turns[set].until, lapsed, catalog)
-    invariant every ahead in 0..lapsed { end_after(@turns[set].until, ahead, catalog) < date }
+    invariant until == kept_until_after(@turns[set].until, lapsed, catalog)
+    invariant every ahead in 0..lapsed {
+      kept_until_after(@turns[set].until, ahead, catalog) < date
+    }
 
     lapsed += 1
-    until = end_of_turn(until.plus_days(1) else panic("there's a later date"), catalog, closed)
+    until = turns.last_day(until.plus_days(1) else panic("there's a later date"), catalog, closed)
   }
 
   queue.remove_range(0, lapsed)
@@ -229,62 +210,14 @@ fn Queues.pass_turn_on(edit self, set: Str, date: Date, catalog: Catalog, closed
   }
 }
 
-const end_of_calendar = Date { year: 9999, month: 12, day: 31 }
-
-// Returns the last day of a turn that starts on `start`.
-fn end_of_turn(start: Date, catalog: Catalog, closed: ClosedDays) -> Date {
-  proved require closed.follows(catalog.closures, start)
-  claim is_whole_turn(start, result, catalog)
-  claim result == last_day_of_turn(start, catalog)
-
-  // No turn ends while the desk is known to be shut, unless it never opens again.
-  claim if catalog.is_closed(result, start) {
-    every day: Date { day < result or catalog.is_closed(day, start) }
+// Nobody is in the queue twice, and the urgent reservations come first.
+spec fn is_in_order(queue: [Reservation]) -> Bool {
+  every later in 0..queue.size {
+    every earlier in 0..later {
+      queue[earlier].holder.borrower != queue[later].holder.borrower
+        and (queue[earlier].is_urgent or not queue[later].is_urgent)
+    }
   }
-
-  closed.open_day_after(start, catalog.policy_on(start).pickup) else end_of_calendar
-}
-
-// The turn ends on the first open day that's at least `pickup` days after its start, or else with
-// the calendar. It goes by the closures that were announced by its start.
-pub spec fn is_whole_turn(start: Date, until: Date, catalog: Catalog) -> Bool {
-  pickup = catalog.policy_on(start).pickup
-  may_end = time.days_between(start, until) >= pickup and not catalog.is_closed(until, start)
-  (may_end or until == Date { year: 9999, month: 12, day: 31 }) and every day: Date {
-    if time.days_between(start, day) >= pickup and day < until { catalog.is_closed(day, start) }
-  }
-}
-
-// The last day of someone's turn, if the first turn ends on `first` and none of the reservations
-// that are `ahead` of theirs is collected.
-spec fn end_after(first: Date, ahead: Int, catalog: Catalog) -> Date {
-  if ahead <= 0 { return first }
-  previous = end_after(first, ahead - 1, catalog)
-  start = previous.plus_days(1) else return previous
-  last_day_of_turn(start, catalog)
-}
-
-spec fn last_day_of_turn(start: Date, catalog: Catalog) -> Date {
-  opaque
-
-  claim is_whole_turn(start, result, catalog)
-
-  earliest = start.plus_days(catalog.policy_on(start).pickup)
-    else Date { year: 9999, month: 12, day: 31 }
-  open_or_last_day(earliest, start, catalog)
-}
-
-// The first day from `first` that's open as of `today`, or else the calendar's last.
-spec fn open_or_last_day(first: Date, today: Date, catalog: Catalog) -> Date {
-  decreases time.days_between(first, end_of_calendar)
-  claim result >= first and (result == end_of_calendar or not catalog.is_closed(result, today))
-  claim every day: Date {
-    if first <= day < result { catalog.is_closed(day, today) }
-  }
-
-  if not catalog.is_closed(first, today) { return first }
-  next = first.plus_days(1) else return first
-  open_or_last_day(next, today, catalog)
 }
 
 // These are the closed days as of every day after `until`, through `date`.
@@ -306,10 +239,10 @@ pub spec fn Queues.has_lapsed(
   gone = before.of(set).size - @of(set).size
   gone >= 0
     and @of(set) == before.of(set)[gone..]
-    and (every ahead in 0..gone { end_after(first.until, ahead, catalog) < date })
+    and (every ahead in 0..gone { kept_until_after(first.until, ahead, catalog) < date })
     and @turns.get(set)?.borrower == @first_for(set)
     and if @turns.get(set) is some(turn) {
-      turn.until == end_after(first.until, gone, catalog) and turn.until >= date
+      turn.until == kept_until_after(first.until, gone, catalog) and turn.until >= date
     }
 }
 
@@ -330,49 +263,4 @@ pub spec fn Queues.agrees_on(self, other: Queues, set: Str) -> Bool {
 spec fn Queues.differs_only_in_queue(self, before: Queues, set: Str) -> Bool {
   identical(@turns, before.turns)
     and every other: Text { other == set or @agrees_on(before, other) }
-}
-
-// Letting days pass in two steps is the same as in one.
-internal proof fn lapses_add_up(
-  first: Queues,
-  second: Queues,
-  third: Queues,
-  set: Text,
-  earlier: Date,
-  later: Date,
-  catalog: Catalog,
-) {
-  require earlier <= later
-  require second.has_lapsed(first, set, earlier, catalog)
-  require third.has_lapsed(second, set, later, catalog)
-  claim third.has_lapsed(first, set, later, catalog)
-
-  if first.turns.get(set) is some(turn) and second.turns.get(set) is some(next) {
-    gone = first.of(set).size - second.of(set).size
-    more = second.of(set).size - third.of(set).size
-    prove every ahead in gone..gone + more { end_after(turn.until, ahead, catalog) < later } by {
-      turns_add_up(turn.until, gone, ahead - gone, catalog)
-    }
-
-    turns_add_up(turn.until, gone, more, catalog)
-  }
-}
-
-proof fn turns_add_up(first: Date, gone: Int, more: Int, catalog: Catalog) {
-  require gone >= 0 and more >= 0
-  claim end_after(end_after(first, gone, catalog), more, catalog)
-    == end_after(first, gone + more, catalog)
-
-  if more > 0 { turns_add_up(first, gone, more - 1, catalog) }
-}
-
-proof fn urgent_ones_end_at(queue: [Reservation], place: Int) {
-  require 0 <= place <= queue.size
-  require every at, each in queue { each.is_urgent == (at < place) }
-  claim queue.filter(each => each.is_urgent) == queue[..place]
-  claim queue.filter(each => not each.is_urgent) == queue[place..]
-
-  if not queue.is_empty() {
-    urgent_ones_end_at(queue[..queue.size - 1], min(place, queue.size - 1))
-  }
 }

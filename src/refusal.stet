@@ -1,7 +1,7 @@
 // The reasons that an entry in the log can't take effect.
 import time { Date }
 import ./party { Party }
-import ./queues { Turn }
+import ./turns { Turn }
 
 // The entry names something that isn't in the catalog, so it was written down wrongly.
 pub type Unknown =

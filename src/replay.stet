@@ -4,8 +4,8 @@ import ./catalog { Catalog }
 import ./ledger { Ledger, OutOfOrder }
 import ./lines { BadLine }
 import ./log_file { Entry }
-import ./queues { Turn }
 import ./refusal { Refusal, Unknown }
+import ./turns { Turn }
 
 // What an entry left its set as.
 pub type Outcome =
