@@ -4,6 +4,7 @@
 pub module
 
 import time { Date }
+import ./src/action
 import ./src/catalog
 import ./src/catalog_error
 import ./src/catalog_file
@@ -41,8 +42,8 @@ pub type Positive = numbers.Positive
 
 // What they log, and what became of it.
 pub type Entry = log_file.Entry
-pub type Action = ledger.Action
-pub type Parts = ledger.Parts
+pub type Action = action.Action
+pub type Parts = action.Parts
 pub type Replay = replay.Replay
 pub type Step = replay.Step
 pub type Outcome = replay.Outcome

@@ -1,31 +1,16 @@
 // The state of the archive's loans and queues on one day. `apply` is the only way to change a loan.
 import time { Date }
+import ./action { Action, Parts }
 import ./blocks
 import ./catalog { Catalog, Holder }
 import ./closures { ClosedDays }
 import ./late_loans { LateLoans }
 import ./loan { Custody, Loan, Renewal }
+import ./names
 import ./party { Party }
 import ./queues { Queues, Reservation }
-import ./reel_set { PartNames }
 import ./refusal { Block, Refusal, Unknown }
 import ./turns
-
-// Which reels of a set an action is about. `all` means every part that's still out, settled or not.
-pub type Parts = all | only(PartNames)
-
-pub type Action =
-  | check_out(Holder)
-  | hand_over(Parts, giver: Text, recipient: Text)
-  | confirm(Parts, Holder)
-  | cancel_handover(Parts)
-  | renew
-  | recall
-  | bring_back(Parts)
-  | settle(Parts)
-  | reserve(Holder)
-  | recall_for(Holder)  // an urgent reservation, which also recalls the set if it's out
-  | withdraw(borrower: Text)
 
 pub data OutOfOrder { date: Date, today: Date }
 
@@ -390,20 +375,47 @@ pub fn Ledger.apply(edit self, set: Str, action: Action) fails Refusal | Unknown
 fn Ledger.loan_after(self, set: Str, action: Action) -> Loan? {
   claim succeeds == @allows(set, action)
 
-  @check_names(set, action)
+  names.check(@catalog, set, action, @today)
   @check_queue(set, action)
-  var loan = @loans.get(set) else {
-    if action is :reserve(_) | :recall_for(_) | :withdraw(_) { return none }
-    :check_out(holder) = action else fail Refusal.not_on_loan
-    @check_not_blocked(holder)
-    var lent = @new_loan(set, holder)
-    if @queues.of(set).any(each => each.is_urgent and each.holder.borrower != holder.borrower) {
-      lent.recall(@today, @closed)
-    }
+  if @loans.get(set) is some(loan) { return @changed_loan(set, loan, action) }
 
-    return lent
+  match action {
+    :check_out(holder) => @checked_out_loan(set, holder)
+    :reserve(_) | :recall_for(_) | :withdraw(_) => none
+    else => fail Refusal.not_on_loan
+  }
+}
+
+// The set is recalled at once if someone else is waiting for it urgently.
+fn Ledger.checked_out_loan(self, set: Str, holder: Holder) -> Loan {
+  proved require @catalog.sets.has(set)
+
+  @check_not_blocked(holder)
+  var loan = @new_loan(set, holder)
+  if @queues.of(set).any(each => each.is_urgent and each.holder.borrower != holder.borrower) {
+    loan.recall(@today, @closed)
   }
 
+  loan
+}
+
+fn Ledger.new_loan(self, set: Str, holder: Holder) -> Loan {
+  proved require @catalog.sets.has(set)
+  claim succeeds
+    == (@catalog.terms_on(set, @today) is some(terms) and @closed.has_open_day(@today, terms.days))
+  claim if succeeds {
+    @catalog.terms_on(set, @today) == result.terms
+      and @catalog.policy_on(@today).for_loan() == result.policy
+      and @catalog.set_on(set, @today) is some(lent)
+      and result.is_new(lent.parts, holder, @today, @closed)
+  }
+
+  reels = @catalog.set_on(set, @today) else panic("the set is in the catalog")
+  terms = @catalog.terms_on(set, @today) else panic("the set is in the catalog")
+  Loan(reels.parts, terms, @catalog.policy_on(@today).for_loan(), holder, @today, @closed)
+}
+
+fn Ledger.changed_loan(self, set: Str, take loan: Loan, action: Action) -> Loan {
   is_lost = loan.stage(@today) is :lost
   match action {
     :check_out(_) => fail Refusal.still_outstanding
@@ -476,22 +488,6 @@ proof fn reels_out_are_known(ledger: Ledger, set: Str) {
   }
 }
 
-fn Ledger.new_loan(self, set: Str, holder: Holder) -> Loan {
-  proved require @catalog.sets.has(set)
-  claim succeeds
-    == (@catalog.terms_on(set, @today) is some(terms) and @closed.has_open_day(@today, terms.days))
-  claim if succeeds {
-    @catalog.terms_on(set, @today) == result.terms
-      and @catalog.policy_on(@today).for_loan() == result.policy
-      and @catalog.set_on(set, @today) is some(lent)
-      and result.is_new(lent.parts, holder, @today, @closed)
-  }
-
-  reels = @catalog.set_on(set, @today) else panic("the set is in the catalog")
-  terms = @catalog.terms_on(set, @today) else panic("the set is in the catalog")
-  Loan(reels.parts, terms, @catalog.policy_on(@today).for_loan(), holder, @today, @closed)
-}
-
 fn Ledger.check_not_blocked(self, holder: Holder) {
   claim succeeds == @may_borrow(holder)
 
@@ -518,7 +514,7 @@ fn Ledger.blocks_on_any(self, parties: [Party]) -> List<Block> {
 }
 
 spec fn Ledger.allows(self, set: Str, action: Action) -> Bool {
-  @knows_names(set, action) and match action {
+  names.are_known(@catalog, set, action, @today) and match action {
     :check_out(taker) => not @loans.has(set)
       and (@queues.of(set).is_empty() or @queues.of(set)[0].holder.borrower == taker.borrower)
       and @may_borrow(taker)
@@ -575,32 +571,6 @@ spec fn Ledger.are_all_out(
   }
 }
 
-// The catalog has all that an action names, and lists each borrower on their production.
-spec fn Ledger.knows_names(self, set: Str, action: Action) -> Bool {
-  @catalog.sets.has(set) and match action {
-    :check_out(taker) | :reserve(taker) | :recall_for(taker) => @knows_holder(taker)
-    :withdraw(borrower) => @catalog.productions_of.has(borrower)
-    :hand_over(parts, giver, recipient) => @knows_parts(set, parts)
-      and @catalog.productions_of.has(giver)
-      and @catalog.productions_of.has(recipient)
-    :confirm(parts, taker) => @knows_parts(set, parts) and @knows_holder(taker)
-    :renew | :recall => true
-    :cancel_handover(parts) | :bring_back(parts) | :settle(parts) => @knows_parts(set, parts)
-  }
-}
-
-spec fn Ledger.knows_parts(self, set: Str, parts: Parts) -> Bool {
-  match parts {
-    :all => true
-    :only(names) => every part in names { @catalog.has_had_part(set, part, @today) }
-  }
-}
-
-spec fn Ledger.knows_holder(self, holder: Holder) -> Bool {
-  @catalog.productions_of.get(holder.borrower) is some(productions)
-    and productions.has(holder.production)
-}
-
 spec fn Ledger.is_lost(self, set: Str) -> Bool {
   @loans.get(set) is some(loan) and time.days_between(loan.due, @today) >= loan.policy.lost
 }
@@ -622,63 +592,4 @@ spec fn Ledger.may_renew(self, set: Str) -> Bool {
     and loan.is_renewable(@today, @closed)
     and @queues.of(set).is_empty()
     and every _, custody in loan.out { @may_borrow(custody.holder) }
-}
-
-fn Ledger.check_names(self, set: Str, action: Action) {
-  claim succeeds == @knows_names(set, action)
-
-  if not @catalog.sets.has(set) { fail Unknown.set(set) }
-  match action {
-    :check_out(holder) | :reserve(holder) | :recall_for(holder) => @check_holder(holder)
-    :withdraw(borrower) => @check_borrower(borrower)
-    :hand_over(parts, giver, recipient) => {
-      @check_parts(set, parts)
-      @check_borrower(giver)
-      @check_borrower(recipient)
-    }
-    :confirm(parts, recipient) => {
-      @check_parts(set, parts)
-      @check_holder(recipient)
-    }
-    :renew | :recall => {}
-    :cancel_handover(parts) | :bring_back(parts) | :settle(parts) => @check_parts(set, parts)
-  }
-}
-
-fn Ledger.check_parts(self, set: Str, parts: Parts) {
-  claim succeeds == @knows_parts(set, parts)
-
-  :only(names) = parts else return
-  for part in names {
-    if not @catalog.has_had_part(set, part, @today) { fail Unknown.part(set, part) }
-  }
-}
-
-fn Ledger.check_borrower(self, borrower: Str) {
-  if not @catalog.productions_of.has(borrower) { fail Unknown.borrower(borrower) }
-}
-
-fn Ledger.check_holder(self, holder: Holder) {
-  @check_borrower(holder.borrower)
-  if not @catalog.productions_of[holder.borrower].has(holder.production) {
-    fail Unknown.production(holder.borrower, holder.production)
-  }
-}
-
-fn Parts.names(self, loan: Loan) -> List<Text> {
-  claim every part: Text {
-    result.has(part) == if self is :only(names) { names.has(part) } else { loan.out.has(part) }
-  }
-
-  match self {
-    :all => loan.out.keys()
-    :only(names) => names
-  }
-}
-
-spec fn Parts.covers(self, part: Str) -> Bool {
-  match self {
-    :all => true
-    :only(names) => names.has(part)
-  }
 }

@@ -1,7 +1,7 @@
 // Reads the librarians' log from text.
 import time { Date }
+import ./action { Action, Parts }
 import ./catalog { Holder }
-import ./ledger { Action, Parts }
 import ./lines { Malformed }
 
 pub data Entry { line: Int, date: Date, set: Text, action: Action }

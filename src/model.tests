@@ -1,8 +1,8 @@
 // A slow, flat model of the archive, written from the rules' words. It has one row for each reel,
 // counts days as plain numbers, and calls nothing of the library's. model_ledger.tests and
 // model_reports.tests compare the library with it.
+import ./action { Action }
 import ./catalog { Holder }
-import ./ledger { Action }
 
 pub data Period { days: Int, renewals: Int }
 

@@ -1,6 +1,6 @@
 // The rules and the logs that the model and the library are both given.
 import random
-import ./ledger { Action, Parts }
+import ./action { Action, Parts }
 import ./log_file { Entry }
 import ./model { Change, Line, Listing, Period, Rules }
 import ./sample { ann, ann_for_arts, bob, cat, day }

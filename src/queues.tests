@@ -1,5 +1,6 @@
+import ./action { Action }
 import ./catalog_file
-import ./ledger { Action, Ledger }
+import ./ledger { Ledger }
 import ./refusal { Refusal, Unknown }
 import ./sample { ann, ann_for_arts, bob, cat, day, moon_with_ann, new_ledger }
 
