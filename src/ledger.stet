@@ -1,4 +1,6 @@
 // The state of the archive's loans and queues on one day. `apply` is the only way to change a loan.
+part ledger_rules, ledger_promises, proofs/ledger
+
 import time { Date }
 import ./action { Action, Parts }
 import ./blocks
@@ -386,6 +388,30 @@ fn Ledger.loan_after(self, set: Str, action: Action) -> Loan? {
   }
 }
 
+fn Ledger.check_queue(self, set: Str, action: Action) {
+  match action {
+    :check_out(taker) if @queues.turns.get(set) is some(turn) and turn.borrower != taker.borrower =>
+      fail Refusal.kept(turn)
+    :reserve(taker) => @check_may_join(set, taker, is_urgent: false)
+    :recall_for(taker) => @check_may_join(set, taker, is_urgent: true)
+    :withdraw(borrower) if @queues.reservation_of(set, borrower) is none =>
+      fail Refusal.not_waiting(borrower)
+    else => {}
+  }
+}
+
+fn Ledger.check_may_join(self, set: Str, taker: Holder, is_urgent: Bool) {
+  if @loans.get(set) is some(loan) and loan.has_part_with(taker.borrower) {
+    fail Refusal.already_has(taker.borrower)
+  }
+
+  if @queues.reservation_of(set, taker.borrower) is some(was) and (was.is_urgent or not is_urgent) {
+    fail Refusal.already_waiting(taker.borrower)
+  }
+
+  @check_not_blocked(taker)
+}
+
 // The set is recalled at once if someone else is waiting for it urgently.
 fn Ledger.checked_out_loan(self, set: Str, holder: Holder) -> Loan {
   proved require @catalog.sets.has(set)
@@ -437,57 +463,6 @@ fn Ledger.changed_loan(self, set: Str, take loan: Loan, action: Action) -> Loan 
   loan
 }
 
-fn Ledger.check_queue(self, set: Str, action: Action) {
-  match action {
-    :check_out(taker) if @queues.turns.get(set) is some(turn) and turn.borrower != taker.borrower =>
-      fail Refusal.kept(turn)
-    :reserve(taker) => @check_may_join(set, taker, is_urgent: false)
-    :recall_for(taker) => @check_may_join(set, taker, is_urgent: true)
-    :withdraw(borrower) if @queues.reservation_of(set, borrower) is none =>
-      fail Refusal.not_waiting(borrower)
-    else => {}
-  }
-}
-
-fn Ledger.check_may_join(self, set: Str, taker: Holder, is_urgent: Bool) {
-  if @loans.get(set) is some(loan) and loan.has_part_with(taker.borrower) {
-    fail Refusal.already_has(taker.borrower)
-  }
-
-  if @queues.reservation_of(set, taker.borrower) is some(was) and (was.is_urgent or not is_urgent) {
-    fail Refusal.already_waiting(taker.borrower)
-  }
-
-  @check_not_blocked(taker)
-}
-
-// Whether an action is accepted depends on the loans, the queues, today's numbers, the parts that
-// the set has had and the closures that have been announced. So a later line can't change it.
-pub proof fn other_days_are_ignored(a: Ledger, b: Ledger, set: Text, action: Action) {
-  require a.today == b.today, identical(a.loans, b.loans), identical(a.queues, b.queues)
-  require every part: Text {
-    a.catalog.has_had_part(set, part, a.today) == b.catalog.has_had_part(set, part, b.today)
-  }
-
-  require identical(a.catalog.productions_of, b.catalog.productions_of)
-  require a.catalog.terms_on(set, a.today) == b.catalog.terms_on(set, b.today)
-  require a.catalog.policy_on(a.today) == b.catalog.policy_on(b.today)
-  require every day: Date {
-    a.catalog.is_closed(day, a.today) == b.catalog.is_closed(day, b.today)
-  }
-
-  claim a.allows(set, action) == b.allows(set, action)
-}
-
-// A reel that's out can still be named, even if its set has since lost that part.
-proof fn reels_out_are_known(ledger: Ledger, set: Str) {
-  claim every part: Text {
-    if ledger.holder_of(set, part) is not none {
-      ledger.catalog.has_had_part(set, part, ledger.today)
-    }
-  }
-}
-
 fn Ledger.check_not_blocked(self, holder: Holder) {
   claim succeeds == @may_borrow(holder)
 
@@ -511,85 +486,4 @@ fn Ledger.blocks_on_any(self, parties: [Party]) -> List<Block> {
   claim result.is_empty() == every party in parties { not @is_blocked(party) }
 
   parties.flat_map(party => @blocks_on(party))
-}
-
-spec fn Ledger.allows(self, set: Str, action: Action) -> Bool {
-  names.are_known(@catalog, set, action, @today) and match action {
-    :check_out(taker) => not @loans.has(set)
-      and (@queues.of(set).is_empty() or @queues.of(set)[0].holder.borrower == taker.borrower)
-      and @may_borrow(taker)
-      and @catalog.terms_on(set, @today) is some(terms)
-      and @closed.has_open_day(@today, terms.days)
-    :hand_over(parts, giver, recipient) => giver != recipient
-      and not @is_lost(set)
-      and @are_all_out(
-        set,
-        parts,
-        reel => reel.holder.borrower == giver and reel.offered_to is none,
-      )
-    :confirm(parts, taker) => @may_borrow(taker)
-      and not @is_lost(set)
-      and @are_all_out(set, parts, reel => reel.offered_to == taker.borrower)
-    :cancel_handover(parts) => @are_all_out(set, parts, reel => reel.offered_to is not none)
-    :renew => @may_renew(set)
-    :recall => @loans.has(set)
-    :bring_back(parts) => @are_all_out(set, parts, _ => true)
-    :settle(parts) => @is_lost(set) and @are_all_out(set, parts, _ => true)
-    :reserve(taker) => not @has_part(set, taker.borrower)
-      and not @is_waiting(set, taker.borrower)
-      and @may_borrow(taker)
-    :recall_for(taker) => not @has_part(set, taker.borrower)
-      and not (any each in @queues.of(set) {
-        each.is_urgent and each.holder.borrower == taker.borrower
-      })
-      and @may_borrow(taker)
-    :withdraw(borrower) => @is_waiting(set, borrower)
-  }
-}
-
-spec fn Ledger.has_part(self, set: Str, borrower: Str) -> Bool {
-  @loans.get(set) is some(loan)
-    and any _, custody in loan.out { custody.holder.borrower == borrower }
-}
-
-spec fn Ledger.is_waiting(self, set: Str, borrower: Str) -> Bool {
-  any each in @queues.of(set) { each.holder.borrower == borrower }
-}
-
-// The set is on loan, and each reel that `parts` means is out and meets the condition.
-spec fn Ledger.are_all_out(
-  self,
-  set: Str,
-  parts: Parts,
-  condition: pure fn(Custody) -> Bool,
-) -> Bool {
-  @loans.get(set) is some(loan) and match parts {
-    :all => every _, custody in loan.out { condition(custody) }
-    :only(names) => every part in names {
-      loan.out.get(part) is some(custody) and condition(custody)
-    }
-  }
-}
-
-spec fn Ledger.is_lost(self, set: Str) -> Bool {
-  @loans.get(set) is some(loan) and time.days_between(loan.due, @today) >= loan.policy.lost
-}
-
-spec fn Ledger.is_settled(self, set: Str, part: Str) -> Bool {
-  @loans.get(set) is some(loan) and loan.out.get(part) is some(custody) and custody.is_settled
-}
-
-spec fn Ledger.is_blocked(self, party: Party) -> Bool {
-  blocks.is_blocked(party, @loans, @today, @catalog.policy_on(@today).late_sets)
-}
-
-spec fn Ledger.may_borrow(self, holder: Holder) -> Bool {
-  not @is_blocked(:borrower(holder.borrower)) and not @is_blocked(:production(holder.production))
-}
-
-spec fn Ledger.may_renew(self, set: Str) -> Bool {
-  @loans.get(set) is some(loan)
-    and loan.is_renewable(@today, @closed)
-    and @queues.of(set).is_empty()
-    and every _, custody in loan.out { @may_borrow(custody.holder) }
 }
