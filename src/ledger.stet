@@ -1,5 +1,6 @@
 // The state of the archive's loans and queues on one day. `apply` is the only way to change a loan.
-part ledger_rules, ledger_promises, proofs/ledger
+// ledger_rules.stet says exactly what it does, and ledger_promises.stet what that rules out.
+part ledger_rules, ledger_promises
 
 import time { Date }
 import ./action { Action, Parts }
@@ -88,7 +89,6 @@ pub fn Ledger.new(take catalog: Catalog, today: Date) -> Ledger {
 // Any reservation whose turn ends before that date lapses. A closure that's announced by then
 // applies to later entries and turns, and moves no due date or turn itself.
 pub fn Ledger.advance_to(edit self, date: Date) fails OutOfOrder {
-  claim identical(@loans, old @loans)
   claim succeeds == (date >= old @today)
   claim @today == if succeeds { date } else { old @today }
   claim if fails { identical(@queues, old @queues) }
@@ -133,225 +133,44 @@ pub fn Ledger.blocks_on(self, party: Party) -> List<Block> {
 
 // Records something that happened to a set today.
 pub fn Ledger.apply(edit self, set: Str, action: Action) fails Refusal | Unknown {
-  // An entry that's refused changes nothing, and no entry touches the date or another set.
-  claim if fails { identical(self, old self) }
-  claim @today == old @today
-  claim every other: Text {
-    other == set or identical(@loans.get(other), (old @loans).get(other))
-  }
+  spec before = old self
 
-  // A reel stays out, and so its set stays outstanding, until that very reel is brought back.
+  claim succeeds == before.allows(set, action)
+  claim if succeeds { @is_result_of(before, set, action) } else { identical(self, before) }
+
+  // SPEC.md's three rules follow from those, and are stated here so that no edit can lose them.
+  // 1. A reel that's out has one holder, who changes only when the recipient confirms.
   claim every part: Text {
-    if (old self).holder_of(set, part) is not none and @holder_of(set, part) is none {
-      action is :bring_back(parts) and parts.covers(part)
+    if before.holder_of(set, part) is some(was)
+        and @holder_of(set, part) is some(now)
+        and now != was {
+      action is :confirm(parts, taker)
+        and taker == now
+        and parts.covers(part)
+        and before.recipient_of(set, part) == now.borrower
     }
   }
 
-  claim if action is :check_out(_) and (old @loans).has(set) { fails }
-
-  // Nobody comes to answer for a reel except by checking it out, or by confirming a handover to
-  // them.
-  claim every part: Text {
-    if @holder_of(set, part) is some(holder) and (old self).holder_of(set, part) != holder {
-      match action {
-        :check_out(taker) => taker == holder and (old self).holder_of(set, part) is none
-        :confirm(parts, taker) => taker == holder
-          and parts.covers(part)
-          and (old self).recipient_of(set, part) == holder.borrower
-        else => false
-      }
-    }
-  }
-
-  // A handover that's waiting was begun by the reel's present holder.
-  claim every part: Text {
-    if @recipient_of(set, part) is some(recipient) {
-      @holder_of(set, part) == (old self).holder_of(set, part)
-        and ((old self).recipient_of(set, part) == recipient
-          or action is :hand_over(parts, giver, to)
-            and to == recipient
-            and parts.covers(part)
-            and @holder_of(set, part)?.borrower == giver)
-    }
-  }
-
-  // A handover waits until it's confirmed or canceled, or the reel is returned.
-  claim if succeeds {
-    every part: Text {
-      @recipient_of(set, part) == match action {
-        :hand_over(parts, _, recipient)
-          if parts.covers(part) and @holder_of(set, part) is not none => some(recipient)
-        :confirm(parts, _) | :cancel_handover(parts) | :bring_back(parts) if parts.covers(part) =>
-          none
-        else => (old self).recipient_of(set, part)
-      }
-    }
-  }
-
-  // A checkout, a confirmation or a return that's accepted moves every reel that it's about.
-  // A checkout is about just the parts that the set has today.
-  claim if succeeds and @catalog.set_on(set, @today) is some(reels) {
-    every part: Text {
-      match action {
-        :check_out(taker) => @holder_of(set, part)
-          == if reels.parts.has(part) { some(taker) } else { none }
-        :confirm(parts, taker) => if parts.covers(part)
-            and (old self).holder_of(set, part) is not none {
-          @holder_of(set, part) == taker
-        }
-        :bring_back(parts) => if parts.covers(part) { @holder_of(set, part) is none }
-        else => true
-      }
-    }
-  }
-
-  // A checkout is for one of the catalog's periods, and nothing carries over from an earlier loan.
-  // It's recalled at once if an urgent reservation is still waiting.
-  claim if succeeds and action is :check_out(_) {
-    @loans.get(set) is some(now)
-      and now.checked_out_on == @today
-      and now.renewals == 0
-      and if any each in @queues.of(set) { each.is_urgent } {
-        now.recalled_on == @today
-          and @closed.is_first_open(@today, min(now.terms.days, now.policy.recall_notice), now.due)
-      } else {
-        now.recalled_on is none and @closed.is_first_open(@today, now.terms.days, now.due)
-      }
-  }
-
-  // A loan keeps the numbers that it was checked out under.
-  claim if (old @loans).get(set) is some(was) and @loans.get(set) is some(now) {
-    now.checked_out_on == was.checked_out_on and now.terms == was.terms and now.policy == was.policy
-  }
-
-  // A renewal adds a period and is counted, and a recall leaves the catalog's notice at most. Both
-  // go on to an open day. Nothing else moves a due date, uses a renewal or recalls a set.
-  claim if succeeds and (old @loans).get(set) is some(was) and @loans.get(set) is some(now) {
-    match action {
-      :renew => @closed.is_first_open(was.due, was.terms.days, now.due)
-        and now.renewals == was.renewals + 1
-        and now.recalled_on is none
-      :recall | :recall_for(_) => now.is_due_after_recall(was.due, @today, @closed)
-        and now.renewals == was.renewals
-        and now.recalled_on == (was.recalled_on else @today)
-      else =>
-        now.due == was.due and now.renewals == was.renewals and now.recalled_on == was.recalled_on
-    }
-  }
-
-  // No entry gives a set a new due date on a day that's been announced as closed.
-  claim if @loans.get(set) is some(now) and (old @loans).get(set)?.due != now.due {
-    not @catalog.is_closed(now.due, @today)
-  }
-
-  // A due date is never moved past an open day: any before it is within the period or the notice.
-  claim if @loans.get(set) is some(now) and (old @loans).get(set)?.due != now.due {
-    every day: Date {
-      if day < now.due and not @catalog.is_closed(day, @today) {
-        time.days_between((old @loans).get(set)?.due else @today, day) < now.terms.days
-          and (now.recalled_on is none or time.days_between(@today, day) < now.policy.recall_notice)
-      }
-    }
-  }
-
-  // Only the passing of days can make a reel late, or later than it was.
-  claim if @loans.get(set) is some(now) and now.due < @today {
-    (old @loans).get(set) is some(was) and now.due == was.due
-  }
-
-  // Only a renewal makes a due date later. A recall lasts as long as the loan, and prevents that.
-  claim if (old @loans).get(set) is some(was) and @loans.get(set) is some(now) {
+  // 2. A recall never makes a due date later, since only a renewal does, and it prevents renewal
+  //    for as long as the loan lasts.
+  claim if before.loans.get(set) is some(was) and @loans.get(set) is some(now) {
     (now.due <= was.due or action is :renew)
       and (if was.recalled_on is not none { now.recalled_on is not none })
   }
 
-  claim if action is :recall and (old @loans).has(set) and @catalog.sets.has(set) {
-    succeeds and @loans.get(set) is some(now) and now.recalled_on is not none
-  }
+  claim if action is :renew and before.loans.get(set)?.recalled_on is not none { fails }
 
-  claim if action is :renew and (old @loans).get(set) is some(was) and was.recalled_on is not none {
-    fails
-  }
-
-  // A reel is settled by a settlement that names it and by nothing else, and stays so while it's
-  // out.
+  // 3. A set stays outstanding, and isn't lent again, until each of its parts is brought back.
   claim every part: Text {
-    @is_settled(set, part)
-      == (@holder_of(set, part) is not none
-        and ((old self).is_settled(set, part)
-          or succeeds and action is :settle(parts) and parts.covers(part)))
-  }
-
-  // Nobody who's blocked gets another reel or more time.
-  claim if succeeds and action is :check_out(taker) | :confirm(_, taker) {
-    (old self).may_borrow(taker)
-  }
-
-  claim if succeeds and action is :renew {
-    every part: Text {
-      if (old self).holder_of(set, part) is some(holder) { (old self).may_borrow(holder) }
+    if before.holder_of(set, part) is not none and @holder_of(set, part) is none {
+      action is :bring_back(parts) and parts.covers(part)
     }
   }
 
-  // A renewal is granted exactly when `renewal` said that it would be.
-  claim if action is :renew and @catalog.sets.has(set) { succeeds == (old self).may_renew(set) }
+  claim if action is :check_out(_) and before.loans.has(set) { fails }
 
-  // Reels that are out can always be brought back, whoever is blocked and however late they are.
-  claim if action is :bring_back(:only(names)) {
-    succeeds == every part in names { (old self).holder_of(set, part) is not none }
-  }
-
-  // Once a set has been logged as returned, none of it is left to be chased or declared lost.
-  claim if action is :bring_back(:all) { succeeds == (old @loans).has(set) and not @loans.has(set) }
-
-  // While anyone waits for a set, it isn't renewed, and only the first of them can check it out.
-  claim if succeeds and (old @queues).of(set).first() is some(first) {
-    action is not :renew
-      and if action is :check_out(taker) { taker.borrower == first.holder.borrower }
-  }
-
-  // Nobody loses a reservation through what someone else does.
-  claim every borrower: Text {
-    if (old self).is_waiting(set, borrower) and not @is_waiting(set, borrower) {
-      action == :withdraw(borrower) or action is :check_out(taker) and taker.borrower == borrower
-    }
-  }
-
-  // An entry adds or removes just its own borrower's reservation, and the rest keep their order.
-  claim every other: Text { other == set or @queues.agrees_on(old @queues, other) }
-  claim if succeeds {
-    @queues.of(set) == match action {
-      :reserve(holder) => (old @queues).of(set) + [Reservation { holder, is_urgent: false }]
-      :recall_for(holder) =>
-        queues.with_reservation((old @queues).of(set), Reservation { holder, is_urgent: true })
-      :check_out(taker) => queues.without((old @queues).of(set), taker.borrower)
-      :withdraw(borrower) => queues.without((old @queues).of(set), borrower)
-      else => (old @queues).of(set)
-    }
-  }
-
-  // A turn goes on while the same borrower is first. Anyone else gets a whole one, from today.
-  claim if @queues.turns.get(set) is some(turn) {
-    if (old @queues).turns.get(set) is some(was) and was.borrower == turn.borrower {
-      turn.until == was.until
-    } else {
-      turns.is_whole_turn(@today, turn.until, @catalog)
-    }
-  }
-
-  // An action is refused only if the rules forbid it.
-  claim succeeds == (old self).allows(set, action)
-
-  proof reels_out_are_known(self, set)
   proof unfold Ledger.loan_after
   after = @loan_after(set, action)
-
-  // This isn't needed, but without it the proof about settled reels takes a long search.
-  prove if after is some(loan) {
-    every _, custody in loan.out {
-      if custody.is_settled { time.days_between(loan.due, @today) >= loan.policy.lost }
-    }
-  }
 
   match action {
     :reserve(taker) => @queues.join(set, Reservation { holder: taker, is_urgent: false })
@@ -364,7 +183,7 @@ pub fn Ledger.apply(edit self, set: Str, action: Action) fails Refusal | Unknown
   is_out = after is some(loan) and not loan.out.is_empty()
   @queues.update_turn(set, is_out, @today, @catalog, @closed)
   loan = after else return
-  if @loans.get(set) is some(before) { @late_loans.remove(set, before, @today) }
+  if @loans.get(set) is some(was) { @late_loans.remove(set, was, @today) }
   if loan.out.is_empty() {
     @loans.swap_remove(set)
   } else {
@@ -376,6 +195,15 @@ pub fn Ledger.apply(edit self, set: Str, action: Action) fails Refusal | Unknown
 // Returns what an action would make of a set's loan, or none if the set would stay on the shelf.
 fn Ledger.loan_after(self, set: Str, action: Action) -> Loan? {
   claim succeeds == @allows(set, action)
+
+  // Without this, `apply` takes a long search to show that it keeps the ledger's claims.
+  claim if succeeds and result is some(loan) {
+    every part, custody in loan.out {
+      @catalog.set_on(set, loan.checked_out_on) is some(reels)
+        and reels.parts.has(part)
+        and if custody.is_settled { time.days_between(loan.due, @today) >= loan.policy.lost }
+    }
+  }
 
   names.check(@catalog, set, action, @today)
   @check_queue(set, action)
@@ -412,7 +240,7 @@ fn Ledger.check_may_join(self, set: Str, taker: Holder, is_urgent: Bool) {
   @check_not_blocked(taker)
 }
 
-// The set is recalled at once if someone else is waiting for it urgently.
+// Returns a checkout's loan, which is recalled at once if someone else is waiting for it urgently.
 fn Ledger.checked_out_loan(self, set: Str, holder: Holder) -> Loan {
   proved require @catalog.sets.has(set)
 
@@ -441,6 +269,7 @@ fn Ledger.new_loan(self, set: Str, holder: Holder) -> Loan {
   Loan(reels.parts, terms, @catalog.policy_on(@today).for_loan(), holder, @today, @closed)
 }
 
+// Returns what an action would make of a loan that's already out.
 fn Ledger.changed_loan(self, set: Str, take loan: Loan, action: Action) -> Loan {
   is_lost = loan.stage(@today) is :lost
   match action {
