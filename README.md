@@ -1,15 +1,33 @@
 # reels
 
-A library, with a small command, that replays an archive's log of checkouts, handovers, renewals,
-recalls, returns and reservations. It says what's due, who answers for it, who is waiting for it and
-who may borrow more.
+A broadcaster's archive lends reels and tapes to producers, who then pass them down the corridor.
+This library, with its small command, replays the librarians' log to say what's due, who answers for
+it, who is waiting for it and who may borrow more.
+
+These are the words that it uses:
+- A **set** is what the archive lends. It has one reel for each of its **parts**, and it stays
+  outstanding until all of them are back.
+- A **production** is a program or a department that someone borrows for, such as news.
+- A reel's **holder** is the borrower who answers for it. A **handover** passes it to another
+  borrower, who becomes its holder only when they confirm.
+- A **recall** asks for a set back early. It never makes a due date later, and it prevents renewal.
+- A late reel is first overdue, then at final notice, and then declared lost. On the way, its holder
+  and its production can be **blocked**, which stops them getting more reels or more time.
+- A lost reel is **settled** when the librarians stop holding it against anyone.
+- A **turn** is the few days for which a set on the shelf is kept for the first who is waiting for
+  it.
 
 ## Running it
+
+The command reads two files. The **catalog** says what can be borrowed, by whom and for how long,
+and the **log** says what has happened. From this folder, these commands build it and list the reels
+that the example's librarians should chase:
 
     stet build
     tmp/main chase example/catalog.txt example/log.txt --on 2027-01-08
 
 ```
+reels: 2 entries were refused; the history says why
 Chase list on 2027-01-08
 REELS            HOLDER  PRODUCTION  DUE         STATUS
 moon-landing/2   bob     arts        2027-01-06  RECALLED; overdue, 2 days late, lost in 28 days
@@ -18,19 +36,22 @@ cup-final/sound  dev     sport       2026-11-30  lost, 39 days late
 great-flood      cat     news        2027-01-04  overdue, 4 days late, lost in 26 days; wanted by eve
 ```
 
+The first line goes to standard error. An entry that the rules refuse has no effect, and the
+example's log has two. To see why they were refused, write `history` in place of `chase`. There are
+six reports:
+
 | Report | What it lists |
 |-|-|
-| `chase` | Reels that are recalled, late or waiting for a confirmation, with recalls first |
-| `loans` | Every reel that's out |
+| `chase` | Reels that are recalled, late or waiting for a confirmation, with recalls first and then by due date |
+| `loans` | Every reel that's out, by due date |
 | `renewals` | Whether each loan could be renewed, and if not, every reason |
 | `borrowers` | Which borrowers and productions may borrow more, and why the others may not |
 | `queue` | Who is waiting for each set, in order, and whose turn it is |
 | `history` | What became of each entry in the log |
 
-Without `--on`, the report is for today. An entry that the rules refuse has no effect, and standard
-error says how many there were. The exit code is 1 for a mistake in a file, such as an unknown name
-or dates out of order, 2 for a wrong option or an unreadable file, and 3 if output was lost. A
-closed pipe, as after `| head`, ends it quietly with 141.
+Without `--on`, the report is for today. The exit code is 1 for a mistake in a file, such as an
+unknown name or dates out of order, 2 for a wrong option or an unreadable file, and 3 if output was
+lost. A closed pipe, as after `| head`, ends it quietly with 141.
 
 ## The two files
 
@@ -43,9 +64,12 @@ comment, the command warns on standard error that the file may have been cut sho
 line as it stands, and the report and the exit code are as usual. **A cut between lines can't be
 noticed.**
 
-The catalog has the periods, the sets, the borrowers, the policy and the closures. A period comes
-before the sets that use it, and a set with no `parts` is a single reel. No list of parts or
-productions may name one twice.
+### The catalog
+
+The catalog has the borrowing periods, the sets, the borrowers, the policy and the desk's closures.
+A period is for a format and a rarity, and comes before the sets that use it. A set with no `parts`
+is a single reel. A borrower's line lists the productions that they may borrow for. No list of parts
+or productions may name one twice.
 
     period film rare 14 days 1 renewal
     set moon film rare parts 1 2 3
@@ -61,8 +85,8 @@ productions may name one twice.
 | `late-sets` | 3 | A production is blocked while it has this many late sets |
 | `pickup` | 3 | A turn to collect a set lasts through this many days after the day that it starts, and on to an open day |
 
-**To change a period, a set or a policy, add a dated line, and don't edit the old one.** Every report
-replays the whole log, so an edited line would change what became of past entries.
+**To change a period, a set or a policy, add a dated line, and don't edit the old one.** Every
+report replays the whole log, so an edited line would change what became of past entries.
 
     period film rare 7 days 1 renewal from 2027-02-01
     set moon film rare parts 1 2 3 4 from 2027-04-01
@@ -77,9 +101,13 @@ replays the whole log, so an edited line would change what became of past entrie
 - A loan keeps the parts, period, renewals, `recall-notice`, `final-notice` and `lost` from the day
   of its checkout, until all of it is back. `late-sets` goes by the day of the entry or the report,
   and `pickup` by the day that a turn starts.
-- A `borrower` line can't have a date.
+- A `borrower` line can't have a date, so **nobody can be taken off a production that they've
+  borrowed for.** If you remove it from their line, their old entries become mistakes. Every other
+  name in the log has to stay in the catalog too.
 - Two lines for the same thing from the same date are a mistake, and so is any day, past or future,
   on which `final-notice` isn't less than `lost`.
+
+### The log
 
 The log is in order of date. A set is checked out whole. After that, `moon` means every part that's
 still out, settled or not, and `moon/2,3` just those parts. In the lists of reels that are out,
@@ -100,7 +128,8 @@ refused as already back.
 
 ## Closures
 
-The catalog lists the days on which the desk is closed. Both ends are closed days, and closures may
+The catalog lists the days on which the desk is closed. Both ends are closed days, and the last
+can't be before the first. Closures may
 come in any order, touch, overlap or repeat.
 
     closed 2026-12-24 to 2026-12-28 announced 2026-12-01
@@ -138,6 +167,8 @@ Each set has a queue, which can be joined whether the set is out, lost or on the
 - Handovers change no queue, so a holder may pass a set to someone who isn't waiting for it. A
   recipient who is waiting has to withdraw. Until they do, they prevent the set's renewal, and it's
   kept for them in their turn once it's back.
+- **Someone who recalled a set should get it by a return and a checkout.** A handover leaves the
+  loan recalled, even if they withdraw, so their own recall blocks them once the set is late.
 
 ## The library
 
@@ -151,116 +182,62 @@ Build a `Catalog`, or read one with `parse_catalog`. Then either give `replay_lo
 `ledger.queues.turns` has each set that's being kept.
 [example/demo.stet](example/demo.stet) is a short program to start from.
 
+**`holder_of` and `blocks_on` don't check the names that they're given.** A misspelled set or part
+looks as if the archive has it, and a misspelled borrower or production looks as if it isn't
+blocked.
+
 `Catalog.add_period` and `add_set` take `from: DATE`. For a dated policy, `add` each number to a
-`PolicySchedule`, and give that to `Catalog.set_policy`, which checks it whole. `set_on`, `terms_on`
+`PolicySchedule`, and give that to `Catalog.set_policy`, which checks it whole. It replaces the
+catalog's whole policy, including any numbers that were already given. `set_on`, `terms_on`
 and `policy_on` say what's in force on a day. A `Loan` has the `terms` and `policy` that it keeps,
 and its parts are those that `set_on` gives for its `checked_out_on`.
 `Catalog.add_closure` takes a closure's first day, its last day and the day of its announcement.
 
 ## What's proved
 
-These rules hold for every catalog and every ledger. An action is what one entry of the log does.
-Where a rule uses a policy's number, it's the one that `policy_on` gives for the day. That this is
-the right number is only tested.
+The compiler proves these for every catalog, and for any entries that a ledger is given.
 
-Holders and returns:
-- A reel gets a new holder only by a checkout from the archive, or when the recipient confirms a
-  handover that its holder began. A handover waits until it's confirmed or canceled, or the reel is
-  returned.
-- A reel stays out until that reel is returned, and a set isn't lent while any part is out. A reel
-  that's out can always be returned, and returning a set by its bare name always ends its loan.
-- A checkout lends just the parts that the set has that day, and the loan never gains another. They
-  can be returned by name even if the set has since lost them.
-- A reel is marked as settled only by a `settle` that's about it, and only once it's lost. The mark
-  stays until the reel is returned.
+- **Holders.** A reel gets a new holder only by a checkout, or when the recipient confirms a
+  handover that its holder began. It can always be returned, and its set isn't lent again until
+  every part is.
+- **Due dates.** A loan keeps the parts and the numbers from the day of its checkout. Only a renewal
+  makes it due later, and a recalled set is never renewed. A new due date is the first open day once
+  the period or the notice has run.
+- **Blocks.** Borrowers and productions are blocked exactly as the policy table says, not counting
+  settled reels. Nobody who is blocked gets a checkout, a confirmation or a renewal.
+- **Queues.** While anyone waits for a set, it isn't renewed, and only the first can check it out.
+  Only an urgent reservation overtakes another, and none lapses until its whole turn is over.
+- **Refusals.** An entry is accepted exactly when the rules allow it, and one that's refused changes
+  nothing. A renewal is granted exactly when `Ledger.renewal` says that it would be.
+- **Dated lines.** Adding a dated period, set or policy doesn't change what was in force on an
+  earlier day, and a closure only counts from its announcement.
+- **The lists.** `on_loan` has every reel that's out, and `to_chase` has just those that are late,
+  recalled or waiting for a confirmation, and aren't settled. Each is there once, with its true
+  holder and due date. A replay's history has each entry up to its date once, in order.
+- **The catalog.** No list names a part or a production twice, and `final-notice` is less than
+  `lost` on every day.
 
-Due dates:
-- A loan keeps the period, renewals, `recall-notice`, `final-notice` and `lost` from the day of its
-  checkout. The period is the one for the set's format and rarity on that day. No action changes
-  them, and the rules below go by them.
-- A checkout is due after one period. A renewal adds a period to the due date, and uses up one of
-  the loan's renewals. If either date is closed, the set is due on the next open day.
-- A recall makes a set due in `recall-notice` days, or on the next open day if that one is closed.
-  It keeps the due date if that's sooner, or if no open day is left. A checkout that leaves an urgent
-  reservation waiting is recalled at once.
-- Nothing else moves a due date, uses a renewal or marks a set as recalled.
-- No action gives a set a new due date on a day that's been announced as closed, or skips an open
-  day to avoid a closure. A date that it already had can be closed later, and a recall may leave it.
-- Only a renewal makes a due date later, and no action makes a reel late. A recall lasts until the
-  whole set is back, and no renewal is granted meanwhile.
-
-Blocks and refusals:
-- No checkout, confirmation or renewal is accepted for a blocked borrower or production. They're
-  blocked exactly as the policy table says, not counting settled reels, and never without a late
-  reel of their own.
-- An action is accepted exactly when the rules allow it, as `Ledger.allows` in src/ledger.stet
-  spells out. A renewal is granted exactly when `Ledger.renewal` says, and until the date it gives.
-- Given the same loans and queues, whether an action is accepted doesn't depend on a period, a set's
-  line or a policy that starts later, or on a closure that's announced later.
-- A refused action changes nothing, and no action changes another set's loan, queue or turn.
-- A new ledger has nothing on loan, and none of its methods but `apply` changes a loan.
-
-Queues:
-- While anyone waits for a set, it isn't renewed, and only the first in its queue can check it out.
-- A reservation joins the back. An urgent one goes just behind the other urgent ones, and replaces
-  its borrower's ordinary one. A checkout or a withdrawal removes just that borrower's reservation.
-  No other action changes a queue, and nobody is in one twice.
-- A set is kept for the first in its queue exactly while all of it is back.
-- A turn ends on the first open day that's at least `pickup` days after it starts, or on 9999-12-31
-  if there's none. It goes by its first day's number, and the closures announced by then. No action
-  or announcement shortens or stretches it while the same borrower is first.
-- As days pass, a reservation lapses exactly when its whole turn is over, and the next turn starts
-  the following day.
-- A set that's out has been recalled if anyone waits for it urgently.
-
-Building a catalog:
-- A set that `add_set` accepts has the format, rarity and parts that were given, from its date until
-  the set's next one, and the periods that were added for that format and rarity. Adding a dated one
-  changes neither those nor the parts that an entry may name, for any earlier day.
-- A period holds from its date until the next one for the same format and rarity, in whatever order
-  they're added. A policy's numbers are stored in the same way. Adding a dated one changes nothing
-  for an earlier day, and a second from the same date is refused.
-- `set_policy` accepts a schedule exactly when `final-notice` is less than `lost`, before the first
-  date and on every day. It then replaces the whole policy, including any numbers already given.
-- `add_closure` closes just the days from its first through its last, and only as of its
-  announcement. It's refused exactly when the last day is before the first.
-- No set has a part twice, and no borrower has a production twice.
-
-The lists and the replay:
-- `to_chase` has every reel that's late, recalled or waiting for a confirmation, unless it's
-  settled, and no other. Each is there once, under its holder, with its true due date, days late and
-  stage. Recalls come first, and the recalls and the rest are each in order of due date.
-- `on_loan` has every reel that's out once, with the same details, in order of due date.
-- If `replay_log` succeeds, the log was in order of date, and the history has each entry up to the
-  report's date once, in the log's order. The ledger is for that date and the catalog it was given.
+[src/ledger_rules.stet](src/ledger_rules.stet) has the exact rules for an entry, and
+`stet prove --list-claims` lists the claims.
 
 ## What's only tested
 
-The proofs start from a `Catalog` and a list of entries, and stop at data. So these are only tested:
-- Reading the two files, and which sets and borrowers a catalog accepts.
-- That a borrower gets the productions that were listed, and that adding a borrower leaves
-  the rest of the catalog as it was.
-- That `policy_on` gives each number that's in force on a day, or its default if there's none.
-- That a dated line or a closure leaves the printed reports and the replay's outcomes unchanged
-  before its date or its announcement.
-- That the replay applies each entry to the ledger as it's written, records the right outcome, and
-  stops only for a mistake in the log.
-- That `to_chase`, `on_loan` and `replay_log` just call the proved functions in src/, which are
-  `holdings.to_chase`, `holdings.all` and `replay.run`.
-- Which reasons are given for a refusal, a block or a renewal that can't be granted.
-- All six printed reports, including "lost in N days", the order of ties and of parts, when a bare
-  name is used, and what they say of queues.
-- The command's options, warnings and exit codes, its speed, and that nothing panics.
+The proofs start from a `Catalog` and a list of entries, and stop at data, so the rest is only
+tested:
 
-src/model_ledger.tests compares the ledger with a separate model, over random logs under random closures,
-policies, periods and sets, dated and undated. src/model_reports.tests replays such logs from text,
-and compares all six reports with the model, apart from the history's reasons, which have examples.
-test/large.sh replays 670,000 entries, which takes about 3 seconds and 470 MB. test/queues.sh
-replays 401,000 that are mostly about queues. An entry takes time in proportion to the length of its
-set's queue, so 50,000 reservations of one set take about a second. test/closures.sh replays 300,000
-entries against 100,000 closures, which takes under a second.
+- Tests cover the reading of the two files, which sets and borrowers a catalog accepts, and the
+  productions that it gives each borrower.
+- The proofs go by the numbers that `policy_on` gives for a day. Tests show that they're the right
+  ones.
+- Tests show that a replay applies each entry as it's written, records its outcome, and stops only
+  for a mistake, and that the functions in reels.stet just call the proved ones in src/.
+- Tests cover all that's printed, including the reasons for a refusal or a block, and that a dated
+  line or a closure leaves earlier reports and outcomes as they were.
+- Tests cover the command's options, warnings, exit codes and speed, and that nothing panics.
 
-Looking for a block only visits the loans that cause one. test/busy.sh replays 1,088,000 entries with
-5,000 sets out at once, which takes about 2 seconds with 200 productions, one, or a single borrower.
+Besides worked examples, the tests compare the ledger and all six reports with a separate, slow
+model over random catalogs and logs. The scripts in test/ replay large logs. One of 670,000 entries
+takes about 3 seconds and 470 MB. An entry takes time in proportion to the length of its set's
+queue, so 50,000 reservations of one set take about a second.
 
-[REVIEWS.md](REVIEWS.md) has the points that reviews have raised.
+To check a change, run `stet prove --thorough` and then `stet test --thorough --scripts`.

@@ -20,8 +20,7 @@ pub fn parse(text: Str) -> Catalog {
   var catalog = Catalog(), policy = PolicySchedule()
 
   // A later line can mend a clash of `final-notice` and `lost`, so they're only compared at the
-  // end. A clash is then blamed on the last line that gave either of them from the date that it
-  // starts.
+  // end. For each date, this has the last line that gave either, which is named if they clash then.
   var line_to_blame = Map<Date?, Int>()
   lines.for_each(text, (number, line) => {
     (words, from) = line_dates.split(line)

@@ -102,7 +102,7 @@ pub fn Ledger.advance_to(edit self, date: Date) fails OutOfOrder {
   @today = date
 }
 
-// Returns none if the archive itself has the reel.
+// Returns none if the archive itself has the reel, or if there's no such reel.
 pub fn Ledger.holder_of(self, set: Str, part: Str) -> Holder? {
   (try @loans.get(set)).holder_of(part)
 }
@@ -124,7 +124,8 @@ pub fn Ledger.renewal(self, set: Str) -> Renewal? {
   loan.renewal(@today, @closed, @blocks_on_holders(loan), @queues.first_for(set))
 }
 
-// Returns every reason that a borrower or a production may not borrow more today.
+// Returns every reason that a borrower or a production may not borrow more today. It finds none for
+// a name that isn't in the catalog.
 pub fn Ledger.blocks_on(self, party: Party) -> List<Block> {
   claim result.is_empty() == not @is_blocked(party)
 

@@ -2,8 +2,7 @@
 //
 // A period, a set or a policy may end with `from DATE`. A list of parts or productions also runs to
 // the end of its line, so a mistyped date could pass for more names. To prevent that, `split` takes
-// off whatever is meant as a date, and `check_list_item` refuses a `from` or an `until` that's
-// left.
+// off whatever is meant as a date, and `check_list_item` refuses any other `from` or `until`.
 import time { Date }
 import ./lines { Malformed }
 
